@@ -1,0 +1,126 @@
+// Runs both clocks of an online chess game. The server keeps the connections and the board, and
+// reports what happens, with the time on its own monotonic clock in milliseconds.
+
+// A panic would abort the server, and every game on it.
+must not panic
+
+import ./src/chess { Both, Ending, Outcome, Side, forfeit_by, win_for }
+import ./src/clocks { Clocks }
+import ./src/messages { Action, Effect, Move, PlayerStatus, Refusal, Status, Update }
+import ./src/settings { Millis, Settings, ValidSettings }
+
+// One game. Calls on it must not overlap, but separate games share nothing.
+pub type Game { settings: ValidSettings, clocks: Clocks, outcome: Outcome? = none }
+  // **One result.** Once a game is over, nothing about it changes.
+  claim every pub method {
+    if old @outcome is not none { identical(self, old self) }
+  }
+
+// Begins a game, and starts White's clock. Returns none if a setting or `now` is out of range.
+export fn Game.new(settings: Settings, now: Int) -> Game? {
+  valid = try ValidSettings.of(settings)
+  Game { settings: valid, clocks: Clocks(valid, try Millis.of(now)) }
+}
+
+// Reports something that reached the server at `now`. Whatever was due by then happens first, so
+// a late `tick` changes no result.
+export fn Game.report(edit self, now: Int, player: Side, action: Action) -> Update {
+  // **One result.** It's announced by the call that ends the game, and by no other.
+  claim result.just_ended == (old @outcome is none and @outcome is not none)
+  claim result.status == @status()
+
+  was_over = @is_over()
+  effect = {
+    @advance(now)
+    @act(player, action)
+  } catch refusal {
+    Effect.refused(refusal)
+  }
+
+  @update(effect, was_over)
+}
+
+// Lets time pass. Call it when the status's `wake_at` comes, though any time will do.
+export fn Game.tick(edit self, now: Int) -> Update {
+  claim result.just_ended == (old @outcome is none and @outcome is not none)
+  claim result.status == @status()
+
+  was_over = @is_over()
+  effect = {
+    @advance(now)
+    Effect.noted
+  } catch refusal {
+    Effect.refused(refusal)
+  }
+
+  @update(effect, was_over)
+}
+
+// Returns the status that the latest call gave, or that the game began with.
+export fn Game.status(self) -> Status {
+  claim result.outcome == @outcome
+
+  Status {
+    turn: @clocks.turn(),
+    to_move: @clocks.to_move(),
+    players: Both { white: @player_status(:white), black: @player_status(:black) },
+    wake_at: if @is_over() { none } else { @deadline() },
+    outcome: @outcome,
+  }
+}
+
+fn Game.player_status(self, player: Side) -> PlayerStatus {
+  PlayerStatus { clock_ms: @clocks.shown(player) }
+}
+
+fn Game.update(self, effect: Effect, was_over: Bool) -> Update {
+  Update { effect, just_ended: @is_over() and not was_over, status: @status() }
+}
+
+fn Game.is_over(self) -> Bool { @outcome is not none }
+
+// Runs the clock to `now`, or to the moment that the game ends if that's sooner.
+fn Game.advance(edit self, now: Int) fails Refusal {
+  if @is_over() { fail :game_over }
+  time = Millis.of(now) else fail :out_of_range
+  if time < @clocks.now { fail :time_went_backwards }
+
+  deadline = @deadline()
+  @clocks.run_to(min(time, deadline))
+  if deadline <= time { @forfeit(@clocks.to_move(), :timeout) }
+}
+
+// Returns when the game ends if nothing more is reported.
+fn Game.deadline(self) -> Int { max(@clocks.zero_at(), @clocks.now) }
+
+fn Game.act(edit self, player: Side, action: Action) -> Effect fails Refusal {
+  if @is_over() { fail :game_over }
+
+  match action {
+    :move(move) => return @play(player, move)
+    :resign => @forfeit(player, :resignation)
+    :claim_draw => @finish(Outcome { score: :draw, ending: :drawn_by_rule })
+  }
+
+  :noted
+}
+
+fn Game.play(edit self, player: Side, move: Move) -> Effect fails Refusal {
+  if move.turn != @clocks.turn() or player != @clocks.to_move() { fail :wrong_turn }
+  if move.verdict is :illegal { fail :illegal_move }
+
+  charge = @clocks.press(@settings, move.verdict.cannot_mate()) else {
+    @forfeit(player, :timeout)
+    fail :game_over
+  }
+
+  if move.verdict is :checkmate { @finish(win_for(player, :checkmate)) }
+  if move.verdict is :drawn { @finish(Outcome { score: :draw, ending: :drawn_by_rule }) }
+  :moved(charge)
+}
+
+fn Game.forfeit(edit self, loser: Side, ending: Ending) {
+  @finish(forfeit_by(loser, ending, @clocks.current.cannot_mate))
+}
+
+fn Game.finish(edit self, outcome: Outcome) { @outcome = outcome }

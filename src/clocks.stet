@@ -1,0 +1,65 @@
+// Both clocks, and how they stood at the start of each turn.
+
+import ./chess { Both, Side }
+import ./messages { Charge, Refusal, Turn }
+import ./settings { Millis, ValidSettings }
+
+// What one player has left.
+pub data Account { time: Millis }
+
+// How things stood at the start of a turn.
+pub data Position { accounts: Both<Account>, cannot_mate: Side? = none }
+
+pub type Clocks {
+  pub readonly current: Position,
+  // The position before each move that has been played.
+  pub readonly past: List<Position> = [],
+  pub readonly turn_began: Millis,
+  pub readonly now: Millis,
+} where turn_began <= now
+
+pub fn Clocks.new(settings: ValidSettings, now: Millis) -> Clocks {
+  account = Account { time: settings.initial_ms }
+  current = Position { accounts: Both { white: account, black: account } }
+  Clocks { current, turn_began: now, now }
+}
+
+pub fn Clocks.turn(self) -> Turn { Turn { ply: @past.size } }
+
+pub fn Clocks.to_move(self) -> Side {
+  if @past.size % 2 == 0 { :white } else { :black }
+}
+
+// Returns how long this turn has lasted.
+pub fn Clocks.elapsed(self) -> Millis { @now - @turn_began }
+
+// Returns what a player's clock shows. A running clock stops at 0.
+pub fn Clocks.shown(self, player: Side) -> Millis {
+  time = @current.accounts.of(player).time
+  if player == @to_move() { max(time - @elapsed(), 0) } else { time }
+}
+
+// Returns when the running clock reaches 0.
+pub fn Clocks.zero_at(self) -> Int { @turn_began + @current.accounts.of(@to_move()).time }
+
+pub fn Clocks.run_to(edit self, now: Millis) {
+  require now >= @now
+
+  @now = now
+}
+
+// Charges the player to move, and starts the opponent's clock. Returns none, and changes nothing,
+// if the move would use up all of the player's time.
+pub fn Clocks.press(edit self, settings: ValidSettings, cannot_mate: Side?) -> Charge? {
+  player = @to_move()
+  account = @current.accounts.of(player)
+  charged = @elapsed()
+  if charged >= account.time { return none }
+
+  time = Millis.of(account.time - charged + settings.increment_ms) else fail Refusal.out_of_range
+  @past.push(@current)
+  @current.accounts.of(player) = Account { time }
+  @current.cannot_mate = cannot_mate
+  @turn_began = @now
+  Charge { player, charged_ms: charged }
+}

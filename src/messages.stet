@@ -1,0 +1,75 @@
+// What the server reports, and what it gets back.
+
+import ./chess { Both, Outcome, Side, Verdict }
+
+// Names one turn of a game, so that a message that was overtaken in transit can be recognized.
+pub data Turn {
+  // How many moves, by either player, come before this turn. White moves when it's even.
+  ply: Int,
+}
+
+// A move that a player made on their turn.
+pub data Move {
+  // The turn that the player made it in, according to their client.
+  turn: Turn,
+  verdict: Verdict,
+}
+
+// Something that a player did.
+pub type Action =
+  | move(Move)
+  | resign
+  // The player claimed a draw, as by repetition, and the server has found that the claim is right.
+  | claim_draw
+
+// Why a report wasn't acted on.
+pub type Refusal =
+  | game_over
+  // A time was out of range, or a move's increment would take a clock past `max_millis`.
+  | out_of_range
+  // `now` was earlier than in a previous call.
+  | time_went_backwards
+  // The message is for another turn, or for the other player's.
+  | wrong_turn
+  | illegal_move
+
+// What a move cost.
+pub data Charge {
+  player: Side,
+  // What came off the player's clock, before the increment was added.
+  charged_ms: Int,
+}
+
+// What a call did.
+pub type Effect =
+  // It was acted on, and the board stays as it is.
+  | noted
+  | refused(Refusal)
+  // The move counts, so play it on the board.
+  | moved(Charge)
+
+// One player's part of a Status.
+pub data PlayerStatus {
+  // What the clock shows.
+  clock_ms: Int,
+}
+
+// The state of a game as of the latest call, or as it ended.
+pub data Status {
+  turn: Turn,
+  // Whose clock is running, unless the game is over.
+  to_move: Side,
+  players: Both<PlayerStatus>,
+  // When to call `tick`, if nothing is reported before then. It's none once the game is over.
+  wake_at: Int?,
+  outcome: Outcome?,
+}
+
+// The answer to a call.
+pub data Update {
+  effect: Effect,
+  // This is true in exactly one update of a finished game, so record the result then. That may be
+  // a refusal, if a report comes after time has run out.
+  just_ended: Bool,
+  status: Status,
+}

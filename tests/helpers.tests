@@ -1,0 +1,24 @@
+import /arbiter { Game }
+import /src/chess { Side, Verdict }
+import /src/messages { Move, Update }
+import /src/settings { Settings }
+
+// One minute each, and a second a move.
+pub const bullet = Settings { initial_ms: 60_000, increment_ms: 1000 }
+
+// Begins a game at time 0.
+pub fn start(settings: Settings = bullet) -> Game {
+  Game.new(settings, 0) else panic("the settings are valid")
+}
+
+// Reports a move by whoever's turn it is.
+pub fn play(edit game: Game, now: Int, verdict: Verdict = :legal) -> Update {
+  status = game.status()
+  game.report(now, status.to_move, :move(Move { turn: status.turn, verdict }))
+}
+
+// Returns what White's and Black's clocks show.
+pub fn clocks(game: Game) -> (Int, Int) {
+  players = game.status().players
+  (players.white.clock_ms, players.black.clock_ms)
+}
