@@ -1,0 +1,75 @@
+// A C++20 owner for one game. It has no rules of its own. The generated arbiter.h documents each
+// type, field and case.
+#pragma once
+
+#include <cstdint>
+#include <optional>
+#include <stdexcept>
+
+// Without this the library's types are hidden, and g++ warns about each class that holds one.
+#ifndef STET_HIDES_NOTHING
+#define STET_HIDES_NOTHING
+#endif
+#include "arbiter.h"
+
+namespace arbiter {
+
+using Millis = std::int64_t;
+using Settings = arbiter_Settings;
+using Side = arbiter_Side;
+using Status = arbiter_Status;
+using Turn = arbiter_Turn;
+using Update = arbiter_Update;
+using Verdict = arbiter_Verdict;
+
+inline constexpr Side white = arbiter_Side_white;
+inline constexpr Side black = arbiter_Side_black;
+
+// Calls on one Game must not overlap. Under a lock, read `now` after taking it, so that times don't
+// go backwards. A Game can't be copied, since each copy could announce a result.
+class Game {
+ public:
+  // Starts White's clock. Throws std::invalid_argument if a setting or `now` is out of range.
+  Game(const Settings &settings, Millis now) {
+    const arbiter_GameOrNone made = arbiter_Game_new(&settings, now);
+    if (!made.is_some) throw std::invalid_argument("a setting or the start time is out of range");
+    game_ = made.value;
+  }
+
+  Game(const Game &) = delete;
+  Game &operator=(const Game &) = delete;
+  ~Game() { arbiter_drop_Game(&game_); }
+
+  Status status() const { return arbiter_Game_status(&game_); }
+
+  [[nodiscard]] Update tick(Millis now) { return arbiter_Game_tick(&game_, now); }
+
+  [[nodiscard]] Update move(Millis now, Side player, Turn turn, Verdict verdict) {
+    const arbiter_Move move{.turn = turn, .verdict = verdict};
+    return report(now, player, {.kind = arbiter_Action_move, .move = move});
+  }
+
+  [[nodiscard]] Update resign(Millis now, Side player) {
+    return report(now, player, bare(arbiter_Action_resign));
+  }
+
+  [[nodiscard]] Update claim_draw(Millis now, Side player) {
+    return report(now, player, bare(arbiter_Action_claim_draw));
+  }
+
+ private:
+  // Makes an action of a kind that holds nothing.
+  static arbiter_Action bare(std::uint8_t kind) {
+    arbiter_Action action{};
+    action.kind = kind;
+    return action;
+  }
+
+  Update report(Millis now, Side player, const arbiter_Action &action) {
+    return arbiter_Game_report(&game_, now, player, &action);
+  }
+
+  arbiter_Game game_;
+};
+
+}  // namespace arbiter

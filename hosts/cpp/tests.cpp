@@ -1,0 +1,85 @@
+// Tests the built library through arbiter.hpp. The rules have their own tests, so these check that
+// each call and each kind of answer crosses between the languages.
+#include <cstdio>
+#include <cstdlib>
+
+#include "arbiter.hpp"
+
+using namespace arbiter;
+
+#define CHECK(condition)                                                  \
+  do {                                                                    \
+    if (!(condition)) {                                                   \
+      std::fprintf(stderr, "line %d: failed: %s\n", __LINE__, #condition); \
+      std::exit(1);                                                       \
+    }                                                                     \
+  } while (false)
+
+namespace {
+
+constexpr Settings bullet{
+    .initial_ms = 60'000,
+    .increment_ms = 1000,
+};
+
+Update play(Game &game, Millis now) {
+  const Status status = game.status();
+  return game.move(now, status.to_move, status.turn, arbiter_Verdict_legal);
+}
+
+bool is_refused(const Update &update, arbiter_Refusal refusal) {
+  return update.effect.kind == arbiter_Effect_refused && update.effect.refused == refusal;
+}
+
+bool ended(const Update &update, arbiter_Score score, arbiter_Ending ending) {
+  const arbiter_OutcomeOrNone &outcome = update.status.outcome;
+  return update.just_ended && outcome.is_some && outcome.value.score == score &&
+         outcome.value.ending == ending;
+}
+
+void a_clock_runs_out() {
+  Game game(bullet, 1000);
+  const Update moved = play(game, 3500);
+  CHECK(moved.effect.kind == arbiter_Effect_moved && moved.effect.moved.charged_ms == 2500);
+  CHECK(moved.status.players.white.clock_ms == 58'500);
+  CHECK(ended(game.tick(moved.status.wake_at.value), arbiter_Score_white_wins,
+              arbiter_Ending_timeout));
+  CHECK(is_refused(game.resign(99'000, white), arbiter_Refusal_game_over));
+}
+
+void a_player_ends_the_game() {
+  CHECK(ended(Game(bullet, 0).resign(1, white), arbiter_Score_black_wins,
+              arbiter_Ending_resignation));
+  CHECK(ended(Game(bullet, 0).claim_draw(1, white), arbiter_Score_draw,
+              arbiter_Ending_drawn_by_rule));
+}
+
+void wild_numbers_do_not_abort_the_server() {
+  for (const std::int64_t wild : {INT64_MIN, std::int64_t{-1}, INT64_MAX}) {
+    Game game(bullet, 0);
+    CHECK(is_refused(game.tick(wild), arbiter_Refusal_out_of_range));
+
+    Turn turn = game.status().turn;
+    turn.ply = wild;
+    CHECK(is_refused(game.move(0, white, turn, arbiter_Verdict_legal), arbiter_Refusal_wrong_turn));
+
+    Settings settings = bullet;
+    settings.initial_ms = wild;
+    bool threw = false;
+    try {
+      Game never(settings, 0);
+    } catch (const std::invalid_argument &) {
+      threw = true;
+    }
+    CHECK(threw);
+  }
+}
+
+}  // namespace
+
+int main() {
+  a_clock_runs_out();
+  a_player_ends_the_game();
+  wild_numbers_do_not_abort_the_server();
+  std::puts("The C++ tests passed.");
+}
