@@ -6,11 +6,18 @@ must not panic
 
 import ./src/chess { Both, Ending, Outcome, Side, forfeit_by, win_for }
 import ./src/clocks { Clocks }
+import ./src/lag { Pings }
 import ./src/messages { Action, Effect, Move, PlayerStatus, Refusal, Status, Update }
+import ./src/promises { is_fair }
 import ./src/settings { Millis, Settings, ValidSettings }
 
 // One game. Calls on it must not overlap, but separate games share nothing.
-pub type Game { settings: ValidSettings, clocks: Clocks, outcome: Outcome? = none }
+pub type Game {
+  settings: ValidSettings,
+  clocks: Clocks,
+  pings: Both<Pings> = Both { white: Pings(), black: Pings() },
+  outcome: Outcome? = none,
+}
   // **One result.** Once a game is over, nothing about it changes.
   claim every pub method {
     if old @outcome is not none { identical(self, old self) }
@@ -25,6 +32,9 @@ export fn Game.new(settings: Settings, now: Int) -> Game? {
 // Reports something that reached the server at `now`. Whatever was due by then happens first, so
 // a late `tick` changes no result.
 export fn Game.report(edit self, now: Int, player: Side, action: Action) -> Update {
+  // **Credit** and **Charge.**
+  claim if result.effect is :moved(charge) { is_fair(charge, old @clocks, @clocks, @settings, now) }
+
   // **One result.** It's announced by the call that ends the game, and by no other.
   claim result.just_ended == (old @outcome is none and @outcome is not none)
   claim result.status == @status()
@@ -70,7 +80,7 @@ export fn Game.status(self) -> Status {
 }
 
 fn Game.player_status(self, player: Side) -> PlayerStatus {
-  PlayerStatus { clock_ms: @clocks.shown(player) }
+  PlayerStatus { clock_ms: @clocks.shown(player), allowance_ms: @allowance(player) }
 }
 
 fn Game.update(self, effect: Effect, was_over: Bool) -> Update {
@@ -79,25 +89,40 @@ fn Game.update(self, effect: Effect, was_over: Bool) -> Update {
 
 fn Game.is_over(self) -> Bool { @outcome is not none }
 
-// Runs the clock to `now`, or to the moment that the game ends if that's sooner.
+fn Game.allowance(self, player: Side) -> Millis { @clocks.current.accounts.of(player).allowance }
+
+// Returns the most credit that the next move can get.
+fn Game.credit_limit(self) -> Millis {
+  player = @clocks.to_move()
+  @pings.of(player).credit_limit(@allowance(player), @settings.lag_jitter_ms)
+}
+
 fn Game.advance(edit self, now: Int) fails Refusal {
   if @is_over() { fail :game_over }
   time = Millis.of(now) else fail :out_of_range
   if time < @clocks.now { fail :time_went_backwards }
+  @run_to(time)
+}
+
+// Runs the clock to `time`, or to the moment that the game ends if that's sooner.
+fn Game.run_to(edit self, time: Millis) {
+  require time >= @clocks.now
 
   deadline = @deadline()
   @clocks.run_to(min(time, deadline))
   if deadline <= time { @forfeit(@clocks.to_move(), :timeout) }
 }
 
-// Returns when the game ends if nothing more is reported.
-fn Game.deadline(self) -> Int { max(@clocks.zero_at(), @clocks.now) }
+// Returns when the game ends if nothing more is reported. A flag only falls once no move could
+// still be in time, whatever thinking time it claimed.
+fn Game.deadline(self) -> Int { max(@clocks.zero_at() + @credit_limit(), @clocks.now) }
 
 fn Game.act(edit self, player: Side, action: Action) -> Effect fails Refusal {
   if @is_over() { fail :game_over }
 
   match action {
     :move(move) => return @play(player, move)
+    :ping(round_trip) => @record_ping(player, round_trip)
     :resign => @forfeit(player, :resignation)
     :claim_draw => @finish(Outcome { score: :draw, ending: :drawn_by_rule })
   }
@@ -109,7 +134,9 @@ fn Game.play(edit self, player: Side, move: Move) -> Effect fails Refusal {
   if move.turn != @clocks.turn() or player != @clocks.to_move() { fail :wrong_turn }
   if move.verdict is :illegal { fail :illegal_move }
 
-  charge = @clocks.press(@settings, move.verdict.cannot_mate()) else {
+  lag = @pings.of(player).apparent_lag(@clocks.elapsed(), move.thinking_ms)
+  credit = min(lag, @credit_limit())
+  charge = @clocks.press(@settings, credit, move.verdict.cannot_mate()) else {
     @forfeit(player, :timeout)
     fail :game_over
   }
@@ -117,6 +144,13 @@ fn Game.play(edit self, player: Side, move: Move) -> Effect fails Refusal {
   if move.verdict is :checkmate { @finish(win_for(player, :checkmate)) }
   if move.verdict is :drawn { @finish(Outcome { score: :draw, ending: :drawn_by_rule }) }
   :moved(charge)
+}
+
+fn Game.record_ping(edit self, player: Side, round_trip: Int) fails Refusal {
+  @pings.of(player).record(Millis.of(round_trip) else fail :out_of_range)
+
+  // A faster ping can lower the credit limit so far that the flag is now due.
+  @run_to(@clocks.now)
 }
 
 fn Game.forfeit(edit self, loser: Side, ending: Ending) {

@@ -5,7 +5,7 @@ import ./messages { Charge, Refusal, Turn }
 import ./settings { Millis, ValidSettings }
 
 // What one player has left.
-pub data Account { time: Millis }
+pub data Account { time: Millis, allowance: Millis }
 
 // How things stood at the start of a turn.
 pub data Position { accounts: Both<Account>, cannot_mate: Side? = none }
@@ -19,7 +19,7 @@ pub type Clocks {
 } where turn_began <= now
 
 pub fn Clocks.new(settings: ValidSettings, now: Millis) -> Clocks {
-  account = Account { time: settings.initial_ms }
+  account = Account { time: settings.initial_ms, allowance: settings.lag_allowance_ms }
   current = Position { accounts: Both { white: account, black: account } }
   Clocks { current, turn_began: now, now }
 }
@@ -48,18 +48,26 @@ pub fn Clocks.run_to(edit self, now: Millis) {
   @now = now
 }
 
-// Charges the player to move, and starts the opponent's clock. Returns none, and changes nothing,
-// if the move would use up all of the player's time.
-pub fn Clocks.press(edit self, settings: ValidSettings, cannot_mate: Side?) -> Charge? {
+// Charges the player to move for all of the turn but `credit`, and starts the opponent's clock.
+// Returns none, and changes nothing, if that would use up all of the player's time.
+pub fn Clocks.press(
+  edit self,
+  settings: ValidSettings,
+  credit: Millis,
+  cannot_mate: Side?,
+) -> Charge? {
+  require credit <= @elapsed(), credit <= @current.accounts.of(@to_move()).allowance
+
   player = @to_move()
   account = @current.accounts.of(player)
-  charged = @elapsed()
+  charged = @elapsed() - credit
   if charged >= account.time { return none }
 
   time = Millis.of(account.time - charged + settings.increment_ms) else fail Refusal.out_of_range
+  allowance = min(account.allowance - credit + settings.lag_refill_ms, settings.lag_allowance_ms)
   @past.push(@current)
-  @current.accounts.of(player) = Account { time }
+  @current.accounts.of(player) = Account { time, allowance }
   @current.cannot_mate = cannot_mate
   @turn_began = @now
-  Charge { player, charged_ms: charged }
+  Charge { player, charged_ms: charged, credit_ms: credit }
 }

@@ -13,11 +13,15 @@ pub data Move {
   // The turn that the player made it in, according to their client.
   turn: Turn,
   verdict: Verdict,
+  // How long the client says that the player thought. Any number is safe to pass on.
+  thinking_ms: Int?,
 }
 
 // Something that a player did.
 pub type Action =
   | move(Move)
+  // The player answered a ping. This holds the round trip in milliseconds, as the server timed it.
+  | ping(Int)
   | resign
   // The player claimed a draw, as by repetition, and the server has found that the claim is right.
   | claim_draw
@@ -38,6 +42,8 @@ pub data Charge {
   player: Side,
   // What came off the player's clock, before the increment was added.
   charged_ms: Int,
+  // The rest of the turn, which was put down to lag and came off the player's allowance.
+  credit_ms: Int,
 }
 
 // What a call did.
@@ -50,8 +56,10 @@ pub type Effect =
 
 // One player's part of a Status.
 pub data PlayerStatus {
-  // What the clock shows.
+  // What the clock shows. A running clock can be at 0 while a lagging move could still be in time.
   clock_ms: Int,
+  // The lag credit that the player has left.
+  allowance_ms: Int,
 }
 
 // The state of a game as of the latest call, or as it ended.

@@ -12,10 +12,20 @@ pub data Settings {
   initial_ms: Int,
   // What a player gains after each of their moves.
   increment_ms: Int,
+  // Each player's allowance of lag credit at the start, which is also the most that it can hold.
+  lag_allowance_ms: Int,
+  // What a player's allowance regains after each of their moves.
+  lag_refill_ms: Int,
+  // How far a move's credit can exceed the slowest of the player's recent pings.
+  lag_jitter_ms: Int,
 }
 
 pub type ValidSettings = Settings where is_valid(it)
 
 fn is_valid(settings: Settings) -> Bool {
-  1 <= settings.initial_ms <= max_millis and 0 <= settings.increment_ms <= max_millis
+  1 <= settings.initial_ms <= max_millis
+    and 0 <= settings.increment_ms <= max_millis
+    and 0 <= settings.lag_allowance_ms <= max_millis
+    and 0 <= settings.lag_refill_ms <= max_millis
+    and 0 <= settings.lag_jitter_ms <= max_millis
 }

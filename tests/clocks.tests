@@ -6,7 +6,8 @@ import ./helpers { bullet, clocks, play, start }
 
 test "a move costs its time, earns the increment and starts the other clock" {
   var game = start()
-  expect play(edit game, 2500).effect == :moved(Charge { player: :white, charged_ms: 2500 })
+  expect play(edit game, 2500).effect
+    == :moved(Charge { player: :white, charged_ms: 2500, credit_ms: 0 })
   expect clocks(game) == (58_500, 60_000)
   expect game.tick(3000).status.to_move == :black
   expect clocks(game) == (58_500, 59_500)
@@ -60,7 +61,7 @@ test "the first result stands, and is announced once" {
 
 test "a move is refused if it's illegal, repeated or out of turn" {
   var game = start()
-  move = Move { turn: Turn { ply: 0 }, verdict: :legal }
+  move = Move { turn: Turn { ply: 0 }, verdict: :legal, thinking_ms: none }
   expect game.report(10, :black, :move(move)).effect == :refused(:wrong_turn)
   expect play(edit game, 20, :illegal).effect == :refused(:illegal_move)
   expect game.report(30, :white, :move(move)).effect is :moved(_)
@@ -83,6 +84,9 @@ test "bad settings make no game" {
   expect Game.new(bullet, bad) is none
   expect Game.new(Settings { ..bullet, initial_ms: bad }, 0) is none
   expect Game.new(Settings { ..bullet, increment_ms: bad }, 0) is none
+  expect Game.new(Settings { ..bullet, lag_allowance_ms: bad }, 0) is none
+  expect Game.new(Settings { ..bullet, lag_refill_ms: bad }, 0) is none
+  expect Game.new(Settings { ..bullet, lag_jitter_ms: bad }, 0) is none
 }
 
 test "a clock can't overflow" {

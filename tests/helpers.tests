@@ -3,8 +3,22 @@ import /src/chess { Side, Verdict }
 import /src/messages { Move, Update }
 import /src/settings { Settings }
 
-// One minute each, and a second a move.
-pub const bullet = Settings { initial_ms: 60_000, increment_ms: 1000 }
+// One minute each and a second a move, with no credit for lag.
+pub const bullet = Settings {
+  initial_ms: 60_000,
+  increment_ms: 1000,
+  lag_allowance_ms: 0,
+  lag_refill_ms: 0,
+  lag_jitter_ms: 0,
+}
+
+// The same, with credit.
+pub const worldwide = Settings {
+  ..bullet,
+  lag_allowance_ms: 2000,
+  lag_refill_ms: 300,
+  lag_jitter_ms: 100,
+}
 
 // Begins a game at time 0.
 pub fn start(settings: Settings = bullet) -> Game {
@@ -12,9 +26,14 @@ pub fn start(settings: Settings = bullet) -> Game {
 }
 
 // Reports a move by whoever's turn it is.
-pub fn play(edit game: Game, now: Int, verdict: Verdict = :legal) -> Update {
+pub fn play(
+  edit game: Game,
+  now: Int,
+  verdict: Verdict = :legal,
+  thinking_ms: Int? = none,
+) -> Update {
   status = game.status()
-  game.report(now, status.to_move, :move(Move { turn: status.turn, verdict }))
+  game.report(now, status.to_move, :move(Move { turn: status.turn, verdict, thinking_ms }))
 }
 
 // Returns what White's and Black's clocks show.

@@ -44,9 +44,15 @@ class Game {
 
   [[nodiscard]] Update tick(Millis now) { return arbiter_Game_tick(&game_, now); }
 
-  [[nodiscard]] Update move(Millis now, Side player, Turn turn, Verdict verdict) {
-    const arbiter_Move move{.turn = turn, .verdict = verdict};
+  [[nodiscard]] Update move(Millis now, Side player, Turn turn, Verdict verdict,
+                            std::optional<Millis> thinking_ms) {
+    const arbiter_IntOrNone thinking{thinking_ms.has_value(), thinking_ms.value_or(0)};
+    const arbiter_Move move{.turn = turn, .verdict = verdict, .thinking_ms = thinking};
     return report(now, player, {.kind = arbiter_Action_move, .move = move});
+  }
+
+  [[nodiscard]] Update ping(Millis now, Side player, Millis round_trip_ms) {
+    return report(now, player, {.kind = arbiter_Action_ping, .ping = round_trip_ms});
   }
 
   [[nodiscard]] Update resign(Millis now, Side player) {

@@ -20,11 +20,14 @@ namespace {
 constexpr Settings bullet{
     .initial_ms = 60'000,
     .increment_ms = 1000,
+    .lag_allowance_ms = 2000,
+    .lag_refill_ms = 300,
+    .lag_jitter_ms = 100,
 };
 
-Update play(Game &game, Millis now) {
+Update play(Game &game, Millis now, std::optional<Millis> thinking_ms = std::nullopt) {
   const Status status = game.status();
-  return game.move(now, status.to_move, status.turn, arbiter_Verdict_legal);
+  return game.move(now, status.to_move, status.turn, arbiter_Verdict_legal, thinking_ms);
 }
 
 bool is_refused(const Update &update, arbiter_Refusal refusal) {
@@ -47,6 +50,14 @@ void a_clock_runs_out() {
   CHECK(is_refused(game.resign(99'000, white), arbiter_Refusal_game_over));
 }
 
+void lag_is_credited() {
+  Game game(bullet, 0);
+  CHECK(game.ping(0, white, 250).effect.kind == arbiter_Effect_noted);
+  const Update moved = play(game, 1000, 0);
+  CHECK(moved.effect.moved.credit_ms == 350 && moved.effect.moved.charged_ms == 650);
+  CHECK(moved.status.players.white.allowance_ms == 1950);
+}
+
 void a_player_ends_the_game() {
   CHECK(ended(Game(bullet, 0).resign(1, white), arbiter_Score_black_wins,
               arbiter_Ending_resignation));
@@ -61,7 +72,10 @@ void wild_numbers_do_not_abort_the_server() {
 
     Turn turn = game.status().turn;
     turn.ply = wild;
-    CHECK(is_refused(game.move(0, white, turn, arbiter_Verdict_legal), arbiter_Refusal_wrong_turn));
+    CHECK(is_refused(game.move(0, white, turn, arbiter_Verdict_legal, 0),
+                     arbiter_Refusal_wrong_turn));
+    CHECK(is_refused(game.ping(0, white, wild), arbiter_Refusal_out_of_range));
+    CHECK(play(game, 700, wild).effect.moved.charged_ms == 700);
 
     Settings settings = bullet;
     settings.initial_ms = wild;
@@ -79,6 +93,7 @@ void wild_numbers_do_not_abort_the_server() {
 
 int main() {
   a_clock_runs_out();
+  lag_is_credited();
   a_player_ends_the_game();
   wild_numbers_do_not_abort_the_server();
   std::puts("The C++ tests passed.");

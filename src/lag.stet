@@ -1,0 +1,32 @@
+// Decides how much of a turn to put down to the network. A client can lie about its thinking time,
+// so its pings limit what it's believed about. It can delay those too, so its allowance limits
+// both.
+
+import ./settings { Millis }
+
+// How many of a player's latest pings count.
+export const ping_window = 8
+
+// A player's latest round trips, oldest first.
+pub type Pings { recent: List<Millis> = [] }
+
+pub fn Pings.new() -> Pings { Pings {} }
+
+pub fn Pings.record(edit self, round_trip: Millis) {
+  if @recent.size >= ping_window { _ = @recent.remove(0) }
+  @recent.push(round_trip)
+}
+
+// Returns the most credit that one move can get.
+pub fn Pings.credit_limit(self, allowance: Millis, jitter: Millis) -> Millis {
+  slowest = @recent.max() else return allowance
+  min(slowest + jitter, allowance)
+}
+
+// Returns how much of `elapsed` seems to have been lag. A negative thinking time can't be true, so
+// it counts as none.
+pub fn Pings.apparent_lag(self, elapsed: Millis, thinking: Int?) -> Millis {
+  if thinking is some(claimed) and claimed >= 0 { return max(elapsed - claimed, 0) }
+  fastest = @recent.min() else return 0
+  min(fastest, elapsed)
+}
