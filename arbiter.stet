@@ -4,10 +4,10 @@
 // A panic would abort the server, and every game on it.
 must not panic
 
-import ./src/chess { Both, Ending, Outcome, Side, forfeit_by, win_for }
+import ./src/chess { Both, Ending, Outcome, Side, Verdict, forfeit_by, win_for }
 import ./src/clocks { Clocks }
 import ./src/lag { Pings }
-import ./src/messages { Action, Effect, Move, PlayerStatus, Refusal, Status, Update }
+import ./src/messages { Action, Effect, Move, PlayerStatus, QueuedMove, Refusal, Status, Update }
 import ./src/promises { is_fair }
 import ./src/settings { Millis, Settings, ValidSettings }
 
@@ -16,6 +16,8 @@ pub type Game {
   settings: ValidSettings,
   clocks: Clocks,
   pings: Both<Pings> = Both { white: Pings(), black: Pings() },
+  // Only the player who's waiting can queue a move, so one place is enough.
+  queued: QueuedMove? = none,
   outcome: Outcome? = none,
 }
   // **One result.** Once a game is over, nothing about it changes.
@@ -35,6 +37,18 @@ export fn Game.report(edit self, now: Int, player: Side, action: Action) -> Upda
   // **Credit** and **Charge.**
   claim if result.effect is :moved(charge) { is_fair(charge, old @clocks, @clocks, @settings, now) }
 
+  // **Right position.** A move is played or queued only as its own player sent it.
+  claim if result.effect is :moved(charge) {
+    action is :move(move)
+      and move.turn == old @clocks.turn()
+      and move.turn.player() == player
+      and charge.player == player
+  }
+
+  claim if @queued is some(queued) and @queued != old @queued {
+    action == :queue_move(queued) and queued.turn.player() == player
+  }
+
   // **One result.** It's announced by the call that ends the game, and by no other.
   claim result.just_ended == (old @outcome is none and @outcome is not none)
   claim result.status == @status()
@@ -50,8 +64,33 @@ export fn Game.report(edit self, now: Int, player: Side, action: Action) -> Upda
   @update(effect, was_over)
 }
 
+// Gives the server's verdict on the status's `try_move`. An illegal move is dropped. No time passes
+// between the call that asked for the verdict and this one.
+export fn Game.judge_queued(edit self, verdict: Verdict) -> Update {
+  claim if result.effect is :moved(charge) {
+    is_fair(charge, old @clocks, @clocks, @settings, old @clocks.now)
+  }
+
+  // **Right position.** A queued move is played in its own turn, and at most once.
+  claim if result.effect is :moved(charge) {
+    old @queued is some(queued)
+      and queued.turn == old @clocks.turn()
+      and charge.player == queued.turn.player()
+      and @queued is none
+  }
+
+  claim @queued is none or @queued == old @queued
+  claim result.just_ended == (old @outcome is none and @outcome is not none)
+  claim result.status == @status()
+
+  was_over = @is_over()
+  effect = @play_queued(verdict) catch refusal { Effect.refused(refusal) }
+  @update(effect, was_over)
+}
+
 // Lets time pass. Call it when the status's `wake_at` comes, though any time will do.
 export fn Game.tick(edit self, now: Int) -> Update {
+  claim @queued is none or @queued == old @queued
   claim result.just_ended == (old @outcome is none and @outcome is not none)
   claim result.status == @status()
 
@@ -69,11 +108,13 @@ export fn Game.tick(edit self, now: Int) -> Update {
 // Returns the status that the latest call gave, or that the game began with.
 export fn Game.status(self) -> Status {
   claim result.outcome == @outcome
+  claim if result.try_move is some(code) { @queued == QueuedMove { turn: result.turn, code } }
 
   Status {
     turn: @clocks.turn(),
     to_move: @clocks.to_move(),
     players: Both { white: @player_status(:white), black: @player_status(:black) },
+    try_move: @due_move()?.code,
     wake_at: if @is_over() { none } else { @deadline() },
     outcome: @outcome,
   }
@@ -89,6 +130,11 @@ fn Game.update(self, effect: Effect, was_over: Bool) -> Update {
 
 fn Game.is_over(self) -> Bool { @outcome is not none }
 
+// Returns the queued move, if its turn has come.
+fn Game.due_move(self) -> QueuedMove? {
+  if @queued?.turn == @clocks.turn() { @queued } else { none }
+}
+
 fn Game.allowance(self, player: Side) -> Millis { @clocks.current.accounts.of(player).allowance }
 
 // Returns the most credit that the next move can get.
@@ -99,6 +145,7 @@ fn Game.credit_limit(self) -> Millis {
 
 fn Game.advance(edit self, now: Int) fails Refusal {
   if @is_over() { fail :game_over }
+  if @due_move() is not none { fail :awaiting_verdict }
   time = Millis.of(now) else fail :out_of_range
   if time < @clocks.now { fail :time_went_backwards }
   @run_to(time)
@@ -122,6 +169,8 @@ fn Game.act(edit self, player: Side, action: Action) -> Effect fails Refusal {
 
   match action {
     :move(move) => return @play(player, move)
+    :queue_move(move) => @queue(player, move)
+    :cancel_queued => if not @drop_queued(player) { fail :nothing_queued }
     :ping(round_trip) => @record_ping(player, round_trip)
     :resign => @forfeit(player, :resignation)
     :claim_draw => @finish(Outcome { score: :draw, ending: :drawn_by_rule })
@@ -146,6 +195,29 @@ fn Game.play(edit self, player: Side, move: Move) -> Effect fails Refusal {
   :moved(charge)
 }
 
+// A move that's meant for this very turn crossed the opponent's in transit, and is due at once.
+fn Game.queue(edit self, player: Side, move: QueuedMove) fails Refusal {
+  if move.turn != @clocks.next_turn_of(player) { fail :wrong_turn }
+  @queued = move
+}
+
+// Returns false if the player had no move queued.
+fn Game.drop_queued(edit self, player: Side) -> Bool {
+  move = @queued else return false
+  if move.turn.player() != player { return false }
+  @queued = none
+  true
+}
+
+// The move was chosen before its turn began, so it took no thinking. If it arrived late, the wait
+// was lag, which has the same limits as any other.
+fn Game.play_queued(edit self, verdict: Verdict) -> Effect fails Refusal {
+  if @is_over() { fail :game_over }
+  move = @due_move() else fail :nothing_queued
+  @queued = none
+  @play(move.turn.player(), Move { turn: move.turn, verdict, thinking_ms: 0 })
+}
+
 fn Game.record_ping(edit self, player: Side, round_trip: Int) fails Refusal {
   @pings.of(player).record(Millis.of(round_trip) else fail :out_of_range)
 
@@ -157,4 +229,7 @@ fn Game.forfeit(edit self, loser: Side, ending: Ending) {
   @finish(forfeit_by(loser, ending, @clocks.current.cannot_mate))
 }
 
-fn Game.finish(edit self, outcome: Outcome) { @outcome = outcome }
+fn Game.finish(edit self, outcome: Outcome) {
+  @outcome = outcome
+  @queued = none
+}

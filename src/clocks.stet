@@ -26,8 +26,11 @@ pub fn Clocks.new(settings: ValidSettings, now: Millis) -> Clocks {
 
 pub fn Clocks.turn(self) -> Turn { Turn { ply: @past.size } }
 
-pub fn Clocks.to_move(self) -> Side {
-  if @past.size % 2 == 0 { :white } else { :black }
+pub fn Clocks.to_move(self) -> Side { @turn().player() }
+
+// Returns the turn in which a player will next move, which may be this one.
+pub fn Clocks.next_turn_of(self, player: Side) -> Turn {
+  Turn { ply: if player == @to_move() { @past.size } else { @past.size + 1 } }
 }
 
 // Returns how long this turn has lasted.

@@ -8,6 +8,10 @@ pub data Turn {
   ply: Int,
 }
 
+pub fn Turn.player(self) -> Side {
+  if @ply % 2 == 0 { :white } else { :black }
+}
+
 // A move that a player made on their turn.
 pub data Move {
   // The turn that the player made it in, according to their client.
@@ -17,9 +21,20 @@ pub data Move {
   thinking_ms: Int?,
 }
 
+// A move that a player chose before seeing the opponent's.
+pub data QueuedMove {
+  // The turn that it's meant for, which is one ply after the opponent's.
+  turn: Turn,
+  // The move, in any encoding of the server's. It comes back as `try_move`.
+  code: Int,
+}
+
 // Something that a player did.
 pub type Action =
   | move(Move)
+  // This replaces any move that the player has queued.
+  | queue_move(QueuedMove)
+  | cancel_queued
   // The player answered a ping. This holds the round trip in milliseconds, as the server timed it.
   | ping(Int)
   | resign
@@ -36,6 +51,10 @@ pub type Refusal =
   // The message is for another turn, or for the other player's.
   | wrong_turn
   | illegal_move
+  // There's no queued move to cancel or to judge. It may have been played already.
+  | nothing_queued
+  // The status has a `try_move`, so `judge_queued` has to come first.
+  | awaiting_verdict
 
 // What a move cost.
 pub data Charge {
@@ -68,6 +87,9 @@ pub data Status {
   // Whose clock is running, unless the game is over.
   to_move: Side,
   players: Both<PlayerStatus>,
+  // The code of a queued move whose turn has come. Try it on the board at once, and call
+  // `judge_queued`.
+  try_move: Int?,
   // When to call `tick`, if nothing is reported before then. It's none once the game is over.
   wake_at: Int?,
   outcome: Outcome?,

@@ -1,6 +1,6 @@
 import /arbiter { Game }
 import /src/chess { Side, Verdict }
-import /src/messages { Move, Update }
+import /src/messages { Move, QueuedMove, Turn, Update }
 import /src/settings { Settings }
 
 // One minute each and a second a move, with no credit for lag.
@@ -34,6 +34,11 @@ pub fn play(
 ) -> Update {
   status = game.status()
   game.report(now, status.to_move, :move(Move { turn: status.turn, verdict, thinking_ms }))
+}
+
+// Reports a queued move that's meant for `ply`.
+pub fn queue(edit game: Game, now: Int, player: Side, ply: Int, code: Int = 7) -> Update {
+  game.report(now, player, :queue_move(QueuedMove { turn: Turn { ply }, code }))
 }
 
 // Returns what White's and Black's clocks show.

@@ -51,6 +51,19 @@ class Game {
     return report(now, player, {.kind = arbiter_Action_move, .move = move});
   }
 
+  [[nodiscard]] Update queue_move(Millis now, Side player, Turn turn, std::int64_t code) {
+    return report(now, player, {.kind = arbiter_Action_queue_move, .queue_move = {turn, code}});
+  }
+
+  [[nodiscard]] Update cancel_queued(Millis now, Side player) {
+    return report(now, player, bare(arbiter_Action_cancel_queued));
+  }
+
+  // Call this straight after any update whose status has a `try_move`.
+  [[nodiscard]] Update judge_queued(Verdict verdict) {
+    return arbiter_Game_judge_queued(&game_, verdict);
+  }
+
   [[nodiscard]] Update ping(Millis now, Side player, Millis round_trip_ms) {
     return report(now, player, {.kind = arbiter_Action_ping, .ping = round_trip_ms});
   }

@@ -58,6 +58,18 @@ void lag_is_credited() {
   CHECK(moved.status.players.white.allowance_ms == 1950);
 }
 
+void a_queued_move_is_tried() {
+  Game game(bullet, 0);
+  Turn next = game.status().turn;
+  next.ply += 1;
+  CHECK(is_refused(game.cancel_queued(0, black), arbiter_Refusal_nothing_queued));
+  CHECK(!game.queue_move(10, black, next, 42).status.try_move.is_some);
+
+  const arbiter_IntOrNone due = play(game, 900).status.try_move;
+  CHECK(due.is_some && due.value == 42);
+  CHECK(game.judge_queued(arbiter_Verdict_legal).status.players.black.clock_ms == 61'000);
+}
+
 void a_player_ends_the_game() {
   CHECK(ended(Game(bullet, 0).resign(1, white), arbiter_Score_black_wins,
               arbiter_Ending_resignation));
@@ -94,6 +106,7 @@ void wild_numbers_do_not_abort_the_server() {
 int main() {
   a_clock_runs_out();
   lag_is_credited();
+  a_queued_move_is_tried();
   a_player_ends_the_game();
   wild_numbers_do_not_abort_the_server();
   std::puts("The C++ tests passed.");

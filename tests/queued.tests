@@ -1,0 +1,81 @@
+import /src/chess { Outcome }
+import /src/messages { Charge }
+import ./helpers { clocks, play, queue, start, worldwide }
+
+test "a queued move is tried when its turn comes, and costs nothing" {
+  var game = start()
+  expect queue(edit game, 100, :black, 1).status.try_move is none
+  expect game.judge_queued(:legal).effect == :refused(:nothing_queued)
+  expect play(edit game, 4000).status.try_move == 7
+
+  update = game.judge_queued(:legal)
+  expect update.effect == :moved(Charge { player: :black, charged_ms: 0, credit_ms: 0 })
+  expect update.status.try_move is none and update.status.to_move == :white
+  expect clocks(game) == (57_000, 61_000)
+}
+
+test "an illegal one is dropped, and the clock runs on" {
+  var game = start()
+  _ = queue(edit game, 100, :black, 1)
+  _ = play(edit game, 4000)
+  expect game.judge_queued(:illegal).effect == :refused(:illegal_move)
+  expect game.judge_queued(:legal).effect == :refused(:nothing_queued)
+  expect play(edit game, 4500).effect
+    == :moved(Charge { player: :black, charged_ms: 500, credit_ms: 0 })
+}
+
+test "one that crosses the opponent's move is tried at once, and its delay is lag" {
+  var game = start(worldwide)
+  _ = game.report(0, :black, :ping(200))
+  _ = play(edit game, 4000)
+  expect queue(edit game, 4450, :black, 1).status.try_move == 7
+  expect game.judge_queued(:legal).effect
+    == :moved(Charge { player: :black, charged_ms: 150, credit_ms: 300 })
+}
+
+test "one that's for a turn which is over, far off or the opponent's is refused" {
+  var game = start()
+  _ = play(edit game, 10)
+  _ = play(edit game, 20)
+  expect queue(edit game, 30, :black, each(-1, 1, 2, 4, 5)).effect == :refused(:wrong_turn)
+}
+
+test "a second one replaces the first" {
+  var game = start()
+  _ = queue(edit game, 100, :black, 1, 7)
+  _ = queue(edit game, 200, :black, 1, 8)
+  expect play(edit game, 300).status.try_move == 8
+}
+
+test "only its own player can cancel it, and only until it's played" {
+  var game = start()
+  _ = queue(edit game, 100, :black, 1)
+  expect game.report(150, :white, :cancel_queued).effect == :refused(:nothing_queued)
+
+  var late = copy game
+  expect game.report(200, :black, :cancel_queued).effect == :noted
+  expect play(edit game, 300).status.try_move is none
+
+  _ = play(edit late, 300)
+  _ = late.judge_queued(:legal)
+  expect late.report(310, :black, :cancel_queued).effect == :refused(:nothing_queued)
+}
+
+test "nothing else happens until the server has judged it" {
+  var game = start()
+  _ = queue(edit game, 100, :black, 1)
+  _ = play(edit game, 200)
+  expect game.tick(99_000).effect == :refused(:awaiting_verdict)
+  expect game.report(300, :white, :resign).effect == :refused(:awaiting_verdict)
+
+  update = game.judge_queued(:checkmate)
+  expect update.just_ended
+  expect update.status.outcome == Outcome { score: :black_wins, ending: :checkmate }
+}
+
+test "it isn't tried after a move that ends the game" {
+  var game = start()
+  _ = queue(edit game, 100, :black, 1)
+  expect play(edit game, 200, :checkmate).status.try_move is none
+  expect game.judge_queued(:legal).effect == :refused(:game_over)
+}
