@@ -7,7 +7,10 @@ must not panic
 import ./src/chess { Both, Ending, Outcome, Side, Verdict, forfeit_by, win_for }
 import ./src/clocks { Clocks }
 import ./src/lag { Pings }
-import ./src/messages { Action, Effect, Move, PlayerStatus, QueuedMove, Refusal, Status, Update }
+import ./src/messages {
+  Action, Effect, Move, OfferKind, PlayerStatus, QueuedMove, Refusal, Status, Turn, Update,
+}
+import ./src/offers { Offers }
 import ./src/promises { is_fair }
 import ./src/settings { Millis, Settings, ValidSettings }
 
@@ -18,6 +21,7 @@ pub type Game {
   pings: Both<Pings> = Both { white: Pings(), black: Pings() },
   // Only the player who's waiting can queue a move, so one place is enough.
   queued: QueuedMove? = none,
+  offers: Offers = Offers(),
   outcome: Outcome? = none,
 }
   // **One result.** Once a game is over, nothing about it changes.
@@ -115,13 +119,17 @@ export fn Game.status(self) -> Status {
     to_move: @clocks.to_move(),
     players: Both { white: @player_status(:white), black: @player_status(:black) },
     try_move: @due_move()?.code,
-    wake_at: if @is_over() { none } else { @deadline() },
+    wake_at: if @is_over() { none } else { @offers.next_expiry(@deadline()) },
     outcome: @outcome,
   }
 }
 
 fn Game.player_status(self, player: Side) -> PlayerStatus {
-  PlayerStatus { clock_ms: @clocks.shown(player), allowance_ms: @allowance(player) }
+  PlayerStatus {
+    clock_ms: @clocks.shown(player),
+    allowance_ms: @allowance(player),
+    offers: @offers.open.of(player),
+  }
 }
 
 fn Game.update(self, effect: Effect, was_over: Bool) -> Update {
@@ -157,6 +165,7 @@ fn Game.run_to(edit self, time: Millis) {
 
   deadline = @deadline()
   @clocks.run_to(min(time, deadline))
+  @offers.expire(@clocks.now)
   if deadline <= time { @forfeit(@clocks.to_move(), :timeout) }
 }
 
@@ -172,6 +181,9 @@ fn Game.act(edit self, player: Side, action: Action) -> Effect fails Refusal {
     :queue_move(move) => @queue(player, move)
     :cancel_queued => if not @drop_queued(player) { fail :nothing_queued }
     :ping(round_trip) => @record_ping(player, round_trip)
+    :offer_draw(turn) => @offer_draw(player, turn)
+    :accept(id) => return @accept(player, id)
+    :decline(id) => @offers.close(player.opponent(), @offer_to(player, id))
     :resign => @forfeit(player, :resignation)
     :claim_draw => @finish(Outcome { score: :draw, ending: :drawn_by_rule })
   }
@@ -190,6 +202,7 @@ fn Game.play(edit self, player: Side, move: Move) -> Effect fails Refusal {
     fail :game_over
   }
 
+  @offers.lapse_after_move(player)
   if move.verdict is :checkmate { @finish(win_for(player, :checkmate)) }
   if move.verdict is :drawn { @finish(Outcome { score: :draw, ending: :drawn_by_rule }) }
   :moved(charge)
@@ -225,11 +238,38 @@ fn Game.record_ping(edit self, player: Side, round_trip: Int) fails Refusal {
   @run_to(@clocks.now)
 }
 
+// An offer that crossed the opponent's move is refused. It would have lapsed had it come first, and
+// that move may be a blunder which the player hasn't seen.
+fn Game.offer_draw(edit self, player: Side, turn: Turn) fails Refusal {
+  if turn != @clocks.turn() { fail :wrong_turn }
+
+  if @offers.get(player.opponent(), :draw) is not none {
+    @finish(Outcome { score: :draw, ending: :agreement })
+  } else {
+    @offers.make(player, :draw, @clocks.now, @settings.offer_lifetime_ms)
+  }
+}
+
+// Returns the kind of the offer that a player is answering.
+fn Game.offer_to(self, player: Side, id: Int) -> OfferKind fails Refusal {
+  @offers.find(player.opponent(), id) else fail :no_such_offer
+}
+
+fn Game.accept(edit self, player: Side, id: Int) -> Effect fails Refusal {
+  match @offer_to(player, id) {
+    :draw => {
+      @finish(Outcome { score: :draw, ending: :agreement })
+      :noted
+    }
+  }
+}
+
 fn Game.forfeit(edit self, loser: Side, ending: Ending) {
   @finish(forfeit_by(loser, ending, @clocks.current.cannot_mate))
 }
 
 fn Game.finish(edit self, outcome: Outcome) {
   @outcome = outcome
+  @offers.close_all()
   @queued = none
 }

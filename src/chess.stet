@@ -35,7 +35,7 @@ pub table Verdict.cannot_mate(self) -> Side? {
 pub type Score = white_wins | black_wins | draw
 
 // What ended a game.
-pub type Ending = checkmate | drawn_by_rule | resignation | timeout
+pub type Ending = checkmate | drawn_by_rule | resignation | timeout | agreement
 
 // A game's result.
 pub data Outcome { score: Score, ending: Ending }

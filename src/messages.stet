@@ -37,6 +37,13 @@ pub type Action =
   | cancel_queued
   // The player answered a ping. This holds the round trip in milliseconds, as the server timed it.
   | ping(Int)
+  // This holds the turn that the player's board shows, counting any move that they've just sent.
+  // If the opponent's own offer is open, the two make a draw.
+  | offer_draw(Turn)
+  // This holds the id of the opponent's offer.
+  | accept(Int)
+  // This holds the id of the opponent's offer.
+  | decline(Int)
   | resign
   // The player claimed a draw, as by repetition, and the server has found that the claim is right.
   | claim_draw
@@ -55,6 +62,10 @@ pub type Refusal =
   | nothing_queued
   // The status has a `try_move`, so `judge_queued` has to come first.
   | awaiting_verdict
+  // The player already has an open offer of this kind.
+  | already_offered
+  // The opponent has no open offer with this id. It may have expired.
+  | no_such_offer
 
 // What a move cost.
 pub data Charge {
@@ -73,12 +84,36 @@ pub type Effect =
   // The move counts, so play it on the board.
   | moved(Charge)
 
+pub type OfferKind = | draw
+
+pub data Offer {
+  id: Int,
+  // An acceptance has to reach the server before this time.
+  expires_at: Int,
+}
+
+// The offers that one player has made, and that the opponent can accept.
+pub data OpenOffers { draw: Offer? = none }
+
+pub fn OpenOffers.of(self, kind: OfferKind) -> Offer? {
+  match kind {
+    :draw => @draw
+  }
+}
+
+pub fn OpenOffers.set(edit self, kind: OfferKind, offer: Offer?) {
+  match kind {
+    :draw => @draw = offer
+  }
+}
+
 // One player's part of a Status.
 pub data PlayerStatus {
   // What the clock shows. A running clock can be at 0 while a lagging move could still be in time.
   clock_ms: Int,
   // The lag credit that the player has left.
   allowance_ms: Int,
+  offers: OpenOffers,
 }
 
 // The state of a game as of the latest call, or as it ended.

@@ -18,6 +18,8 @@ pub data Settings {
   lag_refill_ms: Int,
   // How far a move's credit can exceed the slowest of the player's recent pings.
   lag_jitter_ms: Int,
+  // How long an offer stays open. It can't be 0.
+  offer_lifetime_ms: Int,
 }
 
 pub type ValidSettings = Settings where is_valid(it)
@@ -28,4 +30,5 @@ fn is_valid(settings: Settings) -> Bool {
     and 0 <= settings.lag_allowance_ms <= max_millis
     and 0 <= settings.lag_refill_ms <= max_millis
     and 0 <= settings.lag_jitter_ms <= max_millis
+    and 1 <= settings.offer_lifetime_ms <= max_millis
 }

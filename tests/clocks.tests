@@ -79,6 +79,7 @@ test "a bad time is refused, and changes nothing" {
 
 test "bad settings make no game" {
   expect Game.new(Settings { ..bullet, initial_ms: 0 }, 0) is none
+  expect Game.new(Settings { ..bullet, offer_lifetime_ms: 0 }, 0) is none
 
   bad = each(-1, max_millis + 1)
   expect Game.new(bullet, bad) is none
@@ -87,6 +88,7 @@ test "bad settings make no game" {
   expect Game.new(Settings { ..bullet, lag_allowance_ms: bad }, 0) is none
   expect Game.new(Settings { ..bullet, lag_refill_ms: bad }, 0) is none
   expect Game.new(Settings { ..bullet, lag_jitter_ms: bad }, 0) is none
+  expect Game.new(Settings { ..bullet, offer_lifetime_ms: bad }, 0) is none
 }
 
 test "a clock can't overflow" {

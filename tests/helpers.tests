@@ -10,6 +10,7 @@ pub const bullet = Settings {
   lag_allowance_ms: 0,
   lag_refill_ms: 0,
   lag_jitter_ms: 0,
+  offer_lifetime_ms: 10_000,
 }
 
 // The same, with credit.

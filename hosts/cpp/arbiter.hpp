@@ -68,6 +68,18 @@ class Game {
     return report(now, player, {.kind = arbiter_Action_ping, .ping = round_trip_ms});
   }
 
+  [[nodiscard]] Update offer_draw(Millis now, Side player, Turn turn) {
+    return report(now, player, {.kind = arbiter_Action_offer_draw, .offer_draw = turn});
+  }
+
+  [[nodiscard]] Update accept(Millis now, Side player, std::int64_t offer_id) {
+    return report(now, player, {.kind = arbiter_Action_accept, .accept = offer_id});
+  }
+
+  [[nodiscard]] Update decline(Millis now, Side player, std::int64_t offer_id) {
+    return report(now, player, {.kind = arbiter_Action_decline, .decline = offer_id});
+  }
+
   [[nodiscard]] Update resign(Millis now, Side player) {
     return report(now, player, bare(arbiter_Action_resign));
   }

@@ -23,6 +23,7 @@ constexpr Settings bullet{
     .lag_allowance_ms = 2000,
     .lag_refill_ms = 300,
     .lag_jitter_ms = 100,
+    .offer_lifetime_ms = 10'000,
 };
 
 Update play(Game &game, Millis now, std::optional<Millis> thinking_ms = std::nullopt) {
@@ -70,6 +71,18 @@ void a_queued_move_is_tried() {
   CHECK(game.judge_queued(arbiter_Verdict_legal).status.players.black.clock_ms == 61'000);
 }
 
+void a_draw_is_agreed() {
+  Game game(bullet, 0);
+  const Turn turn = game.status().turn;
+  const arbiter_Offer first = game.offer_draw(10, white, turn).status.players.white.offers.draw.value;
+  CHECK(first.expires_at == 10'010);
+  CHECK(!game.decline(20, black, first.id).status.players.white.offers.draw.is_some);
+
+  const arbiter_Offer next = game.offer_draw(30, white, turn).status.players.white.offers.draw.value;
+  CHECK(is_refused(game.accept(40, black, first.id), arbiter_Refusal_no_such_offer));
+  CHECK(ended(game.accept(50, black, next.id), arbiter_Score_draw, arbiter_Ending_agreement));
+}
+
 void a_player_ends_the_game() {
   CHECK(ended(Game(bullet, 0).resign(1, white), arbiter_Score_black_wins,
               arbiter_Ending_resignation));
@@ -87,6 +100,7 @@ void wild_numbers_do_not_abort_the_server() {
     CHECK(is_refused(game.move(0, white, turn, arbiter_Verdict_legal, 0),
                      arbiter_Refusal_wrong_turn));
     CHECK(is_refused(game.ping(0, white, wild), arbiter_Refusal_out_of_range));
+    CHECK(is_refused(game.accept(0, white, wild), arbiter_Refusal_no_such_offer));
     CHECK(play(game, 700, wild).effect.moved.charged_ms == 700);
 
     Settings settings = bullet;
@@ -107,6 +121,7 @@ int main() {
   a_clock_runs_out();
   lag_is_credited();
   a_queued_move_is_tried();
+  a_draw_is_agreed();
   a_player_ends_the_game();
   wild_numbers_do_not_abort_the_server();
   std::puts("The C++ tests passed.");
