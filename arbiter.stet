@@ -11,7 +11,7 @@ import ./src/messages {
   Action, Effect, Move, OfferKind, PlayerStatus, QueuedMove, Refusal, Status, Turn, Update,
 }
 import ./src/offers { Offers }
-import ./src/promises { is_fair }
+import ./src/promises { is_fair, keeps_history }
 import ./src/settings { Millis, Settings, ValidSettings }
 
 // One game. Calls on it must not overlap, but separate games share nothing.
@@ -24,6 +24,10 @@ pub type Game {
   offers: Offers = Offers(),
   outcome: Outcome? = none,
 }
+  claim every player: Side {
+    if @offers.get(player, :takeback) is not none { @clocks.has_moved(player) }
+  }
+
   // **One result.** Once a game is over, nothing about it changes.
   claim every pub method {
     if old @outcome is not none { identical(self, old self) }
@@ -40,6 +44,14 @@ export fn Game.new(settings: Settings, now: Int) -> Game? {
 export fn Game.report(edit self, now: Int, player: Side, action: Action) -> Update {
   // **Credit** and **Charge.**
   claim if result.effect is :moved(charge) { is_fair(charge, old @clocks, @clocks, @settings, now) }
+
+  // **Takeback.** It needs both players' consent, and goes back to the turn of the one who asked.
+  claim keeps_history(result.effect, old @clocks, @clocks)
+  claim if result.effect is :took_back(_) {
+    old @offers.get(player.opponent(), :takeback) is some(offer)
+      and action == :accept(offer.id)
+      and @clocks.to_move() == player.opponent()
+  }
 
   // **Right position.** A move is played or queued only as its own player sent it.
   claim if result.effect is :moved(charge) {
@@ -84,6 +96,8 @@ export fn Game.judge_queued(edit self, verdict: Verdict) -> Update {
   }
 
   claim @queued is none or @queued == old @queued
+  claim result.effect is :moved(_) | :refused(_)
+  claim keeps_history(result.effect, old @clocks, @clocks)
   claim result.just_ended == (old @outcome is none and @outcome is not none)
   claim result.status == @status()
 
@@ -95,6 +109,8 @@ export fn Game.judge_queued(edit self, verdict: Verdict) -> Update {
 // Lets time pass. Call it when the status's `wake_at` comes, though any time will do.
 export fn Game.tick(edit self, now: Int) -> Update {
   claim @queued is none or @queued == old @queued
+  claim result.effect is :noted | :refused(_)
+  claim keeps_history(result.effect, old @clocks, @clocks)
   claim result.just_ended == (old @outcome is none and @outcome is not none)
   claim result.status == @status()
 
@@ -182,6 +198,7 @@ fn Game.act(edit self, player: Side, action: Action) -> Effect fails Refusal {
     :cancel_queued => if not @drop_queued(player) { fail :nothing_queued }
     :ping(round_trip) => @record_ping(player, round_trip)
     :offer_draw(turn) => @offer_draw(player, turn)
+    :offer_takeback(turn) => @offer_takeback(player, turn)
     :accept(id) => return @accept(player, id)
     :decline(id) => @offers.close(player.opponent(), @offer_to(player, id))
     :resign => @forfeit(player, :resignation)
@@ -250,6 +267,16 @@ fn Game.offer_draw(edit self, player: Side, turn: Turn) fails Refusal {
   }
 }
 
+// It makes no difference whether the opponent's reply got here first, since the move that's to be
+// undone is the same.
+fn Game.offer_takeback(edit self, player: Side, turn: Turn) fails Refusal {
+  if turn != @clocks.last_turn_of(player) or not @clocks.has_moved(player) { fail :wrong_turn }
+  @offers.make(player, :takeback, @clocks.now, @settings.offer_lifetime_ms)
+
+  // Otherwise the opponent's reply would set off the queued move, and that would end the offer.
+  _ = @drop_queued(player)
+}
+
 // Returns the kind of the offer that a player is answering.
 fn Game.offer_to(self, player: Side, id: Int) -> OfferKind fails Refusal {
   @offers.find(player.opponent(), id) else fail :no_such_offer
@@ -260,6 +287,12 @@ fn Game.accept(edit self, player: Side, id: Int) -> Effect fails Refusal {
     :draw => {
       @finish(Outcome { score: :draw, ending: :agreement })
       :noted
+    }
+    :takeback => {
+      undone = @clocks.take_back(player.opponent())
+      @offers.close_all()
+      @queued = none
+      :took_back(undone)
     }
   }
 }

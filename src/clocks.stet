@@ -12,8 +12,9 @@ pub data Position { accounts: Both<Account>, cannot_mate: Side? = none }
 
 pub type Clocks {
   pub readonly current: Position,
-  // The position before each move that has been played.
+  // The position before each move that stands.
   pub readonly past: List<Position> = [],
+  pub readonly takebacks: Size = 0,
   pub readonly turn_began: Millis,
   pub readonly now: Millis,
 } where turn_began <= now
@@ -24,14 +25,21 @@ pub fn Clocks.new(settings: ValidSettings, now: Millis) -> Clocks {
   Clocks { current, turn_began: now, now }
 }
 
-pub fn Clocks.turn(self) -> Turn { Turn { ply: @past.size } }
+pub fn Clocks.turn(self) -> Turn { Turn { ply: @past.size, takebacks: @takebacks } }
 
 pub fn Clocks.to_move(self) -> Side { @turn().player() }
 
 // Returns the turn in which a player will next move, which may be this one.
 pub fn Clocks.next_turn_of(self, player: Side) -> Turn {
-  Turn { ply: if player == @to_move() { @past.size } else { @past.size + 1 } }
+  Turn { ..@turn(), ply: if player == @to_move() { @past.size } else { @past.size + 1 } }
 }
+
+// Returns the turn in which a player last moved. Its ply is negative if they haven't yet.
+pub fn Clocks.last_turn_of(self, player: Side) -> Turn {
+  Turn { ..@turn(), ply: @next_turn_of(player).ply - 2 }
+}
+
+pub fn Clocks.has_moved(self, player: Side) -> Bool { @last_turn_of(player).ply >= 0 }
 
 // Returns how long this turn has lasted.
 pub fn Clocks.elapsed(self) -> Millis { @now - @turn_began }
@@ -73,4 +81,17 @@ pub fn Clocks.press(
   @current.cannot_mate = cannot_mate
   @turn_began = @now
   Charge { player, charged_ms: charged, credit_ms: credit }
+}
+
+// Starts a player's last turn again, and returns how many moves that undid.
+pub fn Clocks.take_back(edit self, player: Side) -> Int fails Refusal {
+  require @has_moved(player)
+
+  @takebacks = Size.of(@takebacks + 1) else fail :out_of_range
+  ply = @last_turn_of(player).ply
+  undone = @past.size - ply
+  @current = @past[ply]
+  @past.truncate(ply)
+  @turn_began = @now
+  undone
 }

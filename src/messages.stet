@@ -6,6 +6,8 @@ import ./chess { Both, Outcome, Side, Verdict }
 pub data Turn {
   // How many moves, by either player, come before this turn. White moves when it's even.
   ply: Int,
+  // How many takebacks there have been, which tells apart two turns with the same ply.
+  takebacks: Int,
 }
 
 pub fn Turn.player(self) -> Side {
@@ -40,6 +42,9 @@ pub type Action =
   // This holds the turn that the player's board shows, counting any move that they've just sent.
   // If the opponent's own offer is open, the two make a draw.
   | offer_draw(Turn)
+  // The player wants their latest move back. This holds that move's ply, and the number of
+  // takebacks that the player has seen.
+  | offer_takeback(Turn)
   // This holds the id of the opponent's offer.
   | accept(Int)
   // This holds the id of the opponent's offer.
@@ -51,7 +56,7 @@ pub type Action =
 // Why a report wasn't acted on.
 pub type Refusal =
   | game_over
-  // A time was out of range, or a move's increment would take a clock past `max_millis`.
+  // A time was out of range, or a clock or a count would overflow.
   | out_of_range
   // `now` was earlier than in a previous call.
   | time_went_backwards
@@ -83,8 +88,10 @@ pub type Effect =
   | refused(Refusal)
   // The move counts, so play it on the board.
   | moved(Charge)
+  // Undo this many moves on the board, which is 1 or 2.
+  | took_back(Int)
 
-pub type OfferKind = | draw
+pub type OfferKind = draw | takeback
 
 pub data Offer {
   id: Int,
@@ -93,17 +100,19 @@ pub data Offer {
 }
 
 // The offers that one player has made, and that the opponent can accept.
-pub data OpenOffers { draw: Offer? = none }
+pub data OpenOffers { draw: Offer? = none, takeback: Offer? = none }
 
 pub fn OpenOffers.of(self, kind: OfferKind) -> Offer? {
   match kind {
     :draw => @draw
+    :takeback => @takeback
   }
 }
 
 pub fn OpenOffers.set(edit self, kind: OfferKind, offer: Offer?) {
   match kind {
     :draw => @draw = offer
+    :takeback => @takeback = offer
   }
 }
 

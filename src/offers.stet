@@ -18,13 +18,14 @@ pub fn Offers.get(self, maker: Side, kind: OfferKind) -> Offer? { @open.of(maker
 // Returns the kind of a player's open offer that has this id.
 pub fn Offers.find(self, maker: Side, id: Int) -> OfferKind? {
   if @get(maker, :draw)?.id == id { return :draw }
+  if @get(maker, :takeback)?.id == id { return :takeback }
   none
 }
 
 // Returns when the next open offer expires, or `otherwise` if that's sooner.
 pub fn Offers.next_expiry(self, otherwise: Int) -> Int {
   var soonest = otherwise
-  for offer in [@open.white.draw, @open.black.draw] {
+  for offer in [@open.white.draw, @open.white.takeback, @open.black.draw, @open.black.takeback] {
     if offer is some(open) { soonest = min(soonest, open.expires_at) }
   }
 
@@ -46,11 +47,16 @@ pub fn Offers.expire(edit self, now: Millis) {
   @open = Both { white: unexpired(@open.white, now), black: unexpired(@open.black, now) }
 }
 
-// As over the board, a player who moves has declined the opponent's offer of a draw.
-pub fn Offers.lapse_after_move(edit self, mover: Side) { @close(mover.opponent(), :draw) }
+pub fn Offers.lapse_after_move(edit self, mover: Side) {
+  // As over the board, a player who moves has declined the opponent's offer of a draw.
+  @close(mover.opponent(), :draw)
+
+  // A takeback is of the asker's latest move, so it would now undo the wrong one.
+  @close(mover, :takeback)
+}
 
 fn unexpired(open: OpenOffers, now: Millis) -> OpenOffers {
-  OpenOffers { draw: unless_expired(open.draw, now) }
+  OpenOffers { draw: unless_expired(open.draw, now), takeback: unless_expired(open.takeback, now) }
 }
 
 fn unless_expired(offer: Offer?, now: Millis) -> Offer? {

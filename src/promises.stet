@@ -1,7 +1,7 @@
 // The terms that the claims in arbiter.stet are written in. None of this is built.
 
 import ./clocks { Clocks }
-import ./messages { Charge }
+import ./messages { Charge, Effect }
 import ./settings { Settings }
 
 // A move that arrived at `now` took the clocks from `before` to `after`, and `charge` is its bill.
@@ -24,4 +24,28 @@ pub spec fn is_fair(
     and has.time == had.time - charge.charged_ms + settings.increment_ms
     and after.current.accounts.of(other) == before.current.accounts.of(other)
     and after.turn_began == now
+}
+
+// Only a move or a takeback changes the players' accounts. A move saves the position that its turn
+// began with, and a takeback starts a saved one again, with no time gone from either clock.
+pub spec fn keeps_history(effect: Effect, before: Clocks, after: Clocks) -> Bool {
+  match effect {
+    :moved(_) =>
+      after.past == before.past + [before.current] and after.takebacks == before.takebacks
+    :took_back(undone) => {
+      ply = before.past.size - undone
+      1 <= undone <= 2
+        and ply >= 0
+        and after.current == before.past[ply]
+        and after.past == before.past[..ply]
+        and after.takebacks == before.takebacks + 1
+        and after.turn_began == after.now
+    }
+    :noted | :refused(_) => {
+      after.current == before.current
+        and after.past == before.past
+        and after.takebacks == before.takebacks
+        and after.turn_began == before.turn_began
+    }
+  }
 }

@@ -61,7 +61,7 @@ test "the first result stands, and is announced once" {
 
 test "a move is refused if it's illegal, repeated or out of turn" {
   var game = start()
-  move = Move { turn: Turn { ply: 0 }, verdict: :legal, thinking_ms: none }
+  move = Move { turn: Turn { ply: 0, takebacks: 0 }, verdict: :legal, thinking_ms: none }
   expect game.report(10, :black, :move(move)).effect == :refused(:wrong_turn)
   expect play(edit game, 20, :illegal).effect == :refused(:illegal_move)
   expect game.report(30, :white, :move(move)).effect is :moved(_)

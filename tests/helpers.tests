@@ -37,9 +37,12 @@ pub fn play(
   game.report(now, status.to_move, :move(Move { turn: status.turn, verdict, thinking_ms }))
 }
 
+// Names the turn at `ply`, as a player who has seen every takeback would.
+pub fn turn(game: Game, ply: Int) -> Turn { Turn { ..game.status().turn, ply } }
+
 // Reports a queued move that's meant for `ply`.
 pub fn queue(edit game: Game, now: Int, player: Side, ply: Int, code: Int = 7) -> Update {
-  game.report(now, player, :queue_move(QueuedMove { turn: Turn { ply }, code }))
+  game.report(now, player, :queue_move(QueuedMove { turn: turn(game, ply), code }))
 }
 
 // Returns what White's and Black's clocks show.

@@ -72,6 +72,10 @@ class Game {
     return report(now, player, {.kind = arbiter_Action_offer_draw, .offer_draw = turn});
   }
 
+  [[nodiscard]] Update offer_takeback(Millis now, Side player, Turn turn) {
+    return report(now, player, {.kind = arbiter_Action_offer_takeback, .offer_takeback = turn});
+  }
+
   [[nodiscard]] Update accept(Millis now, Side player, std::int64_t offer_id) {
     return report(now, player, {.kind = arbiter_Action_accept, .accept = offer_id});
   }

@@ -83,6 +83,20 @@ void a_draw_is_agreed() {
   CHECK(ended(game.accept(50, black, next.id), arbiter_Score_draw, arbiter_Ending_agreement));
 }
 
+void a_move_is_taken_back() {
+  Game game(bullet, 0);
+  const Turn first = game.status().turn;
+  play(game, 1234);
+  play(game, 5678);
+
+  const Status asked = game.offer_takeback(6000, white, first).status;
+  const Update undone = game.accept(7000, black, asked.players.white.offers.takeback.value.id);
+  CHECK(undone.effect.kind == arbiter_Effect_took_back && undone.effect.took_back == 2);
+  CHECK(undone.status.turn.ply == 0 && undone.status.turn.takebacks == 1);
+  CHECK(undone.status.players.white.clock_ms == 60'000);
+  CHECK(undone.status.players.black.clock_ms == 60'000);
+}
+
 void a_player_ends_the_game() {
   CHECK(ended(Game(bullet, 0).resign(1, white), arbiter_Score_black_wins,
               arbiter_Ending_resignation));
@@ -122,6 +136,7 @@ int main() {
   lag_is_credited();
   a_queued_move_is_tried();
   a_draw_is_agreed();
+  a_move_is_taken_back();
   a_player_ends_the_game();
   wild_numbers_do_not_abort_the_server();
   std::puts("The C++ tests passed.");

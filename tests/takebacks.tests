@@ -1,0 +1,119 @@
+import /arbiter { Game }
+import /src/chess { Side }
+import /src/messages { Action, Move, QueuedMove }
+import ./helpers { clocks, play, queue, start, turn, worldwide }
+
+// Returns a game at time 3000, with White to move at ply 2 and clocks of 59,877 and 59,123.
+fn opened() -> Game {
+  var game = start(worldwide)
+  _ = play(edit game, 1123)
+  _ = play(edit game, 3000)
+  game
+}
+
+// Asks to take back the move at `ply`, and returns the offer's id.
+fn ask(edit game: Game, now: Int, player: Side, ply: Int) -> Int {
+  update = game.report(now, player, :offer_takeback(turn(game, ply)))
+  update.status.players.of(player).offers.takeback?.id else panic("the offer was refused")
+}
+
+test "a takeback restores both clocks and both allowances" {
+  var game = opened()
+  before = game.status().players
+  _ = play(edit game, 7777, :legal, 3000)
+  id = ask(edit game, 8000, :white, 2)
+
+  update = game.report(9001, :black, :accept(id))
+  expect update.effect == :took_back(1) and update.status.players == before
+  expect update.status.to_move == :white and clocks(game) == (59_877, 59_123)
+  expect game.tick(9002).status.players.white.clock_ms == 59_876
+}
+
+test "if the request crosses the reply, both moves are undone, whichever came first" {
+  var game = opened()
+  _ = play(edit game, 4000)
+
+  request_is_first = each(true, false)
+  if not request_is_first { _ = play(edit game, 4500) }
+  id = ask(edit game, 4500, :white, 2)
+  if request_is_first { _ = play(edit game, 4500) }
+
+  expect game.report(5000, :black, :accept(id)).effect == :took_back(2)
+  expect clocks(game) == (59_877, 59_123)
+}
+
+test "takebacks can go back to the start, and no further" {
+  var game = opened()
+  expect game.report(3000, :white, :accept(ask(edit game, 3000, :black, 1))).effect == :took_back(1)
+  expect game.report(3500, :black, :accept(ask(edit game, 3200, :white, 0))).effect == :took_back(1)
+  expect clocks(game) == (60_000, 60_000)
+  expect game.report(3600, each(Side.all), :offer_takeback(turn(game, each(-2, -1, 0)))).effect
+    == :refused(:wrong_turn)
+}
+
+test "a request ends when it expires, or when its maker moves again" {
+  var game = opened()
+  id = ask(edit game, 3000, :white, 0)
+  var moved_on = copy game
+  expect game.status().wake_at == 13_000
+  expect game.report(13_000, :black, :accept(id)).effect == :refused(:no_such_offer)
+
+  _ = play(edit moved_on, 3100)
+  expect moved_on.report(3200, :black, :accept(id)).effect == :refused(:no_such_offer)
+  expect moved_on.report(3300, :white, :offer_takeback(turn(game, 0))).effect
+    == :refused(:wrong_turn)
+}
+
+test "a message that crosses a takeback isn't applied to the new line" {
+  var game = opened()
+  old_turn = game.status().turn
+  _ = game.report(3100, :white, :accept(ask(edit game, 3000, :black, 1)))
+  stale = each<Action>(
+    :move(Move { turn: old_turn, verdict: :legal, thinking_ms: none }),
+    :queue_move(QueuedMove { turn: old_turn, code: 7 }),
+    :offer_draw(old_turn),
+  )
+
+  _ = play(edit game, 3200)
+  expect game.status().turn.ply == old_turn.ply
+  expect game.report(3300, :white, stale).effect == :refused(:wrong_turn)
+}
+
+test "when two requests cross, only the first acceptance counts" {
+  var game = opened()
+  whites = ask(edit game, 3000, :white, 0)
+  blacks = ask(edit game, 3010, :black, 1)
+  expect game.report(3500, :white, :accept(blacks)).effect == :took_back(1)
+  expect game.report(3510, :black, :accept(whites)).effect == :refused(:no_such_offer)
+}
+
+test "a takeback drops a queued move and an offer of a draw" {
+  var game = opened()
+  id = ask(edit game, 3000, :white, 0)
+  _ = queue(edit game, 3100, :black, 3)
+  _ = game.report(3100, :white, :offer_draw(turn(game, 2)))
+  expect game.report(3200, :black, :accept(id)).status.players.white.offers.draw is none
+  expect game.report(3300, :black, :cancel_queued).effect == :refused(:nothing_queued)
+}
+
+test "asking drops the player's own queued move" {
+  var game = opened()
+  _ = queue(edit game, 3000, :black, 3)
+  id = ask(edit game, 3100, :black, 1)
+  expect play(edit game, 3200).status.try_move is none
+  expect game.report(3300, :white, :accept(id)).effect == :took_back(2)
+}
+
+test "taking back a capture gives back the chance to win on time" {
+  var game = opened()
+  _ = play(edit game, 4000, :black_cannot_mate)
+  _ = game.report(4200, :black, :accept(ask(edit game, 4100, :white, 2)))
+  expect game.tick(99_000).status.outcome?.score == :black_wins
+}
+
+test "a takeback can't undo a flag" {
+  var game = opened()
+  id = ask(edit game, 60_000, :white, 0)
+  update = game.report(65_000, :black, :accept(id))
+  expect update.effect == :refused(:game_over) and update.status.outcome?.ending == :timeout
+}
