@@ -4,6 +4,7 @@
 // A panic would abort the server, and every game on it.
 must not panic
 
+import ./src/absences { Absences }
 import ./src/chess { Both, Ending, Outcome, Side, Verdict, forfeit_by, win_for }
 import ./src/clocks { Clocks }
 import ./src/lag { Pings }
@@ -22,6 +23,7 @@ pub type Game {
   // Only the player who's waiting can queue a move, so one place is enough.
   queued: QueuedMove? = none,
   offers: Offers = Offers(),
+  absences: Absences = Absences(),
   outcome: Outcome? = none,
 }
   claim every player: Side {
@@ -145,6 +147,7 @@ fn Game.player_status(self, player: Side) -> PlayerStatus {
     clock_ms: @clocks.shown(player),
     allowance_ms: @allowance(player),
     offers: @offers.open.of(player),
+    due_back_at: @absences.due_back.of(player),
   }
 }
 
@@ -182,12 +185,28 @@ fn Game.run_to(edit self, time: Millis) {
   deadline = @deadline()
   @clocks.run_to(min(time, deadline))
   @offers.expire(@clocks.now)
-  if deadline <= time { @forfeit(@clocks.to_move(), :timeout) }
+  if deadline <= time { @finish(@outcome_at_deadline()) }
 }
 
-// Returns when the game ends if nothing more is reported. A flag only falls once no move could
-// still be in time, whatever thinking time it claimed.
-fn Game.deadline(self) -> Int { max(@clocks.zero_at() + @credit_limit(), @clocks.now) }
+// A flag only falls once no move could still be in time, whatever thinking time it claimed.
+fn Game.flag_falls_at(self) -> Int { @clocks.zero_at() + @credit_limit() }
+
+// Returns when the game ends if nothing more is reported. A report can bring that forward, as a
+// fast ping does, but not into the past.
+fn Game.deadline(self) -> Int {
+  flag = @flag_falls_at()
+  max(min(flag, @absences.deadline() else flag), @clocks.now)
+}
+
+fn Game.outcome_at_deadline(self) -> Outcome {
+  if @flag_falls_at() <= @clocks.now { return @loss_for(@clocks.to_move(), :timeout) }
+
+  if @absences.is_away(:white) and @absences.is_away(:black) {
+    return Outcome { score: :no_contest, ending: :abandonment }
+  }
+
+  @loss_for(if @absences.is_away(:white) { :white } else { :black }, :abandonment)
+}
 
 fn Game.act(edit self, player: Side, action: Action) -> Effect fails Refusal {
   if @is_over() { fail :game_over }
@@ -196,15 +215,19 @@ fn Game.act(edit self, player: Side, action: Action) -> Effect fails Refusal {
     :move(move) => return @play(player, move)
     :queue_move(move) => @queue(player, move)
     :cancel_queued => if not @drop_queued(player) { fail :nothing_queued }
-    :ping(round_trip) => @record_ping(player, round_trip)
+    :ping(round_trip) => @pings.of(player).record(Millis.of(round_trip) else fail :out_of_range)
     :offer_draw(turn) => @offer_draw(player, turn)
     :offer_takeback(turn) => @offer_takeback(player, turn)
     :accept(id) => return @accept(player, id)
     :decline(id) => @offers.close(player.opponent(), @offer_to(player, id))
-    :resign => @forfeit(player, :resignation)
+    :disconnect => @absences.begin(player, @clocks.now, @settings.reconnect_ms)
+    :reconnect => @absences.end(player)
+    :resign => @finish(@loss_for(player, :resignation))
     :claim_draw => @finish(Outcome { score: :draw, ending: :drawn_by_rule })
   }
 
+  // A fast ping can make the flag due, and a player who comes back can find the other overdue.
+  if not @is_over() { @run_to(@clocks.now) }
   :noted
 }
 
@@ -215,7 +238,7 @@ fn Game.play(edit self, player: Side, move: Move) -> Effect fails Refusal {
   lag = @pings.of(player).apparent_lag(@clocks.elapsed(), move.thinking_ms)
   credit = min(lag, @credit_limit())
   charge = @clocks.press(@settings, credit, move.verdict.cannot_mate()) else {
-    @forfeit(player, :timeout)
+    @finish(@loss_for(player, :timeout))
     fail :game_over
   }
 
@@ -246,13 +269,6 @@ fn Game.play_queued(edit self, verdict: Verdict) -> Effect fails Refusal {
   move = @due_move() else fail :nothing_queued
   @queued = none
   @play(move.turn.player(), Move { turn: move.turn, verdict, thinking_ms: 0 })
-}
-
-fn Game.record_ping(edit self, player: Side, round_trip: Int) fails Refusal {
-  @pings.of(player).record(Millis.of(round_trip) else fail :out_of_range)
-
-  // A faster ping can lower the credit limit so far that the flag is now due.
-  @run_to(@clocks.now)
 }
 
 // An offer that crossed the opponent's move is refused. It would have lapsed had it come first, and
@@ -297,8 +313,8 @@ fn Game.accept(edit self, player: Side, id: Int) -> Effect fails Refusal {
   }
 }
 
-fn Game.forfeit(edit self, loser: Side, ending: Ending) {
-  @finish(forfeit_by(loser, ending, @clocks.current.cannot_mate))
+fn Game.loss_for(self, loser: Side, ending: Ending) -> Outcome {
+  forfeit_by(loser, ending, @clocks.current.cannot_mate)
 }
 
 fn Game.finish(edit self, outcome: Outcome) {

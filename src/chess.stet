@@ -32,10 +32,15 @@ pub table Verdict.cannot_mate(self) -> Side? {
   :illegal or :legal or :checkmate or :drawn => none
 }
 
-pub type Score = white_wins | black_wins | draw
+pub type Score =
+  | white_wins
+  | black_wins
+  | draw
+  // Both players left, so the game shouldn't count.
+  | no_contest
 
 // What ended a game.
-pub type Ending = checkmate | drawn_by_rule | resignation | timeout | agreement
+pub type Ending = checkmate | drawn_by_rule | resignation | timeout | agreement | abandonment
 
 // A game's result.
 pub data Outcome { score: Score, ending: Ending }

@@ -49,6 +49,8 @@ pub type Action =
   | accept(Int)
   // This holds the id of the opponent's offer.
   | decline(Int)
+  | disconnect
+  | reconnect
   | resign
   // The player claimed a draw, as by repetition, and the server has found that the claim is right.
   | claim_draw
@@ -123,6 +125,8 @@ pub data PlayerStatus {
   // The lag credit that the player has left.
   allowance_ms: Int,
   offers: OpenOffers,
+  // When the player's time to come back is up. It's none while they're connected.
+  due_back_at: Int?,
 }
 
 // The state of a game as of the latest call, or as it ended.

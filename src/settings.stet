@@ -20,6 +20,8 @@ pub data Settings {
   lag_jitter_ms: Int,
   // How long an offer stays open. It can't be 0.
   offer_lifetime_ms: Int,
+  // How long a disconnected player has to come back.
+  reconnect_ms: Int,
 }
 
 pub type ValidSettings = Settings where is_valid(it)
@@ -31,4 +33,5 @@ fn is_valid(settings: Settings) -> Bool {
     and 0 <= settings.lag_refill_ms <= max_millis
     and 0 <= settings.lag_jitter_ms <= max_millis
     and 1 <= settings.offer_lifetime_ms <= max_millis
+    and 0 <= settings.reconnect_ms <= max_millis
 }

@@ -89,6 +89,7 @@ test "bad settings make no game" {
   expect Game.new(Settings { ..bullet, lag_refill_ms: bad }, 0) is none
   expect Game.new(Settings { ..bullet, lag_jitter_ms: bad }, 0) is none
   expect Game.new(Settings { ..bullet, offer_lifetime_ms: bad }, 0) is none
+  expect Game.new(Settings { ..bullet, reconnect_ms: bad }, 0) is none
 }
 
 test "a clock can't overflow" {

@@ -11,6 +11,7 @@ pub const bullet = Settings {
   lag_refill_ms: 0,
   lag_jitter_ms: 0,
   offer_lifetime_ms: 10_000,
+  reconnect_ms: 20_000,
 }
 
 // The same, with credit.

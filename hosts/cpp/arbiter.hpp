@@ -84,6 +84,14 @@ class Game {
     return report(now, player, {.kind = arbiter_Action_decline, .decline = offer_id});
   }
 
+  [[nodiscard]] Update disconnect(Millis now, Side player) {
+    return report(now, player, bare(arbiter_Action_disconnect));
+  }
+
+  [[nodiscard]] Update reconnect(Millis now, Side player) {
+    return report(now, player, bare(arbiter_Action_reconnect));
+  }
+
   [[nodiscard]] Update resign(Millis now, Side player) {
     return report(now, player, bare(arbiter_Action_resign));
   }

@@ -24,6 +24,7 @@ constexpr Settings bullet{
     .lag_refill_ms = 300,
     .lag_jitter_ms = 100,
     .offer_lifetime_ms = 10'000,
+    .reconnect_ms = 20'000,
 };
 
 Update play(Game &game, Millis now, std::optional<Millis> thinking_ms = std::nullopt) {
@@ -97,6 +98,14 @@ void a_move_is_taken_back() {
   CHECK(undone.status.players.black.clock_ms == 60'000);
 }
 
+void a_game_is_abandoned() {
+  Game game(bullet, 0);
+  CHECK(game.disconnect(100, black).status.players.black.due_back_at.value == 20'100);
+  CHECK(!game.reconnect(200, black).status.players.black.due_back_at.is_some);
+  CHECK(game.disconnect(300, black).status.wake_at.value == 20'300);
+  CHECK(ended(game.tick(20'300), arbiter_Score_white_wins, arbiter_Ending_abandonment));
+}
+
 void a_player_ends_the_game() {
   CHECK(ended(Game(bullet, 0).resign(1, white), arbiter_Score_black_wins,
               arbiter_Ending_resignation));
@@ -137,6 +146,7 @@ int main() {
   a_queued_move_is_tried();
   a_draw_is_agreed();
   a_move_is_taken_back();
+  a_game_is_abandoned();
   a_player_ends_the_game();
   wild_numbers_do_not_abort_the_server();
   std::puts("The C++ tests passed.");
