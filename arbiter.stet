@@ -6,7 +6,7 @@ must not panic
 
 import ./src/absences { Absences }
 import ./src/chess { Both, Ending, Outcome, Side, Verdict, forfeit_by, win_for }
-import ./src/clocks { Clocks }
+import ./src/clocks { Account, Clocks }
 import ./src/lag { Pings }
 import ./src/messages {
   Action, Effect, Move, OfferKind, PlayerStatus, QueuedMove, Refusal, Status, Turn, Update,
@@ -17,18 +17,30 @@ import ./src/settings { Millis, Settings, ValidSettings }
 
 // One game. Calls on it must not overlap, but separate games share nothing.
 pub type Game {
-  settings: ValidSettings,
-  clocks: Clocks,
-  pings: Both<Pings> = Both { white: Pings(), black: Pings() },
+  pub readonly settings: ValidSettings,
+  pub readonly clocks: Clocks,
+  pub readonly pings: Both<Pings> = Both { white: Pings(), black: Pings() },
   // Only the player who's waiting can queue a move, so one place is enough.
-  queued: QueuedMove? = none,
-  offers: Offers = Offers(),
-  absences: Absences = Absences(),
-  outcome: Outcome? = none,
+  pub readonly queued: QueuedMove? = none,
+  pub readonly offers: Offers = Offers(),
+  pub readonly absences: Absences = Absences(),
+  pub readonly outcome: Outcome? = none,
 }
   claim every player: Side {
     if @offers.get(player, :takeback) is not none { @clocks.has_moved(player) }
   }
+
+  // **Expired offers.** An offer is never extended, and its id is never used again.
+  claim every pub method {
+    @offers.made >= old @offers.made and every maker: Side, kind: OfferKind {
+      if @offers.get(maker, kind) is some(offer) and old @offers.get(maker, kind) != offer {
+        offer.id > old @offers.made
+          and offer.expires_at == @clocks.now + @settings.offer_lifetime_ms
+      }
+    }
+  }
+
+  claim every pub method { @settings == old @settings }
 
   // **One result.** Once a game is over, nothing about it changes.
   claim every pub method {
@@ -37,6 +49,16 @@ pub type Game {
 
 // Begins a game, and starts White's clock. Returns none if a setting or `now` is out of range.
 export fn Game.new(settings: Settings, now: Int) -> Game? {
+  claim if result is some(game) {
+    game.settings == settings
+      and game.outcome is none
+      and game.clocks.past.is_empty()
+      and every player: Side {
+        game.clocks.current.accounts.of(player)
+          == Account { time: settings.initial_ms, allowance: settings.lag_allowance_ms }
+      }
+  }
+
   valid = try ValidSettings.of(settings)
   Game { settings: valid, clocks: Clocks(valid, try Millis.of(now)) }
 }

@@ -8,7 +8,7 @@ import ./settings { Millis }
 export const ping_window = 8
 
 // A player's latest round trips, oldest first.
-pub type Pings { recent: List<Millis> = [] }
+pub type Pings { pub readonly recent: List<Millis> = [] }
 
 pub fn Pings.new() -> Pings { Pings {} }
 

@@ -10,6 +10,13 @@ pub type Offers {
   // How many offers have been made, which is also the id of the latest.
   pub readonly made: Size = 0,
 }
+  claim every maker: Side, kind: OfferKind {
+    if @get(maker, kind) is some(offer) { offer.id <= @made }
+  }
+
+  claim every maker: Side {
+    if @get(maker, :draw) is some(draw) { @get(maker, :takeback)?.id != draw.id }
+  }
 
 pub fn Offers.new() -> Offers { Offers {} }
 

@@ -1,0 +1,104 @@
+// Laws about what a player sees over one or more calls. Each function makes the real calls, and is
+// proved to return true for every game and every argument.
+
+import ./arbiter { Game }
+import ./src/chess { Side, Verdict }
+import ./src/messages { Action, Charge, Move, Offer, OfferKind }
+import ./src/settings { Millis, max_millis }
+
+// **Distance.** A player who moves in time, and whose lag is within their limits, pays only for
+// thinking, even if the move arrives after their clock shows 0.
+pub fn lag_is_free(take game: Game, thinking: Millis, lag: Millis, verdict: Verdict) -> Bool {
+  claim result
+
+  status = game.status()
+  player = status.to_move
+  account = game.clocks.current.accounts.of(player)
+  pings = game.pings.of(player).recent
+  arrival = game.clocks.turn_began + thinking + lag
+
+  is_playable = status.outcome is none and status.try_move is none and verdict is not :illegal
+  is_in_range = game.clocks.now <= arrival <= max_millis
+    and account.time + game.settings.increment_ms <= max_millis
+  is_abandoned =
+    Side.all.any(side => status.players.of(side).due_back_at is some(due) and due <= arrival)
+  is_within_limits = lag <= account.allowance
+    and (pings.is_empty() or pings.any(ping => lag <= ping + game.settings.lag_jitter_ms))
+
+  if not is_playable or not is_in_range or is_abandoned { return true }
+  if thinking >= account.time or not is_within_limits { return true }
+
+  move = Move { turn: status.turn, verdict, thinking_ms: thinking }
+  update = game.report(arrival, player, :move(move))
+  update.effect == :moved(Charge { player, charged_ms: thinking, credit_ms: lag })
+}
+
+// Nobody can stall for longer than their clock and their allowance, whatever they've claimed.
+pub fn stalling_ends_the_game(take game: Game, now: Millis) -> Bool {
+  claim result
+
+  status = game.status()
+  account = game.clocks.current.accounts.of(status.to_move)
+  if now < game.clocks.now or status.try_move is not none { return true }
+  if now < game.clocks.turn_began + account.time + account.allowance { return true }
+  game.tick(now).status.outcome is not none
+}
+
+// **Expired offers.** Accepting anything but an open offer is refused, and leaves the game just as
+// it would have been if the player had said nothing.
+pub fn late_acceptance_does_nothing(take game: Game, now: Int, player: Side, id: Int) -> Bool {
+  claim result
+
+  offers = game.status().players.of(player.opponent()).offers
+  if is_open(offers.draw, id, now) or is_open(offers.takeback, id, now) { return true }
+
+  var silent = copy game
+  _ = silent.tick(now)
+  game.report(now, player, :accept(id)).effect is :refused(_) and game == silent
+}
+
+// Accepting an open offer in time does what was offered. A takeback shows both clocks as they were
+// when the asker's last turn began.
+pub fn timely_acceptance_counts(take game: Game, now: Int, player: Side, kind: OfferKind) -> Bool {
+  claim result
+
+  offer = game.status().players.of(player.opponent()).offers.of(kind) else return true
+  var silent = copy game
+  waited = silent.tick(now)
+  if waited.effect is :refused(_) or waited.just_ended or now >= offer.expires_at { return true }
+
+  // The count of takebacks has no room left after 2^56 of them.
+  if Size.of(game.clocks.takebacks + 1) is none { return true }
+
+  status = game.report(now, player, :accept(offer.id)).status
+  if kind is :draw { return status.outcome?.score == :draw }
+
+  ply = waited.status.turn.ply - if waited.status.to_move == player { 1 } else { 2 }
+  saved = silent.clocks.past[ply].accounts
+  status.turn.ply == ply
+    and status.outcome is none
+    and status.players.white.clock_ms == saved.white.time
+    and status.players.black.clock_ms == saved.black.time
+}
+
+// No result or clock depends on whether the server's timer fired before a report.
+pub fn ticks_are_optional(
+  take game: Game,
+  earlier: Millis,
+  now: Millis,
+  player: Side,
+  action: Action,
+) -> Bool {
+  claim result
+
+  if not game.clocks.now <= earlier <= now { return true }
+
+  var ticked = copy game
+  _ = ticked.tick(earlier)
+  ticked.report(now, player, action).effect == game.report(now, player, action).effect
+    and ticked == game
+}
+
+fn is_open(offer: Offer?, id: Int, now: Int) -> Bool {
+  offer is some(open) and open.id == id and now < open.expires_at
+}
