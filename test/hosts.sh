@@ -12,3 +12,6 @@ compile() {
 
 compile tests
 dist/tests
+
+compile demo
+dist/demo | diff hosts/cpp/demo.txt -
