@@ -1,6 +1,5 @@
 import /arbiter { Game }
 import /src/chess { Outcome }
-import /src/lag { ping_window }
 import /src/messages { Update }
 import /src/settings { Settings }
 import ./helpers { clocks, play, start, worldwide }
@@ -51,9 +50,9 @@ test "a move that's quicker than the ping is free, and no more than that" {
   expect clocks(game) == (61_000, 60_000)
 }
 
-test "an old ping stops counting" {
-  expect first_bill([900] + List.filled(ping_window - 1, 50), 0) == (4000, 1000)
-  expect first_bill([900] + List.filled(ping_window, 50), 0) == (4850, 150)
+test "only the last eight pings count" {
+  expect first_bill([900] + List.filled(7, 50), 0) == (4000, 1000)
+  expect first_bill([900] + List.filled(8, 50), 0) == (4850, 150)
 }
 
 test "a player who always claims no thinking is left with the refill" {

@@ -2,6 +2,10 @@
 // each call and each kind of answer crosses between the languages.
 #include <cstdio>
 #include <cstdlib>
+#include <deque>
+#include <mutex>
+#include <thread>
+#include <vector>
 
 #include "arbiter.hpp"
 
@@ -75,11 +79,11 @@ void a_queued_move_is_tried() {
 void a_draw_is_agreed() {
   Game game(bullet, 0);
   const Turn turn = game.status().turn;
-  const arbiter_Offer first = game.offer_draw(10, white, turn).status.players.white.offers.draw.value;
+  const auto first = game.offer_draw(10, white, turn).status.players.white.offers.draw.value;
   CHECK(first.expires_at == 10'010);
   CHECK(!game.decline(20, black, first.id).status.players.white.offers.draw.is_some);
 
-  const arbiter_Offer next = game.offer_draw(30, white, turn).status.players.white.offers.draw.value;
+  const auto next = game.offer_draw(30, white, turn).status.players.white.offers.draw.value;
   CHECK(is_refused(game.accept(40, black, first.id), arbiter_Refusal_no_such_offer));
   CHECK(ended(game.accept(50, black, next.id), arbiter_Score_draw, arbiter_Ending_agreement));
 }
@@ -138,6 +142,63 @@ void wild_numbers_do_not_abort_the_server() {
   }
 }
 
+// The 75-move rule ends every game by ply 17,697.
+void the_longest_game_is_taken_back_to_the_start() {
+  Game game(bullet, 0);
+  std::vector<Status> history;
+  Millis now = 0;
+  for (int ply = 0; ply < 17'697; ply++) {
+    history.push_back(game.status());
+    now += 200 + ply % 997;
+    CHECK(play(game, now, ply % 997).effect.kind == arbiter_Effect_moved);
+  }
+
+  for (; !history.empty(); history.pop_back()) {
+    const Status &saved = history.back();
+    const Turn turn{saved.turn.ply, game.status().turn.takebacks};
+    const auto asked = game.offer_takeback(now += 7, saved.to_move, turn).status.players;
+    const auto offer = (saved.to_move == white ? asked.white : asked.black).offers.takeback;
+    const Side opponent = saved.to_move == white ? black : white;
+    const auto restored = game.accept(now += 7, opponent, offer.value.id).status.players;
+    CHECK(restored.white.clock_ms == saved.players.white.clock_ms);
+    CHECK(restored.black.clock_ms == saved.players.black.clock_ms);
+  }
+}
+
+// Two threads play in every game, and a third is its timer. Each then tries to end it.
+void racing_threads_get_one_result_a_game() {
+  struct Table {
+    std::mutex lock;
+    Game game{bullet, 0};
+    Millis now = 0;
+    int results = 0;
+  };
+  std::deque<Table> tables(10'000);
+
+  const auto run = [&](auto each_round, auto last) {
+    for (int round = 0; round <= 40; round++) {
+      for (Table &table : tables) {
+        const std::lock_guard held(table.lock);
+        table.now += 100;
+        table.results += (round < 40 ? each_round(table) : last(table)).just_ended;
+      }
+    }
+  };
+  const auto player = [&](Side side) {
+    const auto move = [&](Table &t) {
+      return t.game.move(t.now, side, t.game.status().turn, arbiter_Verdict_legal, 50);
+    };
+    run(move, [&](Table &t) { return t.game.resign(t.now, side); });
+  };
+
+  std::thread whites(player, white), blacks(player, black);
+  run([](Table &t) { return t.game.tick(t.now); },
+      [](Table &t) { return t.game.tick(t.now += 1'000'000); });
+  whites.join();
+  blacks.join();
+  for (const Table &table : tables) CHECK(table.results == 1);
+}
+
 }  // namespace
 
 int main() {
@@ -149,5 +210,7 @@ int main() {
   a_game_is_abandoned();
   a_player_ends_the_game();
   wild_numbers_do_not_abort_the_server();
+  the_longest_game_is_taken_back_to_the_start();
+  racing_threads_get_one_result_a_game();
   std::puts("The C++ tests passed.");
 }
