@@ -26,6 +26,7 @@ pub type Game {
   pub readonly absences: Absences = Absences(),
   pub readonly outcome: Outcome? = none,
 }
+  // A player who's asking for a takeback has a move to take back.
   claim every player: Side {
     if @offers.get(player, :takeback) is not none { @clocks.has_moved(player) }
   }
@@ -152,6 +153,10 @@ export fn Game.tick(edit self, now: Int) -> Update {
 // Returns the status that the latest call gave, or that the game began with.
 export fn Game.status(self) -> Status {
   claim result.outcome == @outcome
+  claim result.turn == Turn { ply: @clocks.past.size, takebacks: @clocks.takebacks }
+  claim (result.to_move is :white) == (result.turn.ply % 2 == 0)
+  claim result.players.white.allowance_ms == @clocks.current.accounts.white.allowance
+  claim result.players.black.allowance_ms == @clocks.current.accounts.black.allowance
   claim if result.try_move is some(code) { @queued == QueuedMove { turn: result.turn, code } }
 
   Status {

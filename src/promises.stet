@@ -1,4 +1,4 @@
-// The terms that the claims in arbiter.stet are written in. None of this is built.
+// The terms that the claims in arbiter.stet are written in. None of this runs.
 
 import ./clocks { Clocks }
 import ./messages { Charge, Effect }
