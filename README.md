@@ -1,2 +1,99 @@
 # Arbiter
-Runs both clocks of an online chess game, as a library for a C++ server.
+Runs both clocks of an online chess game, as a library for a C++ server. It gives limited credit for
+network lag, so that nobody loses on time for living far away, and it settles queued moves, draw
+offers and takebacks that cross in transit. The server keeps the connections and the board. The
+library reads no clock and starts no thread.
+
+## Build it and try it
+    stet release arbiter.stet --lib c -o dist/c
+    c++ -std=c++20 -iquote dist/c -iquote hosts/cpp hosts/cpp/demo.cpp dist/c/libarbiter.a -pthread -o dist/demo
+    dist/demo
+
+[The demo](hosts/cpp/demo.cpp) is a small caller to start from, and prints [this](hosts/cpp/demo.txt).
+Include [arbiter.hpp](hosts/cpp/arbiter.hpp), and see dist/c/arbiter.h for each type and field.
+
+```cpp
+#include <cstdio>
+
+#include "arbiter.hpp"
+
+int main() {
+  const arbiter::Settings settings{
+      .initial_ms = 180'000, .increment_ms = 2000,
+      .lag_allowance_ms = 3000, .lag_refill_ms = 400, .lag_jitter_ms = 300,
+      .offer_lifetime_ms = 30'000, .reconnect_ms = 60'000};
+  arbiter::Game game(settings, 0);
+
+  // White's first move arrives after 1,300 ms, and the client says that 1,000 were thinking.
+  const arbiter::Turn turn{.ply = 0, .takebacks = 0};
+  const arbiter::Update update = game.move(1300, arbiter::white, turn, arbiter_Verdict_legal, 1000);
+  std::printf("%.3f\n", update.status.players.white.clock_ms / 1e3);  // 181.000
+}
+```
+
+## What the server does
+Report each message with its time on a monotonic clock, in milliseconds, one call at a time for each
+game. Pass on the `Turn` that the *client* sent, since that's how an overtaken message is recognized.
+Then, for every `Update`, even a refusal:
+
+1. If `effect` is `moved`, play the move on your board. If it's `took_back`, undo that many.
+2. Send the players the clocks, the turn and the offers in `status`.
+3. If `just_ended` is true, record `status.outcome`.
+4. If there's a `status.try_move`, try that queued move on your board, and call `judge_queued` at
+   once. Other calls are refused until you do.
+5. Set a timer for `status.wake_at`, and call `tick` when it fires.
+
+Any number from a client is safe to pass. A `Side` or a `Verdict` that isn't one of its constants
+aborts the process, as does running out of memory.
+
+## The rules
+**Lag.** A move is charged the length of its turn, less credit. The credit is the smallest of:
+- the turn's length less the claimed thinking time, or with no claim, the fastest of the player's
+  last 8 pings (0 with no pings), and never more than the turn
+- the slowest of those pings plus `lag_jitter_ms`, if there are any
+- the player's allowance, which regains `lag_refill_ms` after each move, up to `lag_allowance_ms`
+
+**Flags.** A move that's charged all of a player's time loses. With no move, the flag falls once even
+the most credit couldn't save one. A player who runs out of time, resigns or leaves only draws if
+the opponent can't give checkmate, which the server says in its verdict on each move.
+
+**Disconnections.** The clock keeps running, and a player who's away for `reconnect_ms` forfeits.
+That waits while the opponent is away too, and if both stay away, it's no contest.
+
+**Offers** last `offer_lifetime_ms`, and are accepted or declined by id. An offer of a draw also ends
+when the opponent moves. A request for a takeback is for the asker's latest move, and ends when they
+move again. A takeback puts both clocks and allowances back to the start of that move's turn, and
+drops all offers and any queued move.
+
+| When these cross | What happens |
+|-|-|
+| A queued move, and the opponent's move | It's tried. It's free if it came first, and otherwise its delay is lag. |
+| Canceling a queued move, and the opponent's move | The first to arrive counts. |
+| Two offers of a draw | It's a draw. |
+| An offer of a draw, and the opponent's move | There's no offer, in either order. |
+| A request for a takeback, and the opponent's reply | The request stands, in either order, and undoes both moves. |
+| Two requests for takebacks | Both stand, and the first acceptance counts. |
+| A takeback, and a move or an offer from before it | The takeback drops or refuses it, unless it's the asker's own move and came first. |
+| Anything, and the end of the game | The result stands. |
+
+## What's proved
+For every game and every input, in arbiter.stet and proved.stet:
+- A move's credit never exceeds the player's remaining allowance, and comes out of it.
+- No move is charged negative time. Its charge and credit add up to the length of its turn.
+- A player who moves in time, truthfully, with lag that's within their allowance and recorded pings,
+  is charged exactly their thinking time. That's unless either player's time to reconnect is up.
+- A turn can't outlast the player's clock and allowance: a `tick` after that ends the game.
+- A takeback needs one player's request and the other's acceptance, and restores both clocks and
+  allowances to the exact millisecond.
+- A game gets one result. One update announces it, and nothing changes afterward.
+- Accepting an expired or unknown offer leaves the game just as silence would, and accepting an open
+  one in time works. An offer is never extended, and its id is never reused.
+- A move, queued or not, is only played for the player who sent it, in the turn that it named.
+- A report has the same effect whether or not a `tick` came before it.
+- No call panics.
+
+## What's only tested
+Which pings are kept, the credit for a missing or false claim, which moves end an offer or drop a
+queued move, the table above, who wins, disconnections and `wake_at` are tested by examples, and by
+random games against a plain model. The C++ wrapper has tests of its own, including a game of 17,697
+plies and threads that race to end 10,000 games. Nothing checks that the server's verdicts are right.
