@@ -3,6 +3,8 @@
 pub type Side = white | black
 
 pub fn Side.opponent(self) -> Side {
+  claim result != self
+
   if self is :white { :black } else { :white }
 }
 
