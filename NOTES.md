@@ -19,6 +19,8 @@
 5. **One result.** A game gets one result. It's announced once, and never changes.
 6. **Expired offers.** Accepting an expired offer changes nothing.
 7. **Right position.** My move, queued or not, is only played in the turn that I meant it for.
+8. **Queued moves.** My queued move is tried when its turn comes, and played if it's legal. Only I,
+   a takeback or the end of the game can drop it before then.
 
 ## Other rules
 - White moves first, and White's clock starts when the game is created.
@@ -28,7 +30,7 @@
 - A clock can show 0 while the flag waits for a lagging move. The game is still on until it falls, so
   either player can resign or accept an offer.
 - If a flag and a time to reconnect fall due together, the flag decides.
-- A player has one queued move, and a second replaces it. Asking for a takeback drops it.
+- Each player has one queued move, and a second replaces it. Asking for a takeback drops it.
 - A player can have one open offer of each kind, and can't withdraw or renew it.
 - A disconnection drops no offer or queued move, and the player's messages still count. Only
   `reconnect` ends it, and reporting it twice gives no more time.

@@ -40,7 +40,7 @@ Then, for every `Update`, even a refusal:
 2. Send the players the clocks, the turn and the offers in `status`.
 3. If `just_ended` is true, record `status.outcome`.
 4. If there's a `status.try_move`, try that queued move on your board, and call `judge_queued` at
-   once. Other calls are refused until you do.
+   once. Other calls are refused until you do. Its update can have the opponent's `try_move` in turn.
 5. Set a timer for `status.wake_at`, and call `tick` when it fires.
 
 Any number from a client is safe to pass. A `Side` or a `Verdict` that isn't one of its constants
@@ -68,6 +68,7 @@ drops all offers and any queued move.
 | When these cross | What happens |
 |-|-|
 | A queued move, and the opponent's move | It's tried. It's free if it came first, and otherwise its delay is lag. |
+| Both players' queued moves | Each is tried in its own turn. |
 | Canceling a queued move, and the opponent's move | The first to arrive counts. |
 | Two offers of a draw | It's a draw. |
 | An offer of a draw, and the opponent's move | There's no offer, in either order. |

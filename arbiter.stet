@@ -20,8 +20,8 @@ pub type Game {
   pub readonly settings: ValidSettings,
   pub readonly clocks: Clocks,
   pub readonly pings: Both<Pings> = Both { white: Pings(), black: Pings() },
-  // Only the player who's waiting can queue a move, so one place is enough.
-  pub readonly queued: QueuedMove? = none,
+  // Both players can have one at once, when the mover's crossed the opponent's move in transit.
+  pub readonly queued: Both<QueuedMove?> = Both { white: none, black: none },
   pub readonly offers: Offers = Offers(),
   pub readonly absences: Absences = Absences(),
   pub readonly outcome: Outcome? = none,
@@ -29,6 +29,11 @@ pub type Game {
   // A player who's asking for a takeback has a move to take back.
   claim every player: Side {
     if @offers.get(player, :takeback) is not none { @clocks.has_moved(player) }
+  }
+
+  // A player's queued move is for one of their own turns.
+  claim every player: Side {
+    if @queued.of(player) is some(move) { move.turn.player() == player }
   }
 
   // **Expired offers.** An offer is never extended, and its id is never used again.
@@ -86,8 +91,10 @@ export fn Game.report(edit self, now: Int, player: Side, action: Action) -> Upda
       and charge.player == player
   }
 
-  claim if @queued is some(queued) and @queued != old @queued {
-    action == :queue_move(queued) and queued.turn.player() == player
+  claim every side: Side {
+    if @queued.of(side) is some(queued) and old @queued.of(side) != queued {
+      action == :queue_move(queued) and side == player
+    }
   }
 
   // **One result.** It's announced by the call that ends the game, and by no other.
@@ -114,13 +121,16 @@ export fn Game.judge_queued(edit self, verdict: Verdict) -> Update {
 
   // **Right position.** A queued move is played in its own turn, and at most once.
   claim if result.effect is :moved(charge) {
-    old @queued is some(queued)
+    old @queued.of(charge.player) is some(queued)
       and queued.turn == old @clocks.turn()
       and charge.player == queued.turn.player()
-      and @queued is none
+      and @queued.of(charge.player) is none
   }
 
-  claim @queued is none or @queued == old @queued
+  claim every side: Side {
+    @queued.of(side) is none or @queued.of(side) == old @queued.of(side)
+  }
+
   claim result.effect is :moved(_) | :refused(_)
   claim keeps_history(result.effect, old @clocks, @clocks)
   claim result.just_ended == (old @outcome is none and @outcome is not none)
@@ -133,7 +143,10 @@ export fn Game.judge_queued(edit self, verdict: Verdict) -> Update {
 
 // Lets time pass. Call it when the status's `wake_at` comes, though any time will do.
 export fn Game.tick(edit self, now: Int) -> Update {
-  claim @queued is none or @queued == old @queued
+  claim every side: Side {
+    @queued.of(side) is none or @queued.of(side) == old @queued.of(side)
+  }
+
   claim result.effect is :noted | :refused(_)
   claim keeps_history(result.effect, old @clocks, @clocks)
   claim result.just_ended == (old @outcome is none and @outcome is not none)
@@ -157,7 +170,9 @@ export fn Game.status(self) -> Status {
   claim (result.to_move is :white) == (result.turn.ply % 2 == 0)
   claim result.players.white.allowance_ms == @clocks.current.accounts.white.allowance
   claim result.players.black.allowance_ms == @clocks.current.accounts.black.allowance
-  claim if result.try_move is some(code) { @queued == QueuedMove { turn: result.turn, code } }
+  claim if result.try_move is some(code) {
+    @queued.of(result.to_move) == QueuedMove { turn: result.turn, code }
+  }
 
   Status {
     turn: @clocks.turn(),
@@ -184,9 +199,10 @@ fn Game.update(self, effect: Effect, was_over: Bool) -> Update {
 
 fn Game.is_over(self) -> Bool { @outcome is not none }
 
-// Returns the queued move, if its turn has come.
+// Returns the queued move whose turn has come, if there is one.
 fn Game.due_move(self) -> QueuedMove? {
-  if @queued?.turn == @clocks.turn() { @queued } else { none }
+  move = try @queued.of(@clocks.to_move())
+  if move.turn == @clocks.turn() { move } else { none }
 }
 
 fn Game.allowance(self, player: Side) -> Millis { @clocks.current.accounts.of(player).allowance }
@@ -241,7 +257,7 @@ fn Game.act(edit self, player: Side, action: Action) -> Effect fails Refusal {
   match action {
     :move(move) => return @play(player, move)
     :queue_move(move) => @queue(player, move)
-    :cancel_queued => if not @drop_queued(player) { fail :nothing_queued }
+    :cancel_queued => if @queued.of(player).take() is none { fail :nothing_queued }
     :ping(round_trip) => @pings.of(player).record(Millis.of(round_trip) else fail :out_of_range)
     :offer_draw(turn) => @offer_draw(player, turn)
     :offer_takeback(turn) => @offer_takeback(player, turn)
@@ -278,15 +294,7 @@ fn Game.play(edit self, player: Side, move: Move) -> Effect fails Refusal {
 // A move that's meant for this very turn crossed the opponent's in transit, and is due at once.
 fn Game.queue(edit self, player: Side, move: QueuedMove) fails Refusal {
   if move.turn != @clocks.next_turn_of(player) { fail :wrong_turn }
-  @queued = move
-}
-
-// Returns false if the player had no move queued.
-fn Game.drop_queued(edit self, player: Side) -> Bool {
-  move = @queued else return false
-  if move.turn.player() != player { return false }
-  @queued = none
-  true
+  @queued.of(player) = move
 }
 
 // The move was chosen before its turn began, so it took no thinking. If it arrived late, the wait
@@ -294,8 +302,9 @@ fn Game.drop_queued(edit self, player: Side) -> Bool {
 fn Game.play_queued(edit self, verdict: Verdict) -> Effect fails Refusal {
   if @is_over() { fail :game_over }
   move = @due_move() else fail :nothing_queued
-  @queued = none
-  @play(move.turn.player(), Move { turn: move.turn, verdict, thinking_ms: 0 })
+  player = @clocks.to_move()
+  @queued.of(player) = none
+  @play(player, Move { turn: move.turn, verdict, thinking_ms: 0 })
 }
 
 // An offer that crossed the opponent's move is refused. It would have lapsed had it come first, and
@@ -317,7 +326,7 @@ fn Game.offer_takeback(edit self, player: Side, turn: Turn) fails Refusal {
   @offers.make(player, :takeback, @clocks.now, @settings.offer_lifetime_ms)
 
   // Otherwise the opponent's reply would set off the queued move, and that would end the offer.
-  _ = @drop_queued(player)
+  @queued.of(player) = none
 }
 
 // Returns the kind of the offer that a player is answering.
@@ -334,7 +343,7 @@ fn Game.accept(edit self, player: Side, id: Int) -> Effect fails Refusal {
     :takeback => {
       undone = @clocks.take_back(player.opponent())
       @offers.close_all()
-      @queued = none
+      @queued = Both { white: none, black: none }
       :took_back(undone)
     }
   }
@@ -347,5 +356,5 @@ fn Game.loss_for(self, loser: Side, ending: Ending) -> Outcome {
 fn Game.finish(edit self, outcome: Outcome) {
   @outcome = outcome
   @offers.close_all()
-  @queued = none
+  @queued = Both { white: none, black: none }
 }

@@ -17,7 +17,7 @@ pub data Model {
   moves: List<Played> = [],
   pings: List<(Side, Int)> = [],
   proposals: List<Proposal> = [],
-  queued: QueuedMove? = none,
+  queued: Map<Side, QueuedMove> = Map(),
   left_at: Map<Side, Int> = Map(),
   outcome: Outcome? = none,
 }
@@ -32,9 +32,7 @@ fn win(side: Side) -> Score {
 pub fn Model.turn(self) -> Turn { Turn { ply: @moves.size, takebacks: @takebacks } }
 pub fn Model.mover(self) -> Side { side_at(@moves.size) }
 
-pub fn Model.try_move(self) -> Int? {
-  if @queued?.turn == @turn() { @queued?.code } else { none }
-}
+pub fn Model.try_move(self) -> Int? { @queued.get(@mover())?.code }
 
 pub fn Model.offer(self, maker: Side, kind: OfferKind) -> Offer? {
   @proposals.first_where(open => open.maker == maker and open.kind == kind)?.offer
@@ -80,7 +78,7 @@ fn Model.credit(self, thinking: Int?) -> Int {
 fn Model.end(edit self, score: Score, ending: Ending) {
   @outcome = Outcome { score, ending }
   @proposals.clear()
-  @queued = none
+  @queued.clear()
 }
 
 fn Model.lose(edit self, side: Side, ending: Ending) {
@@ -111,7 +109,7 @@ pub fn Model.wait_until(edit self, now: Int) {
 }
 
 pub fn Model.judge(edit self, verdict: Verdict) -> Effect {
-  @queued = none
+  _ = @queued.swap_remove(@mover())
   @move(@mover(), Move { turn: @turn(), verdict, thinking_ms: 0 })
 }
 
@@ -129,12 +127,9 @@ fn Model.act(edit self, side: Side, action: Action) -> Effect {
     :move(move) => return @move(side, move)
     :queue_move(move) => {
       if not @is_turn(move.turn, side, plies, plies + 1) { return :refused(:wrong_turn) }
-      @queued = move
+      @queued[side] = move
     }
-    :cancel_queued => {
-      if @queued is none or side == @mover() { return :refused(:nothing_queued) }
-      @queued = none
-    }
+    :cancel_queued => if @queued.swap_remove(side) is none { return :refused(:nothing_queued) }
     :ping(ms) => @pings.push((side, ms))
     :offer_draw(turn) => {
       if turn != @turn() { return :refused(:wrong_turn) }
@@ -188,7 +183,7 @@ fn Model.propose(edit self, maker: Side, kind: OfferKind, ply: Int) -> Effect {
   @offers_made += 1
   offer = Offer { id: @offers_made, expires_at: @now + @settings.offer_lifetime_ms }
   @proposals.push(Proposal { maker, kind, offer, ply })
-  if kind is :takeback and maker != @mover() { @queued = none }
+  if kind is :takeback { _ = @queued.swap_remove(maker) }
   :noted
 }
 
@@ -203,6 +198,6 @@ fn Model.agree(edit self, proposal: Proposal) -> Effect {
   @takebacks += 1
   @elapsed = 0
   @proposals.clear()
-  @queued = none
+  @queued.clear()
   :took_back(undone)
 }

@@ -79,3 +79,21 @@ test "it isn't tried after a move that ends the game" {
   expect play(edit game, 200, :checkmate).status.try_move is none
   expect game.judge_queued(:legal).effect == :refused(:game_over)
 }
+
+test "one that crosses a move doesn't displace the opponent's next queued move" {
+  var game = start()
+  _ = play(edit game, 100)
+  _ = queue(edit game, 110, :white, 2, 8)
+  expect queue(edit game, 300, :black, 1, 7).status.try_move == 7
+  expect game.judge_queued(:legal).status.try_move == 8
+  expect game.judge_queued(:legal).effect
+    == :moved(Charge { player: :white, charged_ms: 0, credit_ms: 0 })
+}
+
+test "a player can't drop the opponent's queued move by queuing an illegal one" {
+  var game = start()
+  _ = queue(edit game, 100, :black, 1, 7)
+  _ = queue(edit game, 200, :white, 0, 8)
+  expect game.judge_queued(:illegal).status.try_move is none
+  expect play(edit game, 300).status.try_move == 7
+}
