@@ -11,6 +11,8 @@ library reads no clock and starts no thread.
 
 [The demo](hosts/cpp/demo.cpp) is a small caller to start from, and prints [this](hosts/cpp/demo.txt).
 Include [arbiter.hpp](hosts/cpp/arbiter.hpp), and see dist/c/arbiter.h for each type and field.
+A release's header lists the claims that were proved of each call. `stet build` skips the proofs, so
+its header lists them all as not proved.
 
 ```cpp
 #include <cstdio>

@@ -12,7 +12,7 @@ import ./src/messages {
   Action, Effect, Move, OfferKind, PlayerStatus, QueuedMove, Refusal, Status, Turn, Update,
 }
 import ./src/offers { Offers }
-import ./src/promises { is_fair, keeps_history }
+import ./src/promises { is_fair, keeps_history, keeps_standing_rules }
 import ./src/settings { Millis, Settings, ValidSettings }
 
 // One game. Calls on it must not overlap, but separate games share nothing.
@@ -36,23 +36,6 @@ pub type Game {
     if @queued.of(player) is some(move) { move.turn.player() == player }
   }
 
-  // **Expired offers.** An offer is never extended, and its id is never used again.
-  claim every pub method {
-    @offers.made >= old @offers.made and every maker: Side, kind: OfferKind {
-      if @offers.get(maker, kind) is some(offer) and old @offers.get(maker, kind) != offer {
-        offer.id > old @offers.made
-          and offer.expires_at == @clocks.now + @settings.offer_lifetime_ms
-      }
-    }
-  }
-
-  claim every pub method { @settings == old @settings }
-
-  // **One result.** Once a game is over, nothing about it changes.
-  claim every pub method {
-    if old @outcome is not none { identical(self, old self) }
-  }
-
 // Begins a game, and starts White's clock. Returns none if a setting or `now` is out of range.
 export fn Game.new(settings: Settings, now: Int) -> Game? {
   claim if result is some(game) {
@@ -72,6 +55,10 @@ export fn Game.new(settings: Settings, now: Int) -> Game? {
 // Reports something that reached the server at `now`. Whatever was due by then happens first, so
 // a late `tick` changes no result.
 export fn Game.report(edit self, now: Int, player: Side, action: Action) -> Update {
+  // **One result** and **Expired offers.** A finished game never changes, and an offer is never
+  // extended.
+  claim keeps_standing_rules(old self, self)
+
   // **Credit** and **Charge.**
   claim if result.effect is :moved(charge) { is_fair(charge, old @clocks, @clocks, @settings, now) }
 
@@ -115,6 +102,10 @@ export fn Game.report(edit self, now: Int, player: Side, action: Action) -> Upda
 // Gives the server's verdict on the status's `try_move`. An illegal move is dropped. No time passes
 // between the call that asked for the verdict and this one.
 export fn Game.judge_queued(edit self, verdict: Verdict) -> Update {
+  // **One result** and **Expired offers.** A finished game never changes, and an offer is never
+  // extended.
+  claim keeps_standing_rules(old self, self)
+
   claim if result.effect is :moved(charge) {
     is_fair(charge, old @clocks, @clocks, @settings, old @clocks.now)
   }
@@ -143,6 +134,10 @@ export fn Game.judge_queued(edit self, verdict: Verdict) -> Update {
 
 // Lets time pass. Call it when the status's `wake_at` comes, though any time will do.
 export fn Game.tick(edit self, now: Int) -> Update {
+  // **One result** and **Expired offers.** A finished game never changes, and an offer is never
+  // extended.
+  claim keeps_standing_rules(old self, self)
+
   claim every side: Side {
     @queued.of(side) is none or @queued.of(side) == old @queued.of(side)
   }

@@ -1,8 +1,29 @@
 // The terms that the claims in arbiter.stet are written in. None of this runs.
 
+import /arbiter { Game }
+import ./chess { Side }
 import ./clocks { Clocks }
-import ./messages { Charge, Effect }
+import ./messages { Charge, Effect, OfferKind }
 import ./settings { Settings }
+
+// What holds of every call that edits a game. Each export claims it, and test/header.sh checks that
+// none is left out. A `claim every pub method` would do both, but the C header lists that kind of
+// claim as not proved even when it is.
+pub spec fn keeps_standing_rules(before: Game, after: Game) -> Bool {
+  (before.outcome is none or identical(after, before))
+    and after.settings == before.settings
+    and renews_no_offer(before, after)
+}
+
+// An offer is never extended, and its id is never used again.
+spec fn renews_no_offer(before: Game, after: Game) -> Bool {
+  after.offers.made >= before.offers.made and every maker: Side, kind: OfferKind {
+    if after.offers.get(maker, kind) is some(offer) and before.offers.get(maker, kind) != offer {
+      offer.id > before.offers.made
+        and offer.expires_at == after.clocks.now + after.settings.offer_lifetime_ms
+    }
+  }
+}
 
 // A move that arrived at `now` took the clocks from `before` to `after`, and `charge` is its bill.
 pub spec fn is_fair(

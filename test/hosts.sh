@@ -2,16 +2,18 @@
 # Builds the library for C++, and runs the C++ callers against it.
 set -eu
 
-stet build --lib c arbiter.stet -o dist/c
+# This build proves nothing and its header says so, so it mustn't replace a release in dist/.
+out=tmp/hosts
+stet build --lib c arbiter.stet -o $out
 
-# Compiles hosts/cpp/NAME.cpp as dist/NAME.
+# Compiles hosts/cpp/NAME.cpp as $out/NAME.
 compile() {
-  c++ -std=c++20 -O2 -Wall -Wextra -Werror -iquote dist/c "hosts/cpp/$1.cpp" dist/c/libarbiter.a \
-    -pthread -o "dist/$1"
+  c++ -std=c++20 -O2 -Wall -Wextra -Werror -iquote $out "hosts/cpp/$1.cpp" $out/libarbiter.a \
+    -pthread -o "$out/$1"
 }
 
 compile tests
-dist/tests
+$out/tests
 
 compile demo
-dist/demo | diff hosts/cpp/demo.txt -
+$out/demo | diff hosts/cpp/demo.txt -
