@@ -21,6 +21,7 @@
 7. **Right position.** My move, queued or not, is only played in the turn that I meant it for.
 8. **Queued moves.** My queued move is tried when its turn comes, and played if it's legal. Only I,
    a takeback or the end of the game can drop it before then.
+9. **Memory.** Destroying a game frees all that it holds.
 
 ## Other rules
 - White moves first, and White's clock starts when the game is created.

@@ -6,13 +6,17 @@ set -eu
 out=tmp/hosts
 stet build --lib c arbiter.stet -o $out
 
-# Compiles hosts/cpp/NAME.cpp as $out/NAME.
+# Compiles hosts/cpp/NAME.cpp as $out/NAME, with any objects that follow the name.
 compile() {
-  c++ -std=c++20 -O2 -Wall -Wextra -Werror -iquote $out "hosts/cpp/$1.cpp" $out/libarbiter.a \
-    -pthread -o "$out/$1"
+  name=$1
+  shift
+  c++ -std=c++20 -O2 -Wall -Wextra -Werror -iquote $out "hosts/cpp/$name.cpp" "$@" \
+    $out/libarbiter.a -pthread -o "$out/$name"
 }
 
-compile tests
+# The tests count the library's allocations, which needs its runtime.
+cc -O2 -c $out/arbiter_rt.c -o $out/arbiter_rt.o
+compile tests $out/arbiter_rt.o
 $out/tests
 
 compile demo

@@ -1,10 +1,12 @@
 // Tests the built library through arbiter.hpp. The rules have their own tests, so these check that
 // each call and each kind of answer crosses between the languages.
+#include <atomic>
 #include <cstdio>
 #include <cstdlib>
 #include <deque>
 #include <mutex>
 #include <thread>
+#include <type_traits>
 #include <vector>
 
 #include "arbiter.hpp"
@@ -20,6 +22,29 @@ using namespace arbiter;
   } while (false)
 
 namespace {
+
+// Two owners of one game would free it twice, and could each announce a result.
+static_assert(!std::is_copy_constructible_v<Game> && !std::is_copy_assignable_v<Game>);
+
+// How many blocks the library has allocated, and not yet freed.
+std::atomic<std::int64_t> live_blocks = 0;
+
+void *counted(void *block) {
+  live_blocks += block != nullptr;
+  return block;
+}
+
+constexpr arbiter_Allocator counting_allocator{
+    .allocate = [](size_t size) { return counted(std::malloc(size)); },
+    .allocate_zeros = [](size_t size) { return counted(std::calloc(1, size)); },
+    .resize = [](void *block, size_t size) {
+      return block ? std::realloc(block, size) : counted(std::malloc(size));
+    },
+    .release = [](void *block) {
+      live_blocks -= block != nullptr;
+      std::free(block);
+    },
+};
 
 constexpr Settings bullet{
     .initial_ms = 60'000,
@@ -142,6 +167,17 @@ void wild_numbers_do_not_abort_the_server() {
   }
 }
 
+void a_game_frees_its_memory() {
+  const std::int64_t before = live_blocks;
+  {
+    Game game(bullet, 0);
+    CHECK(game.ping(0, white, 250).effect.kind == arbiter_Effect_noted);
+    play(game, 1000);
+    CHECK(live_blocks > before);  // Otherwise the count isn't seeing the library's blocks.
+  }
+  CHECK(live_blocks == before);
+}
+
 // The 75-move rule ends every game by ply 17,697.
 void the_longest_game_is_taken_back_to_the_start() {
   Game game(bullet, 0);
@@ -202,6 +238,8 @@ void racing_threads_get_one_result_a_game() {
 }  // namespace
 
 int main() {
+  arbiter_use_allocator(&counting_allocator);
+
   a_clock_runs_out();
   lag_is_credited();
   a_queued_move_is_tried();
@@ -210,7 +248,10 @@ int main() {
   a_game_is_abandoned();
   a_player_ends_the_game();
   wild_numbers_do_not_abort_the_server();
+  a_game_frees_its_memory();
   the_longest_game_is_taken_back_to_the_start();
   racing_threads_get_one_result_a_game();
+
+  CHECK(live_blocks == 0);
   std::puts("The C++ tests passed.");
 }
