@@ -71,6 +71,27 @@ bool ended(const Update &update, arbiter_Score score, arbiter_Ending ending) {
          outcome.value.ending == ending;
 }
 
+Side opponent_of(Side player) { return player == white ? black : white; }
+
+arbiter_Score win_for(Side player) {
+  return player == white ? arbiter_Score_white_wins : arbiter_Score_black_wins;
+}
+
+arbiter_PlayerStatus part_of(const Status &status, Side player) {
+  return player == white ? status.players.white : status.players.black;
+}
+
+// Plays on until `player` is to move, and returns that turn. Neither of its numbers is 0, so a call
+// that lost one would be refused.
+Turn reach_turn_of(Game &game, Side player) {
+  for (int ply = 0; ply < 3; ply++) play(game, 0);
+  const Status asked = game.offer_takeback(0, white, {2, 0}).status;
+  Status status = game.accept(0, black, asked.players.white.offers.takeback.value.id).status;
+  if (status.to_move != player) status = play(game, 0).status;
+  CHECK(status.to_move == player && status.turn.takebacks == 1);
+  return status.turn;
+}
+
 void a_clock_runs_out() {
   Game game(bullet, 1000);
   const Update moved = play(game, 3500);
@@ -142,6 +163,40 @@ void a_player_ends_the_game() {
               arbiter_Ending_drawn_by_rule));
 }
 
+void a_verdict_is_passed_on(Side player) {
+  Game direct(bullet, 0), queued(bullet, 0);
+  const Turn turn = reach_turn_of(direct, player);
+  CHECK(is_refused(direct.move(1, player, turn, arbiter_Verdict_illegal, 0),
+                   arbiter_Refusal_illegal_move));
+  CHECK(ended(direct.move(2, player, turn, arbiter_Verdict_checkmate, 0), win_for(player),
+              arbiter_Ending_checkmate));
+
+  reach_turn_of(queued, player);
+  CHECK(queued.queue_move(1, player, turn, INT64_MAX).status.try_move.value == INT64_MAX);
+  CHECK(is_refused(queued.judge_queued(arbiter_Verdict_illegal), arbiter_Refusal_illegal_move));
+  CHECK(queued.queue_move(2, player, turn, INT64_MIN).status.try_move.value == INT64_MIN);
+  CHECK(ended(queued.judge_queued(arbiter_Verdict_checkmate), win_for(player),
+              arbiter_Ending_checkmate));
+}
+
+void a_report_is_made_for_its_own_player(Side player) {
+  Game game(bullet, 0);
+  const Side opponent = opponent_of(player);
+  const Turn turn = reach_turn_of(game, opponent);
+
+  const Turn next{turn.ply + 1, turn.takebacks};
+  CHECK(game.queue_move(1, player, next, 7).effect.kind == arbiter_Effect_noted);
+  CHECK(game.cancel_queued(2, player).effect.kind == arbiter_Effect_noted);
+
+  const auto offer = part_of(game.offer_draw(3, player, turn).status, player).offers.draw;
+  CHECK(offer.is_some);
+  CHECK(!part_of(game.decline(4, opponent, offer.value.id).status, player).offers.draw.is_some);
+
+  CHECK(part_of(game.disconnect(5, player).status, player).due_back_at.is_some);
+  CHECK(!part_of(game.reconnect(6, player).status, player).due_back_at.is_some);
+  CHECK(ended(game.resign(7, player), win_for(opponent), arbiter_Ending_resignation));
+}
+
 void wild_numbers_do_not_abort_the_server() {
   for (const std::int64_t wild : {INT64_MIN, std::int64_t{-1}, INT64_MAX}) {
     Game game(bullet, 0);
@@ -192,9 +247,9 @@ void the_longest_game_is_taken_back_to_the_start() {
   for (; !history.empty(); history.pop_back()) {
     const Status &saved = history.back();
     const Turn turn{saved.turn.ply, game.status().turn.takebacks};
-    const auto asked = game.offer_takeback(now += 7, saved.to_move, turn).status.players;
-    const auto offer = (saved.to_move == white ? asked.white : asked.black).offers.takeback;
-    const Side opponent = saved.to_move == white ? black : white;
+    const Status asked = game.offer_takeback(now += 7, saved.to_move, turn).status;
+    const auto offer = part_of(asked, saved.to_move).offers.takeback;
+    const Side opponent = opponent_of(saved.to_move);
     const auto restored = game.accept(now += 7, opponent, offer.value.id).status.players;
     CHECK(restored.white.clock_ms == saved.players.white.clock_ms);
     CHECK(restored.black.clock_ms == saved.players.black.clock_ms);
@@ -247,6 +302,10 @@ int main() {
   a_move_is_taken_back();
   a_game_is_abandoned();
   a_player_ends_the_game();
+  for (const Side player : {white, black}) {
+    a_verdict_is_passed_on(player);
+    a_report_is_made_for_its_own_player(player);
+  }
   wild_numbers_do_not_abort_the_server();
   a_game_frees_its_memory();
   the_longest_game_is_taken_back_to_the_start();
