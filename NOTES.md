@@ -22,6 +22,8 @@
 8. **Queued moves.** My queued move is tried when its turn comes, and played if it's legal. Only I,
    a takeback or the end of the game can drop it before then.
 9. **Memory.** Destroying a game frees all that it holds.
+10. **Shown clocks.** My clock loses only the time that passes in my own turns, and the clock that I
+    see is the one that I'm charged on.
 
 ## Other rules
 - White moves first, and White's clock starts when the game is created.

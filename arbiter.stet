@@ -12,8 +12,8 @@ import ./src/messages {
   Action, Effect, Move, OfferKind, PlayerStatus, QueuedMove, Refusal, Status, Turn, Update,
 }
 import ./src/offers { Offers }
-import ./src/promises { is_fair, keeps_history, keeps_standing_rules }
-import ./src/settings { Millis, Settings, ValidSettings }
+import ./src/promises { is_fair, is_in_range, keeps_history, keeps_standing_rules, keeps_time }
+import ./src/settings { Millis, Settings, ValidSettings, max_millis }
 
 // One game. Calls on it must not overlap, but separate games share nothing.
 pub type Game {
@@ -38,6 +38,8 @@ pub type Game {
 
 // Begins a game, and starts White's clock. Returns none if a setting or `now` is out of range.
 export fn Game.new(settings: Settings, now: Int) -> Game? {
+  claim (result is not none) == (is_in_range(settings) and 0 <= now <= max_millis)
+  claim if result is some(game) { game.clocks.turn_began == now and game.clocks.now == now }
   claim if result is some(game) {
     game.settings == settings
       and game.outcome is none
@@ -58,6 +60,10 @@ export fn Game.report(edit self, now: Int, player: Side, action: Action) -> Upda
   // **One result** and **Expired offers.** A finished game never changes, and an offer is never
   // extended.
   claim keeps_standing_rules(old self, self)
+
+  // **Shown clocks.** The game's time is the server's, and a call that can't be heard changes
+  // nothing.
+  claim keeps_time(result.effect, old self, self, now)
 
   // **Credit** and **Charge.**
   claim if result.effect is :moved(charge) { is_fair(charge, old @clocks, @clocks, @settings, now) }
@@ -123,6 +129,7 @@ export fn Game.judge_queued(edit self, verdict: Verdict) -> Update {
   }
 
   claim result.effect is :moved(_) | :refused(_)
+  claim @clocks.now == old @clocks.now
   claim keeps_history(result.effect, old @clocks, @clocks)
   claim result.just_ended == (old @outcome is none and @outcome is not none)
   claim result.status == @status()
@@ -137,6 +144,10 @@ export fn Game.tick(edit self, now: Int) -> Update {
   // **One result** and **Expired offers.** A finished game never changes, and an offer is never
   // extended.
   claim keeps_standing_rules(old self, self)
+
+  // **Shown clocks.** The game's time is the server's, and a call that can't be heard changes
+  // nothing.
+  claim keeps_time(result.effect, old self, self, now)
 
   claim every side: Side {
     @queued.of(side) is none or @queued.of(side) == old @queued.of(side)
@@ -160,6 +171,17 @@ export fn Game.tick(edit self, now: Int) -> Update {
 
 // Returns the status that the latest call gave, or that the game began with.
 export fn Game.status(self) -> Status {
+  // **Shown clocks.** The mover's clock runs down from the start of the turn, and stops at 0. The
+  // other one stands still.
+  claim every player: Side {
+    result.players.of(player).clock_ms
+      == if player == result.to_move {
+        max(@clocks.current.accounts.of(player).time - (@clocks.now - @clocks.turn_began), 0)
+      } else {
+        @clocks.current.accounts.of(player).time
+      }
+  }
+
   claim result.outcome == @outcome
   claim result.turn == Turn { ply: @clocks.past.size, takebacks: @clocks.takebacks }
   claim (result.to_move is :white) == (result.turn.ply % 2 == 0)

@@ -33,6 +33,43 @@ pub fn lag_is_free(take game: Game, thinking: Millis, lag: Millis, verdict: Verd
   update.effect == :moved(Charge { player, charged_ms: thinking, credit_ms: lag })
 }
 
+// **Shown clocks.** Between two statuses of one turn, the mover's clock loses just the time that
+// passed, and the opponent's loses none, whatever either player reports.
+pub fn only_the_movers_clock_runs(
+  take game: Game,
+  earlier: Millis,
+  now: Millis,
+  player: Side,
+  action: Action,
+) -> Bool {
+  claim result
+
+  first = game.tick(earlier)
+  if first.effect is :refused(_) or now < earlier { return true }
+  second = game.report(now, player, action).status
+  if second.turn != first.status.turn or second.outcome is not none { return true }
+
+  mover = second.to_move
+  had = first.status.players
+  second.players.of(mover).clock_ms == max(had.of(mover).clock_ms - (now - earlier), 0)
+    and second.players.of(mover.opponent()).clock_ms == had.of(mover.opponent()).clock_ms
+}
+
+// **Shown clocks.** A move leaves its player's clock as the turn began, less the charge and plus
+// the increment. The opponent's starts from what it showed.
+pub fn a_move_shows_its_charge(take game: Game, now: Int, player: Side, move: Move) -> Bool {
+  claim result
+
+  had = game.clocks.current.accounts.of(player).time
+  opponent_had = game.status().players.of(player.opponent()).clock_ms
+  update = game.report(now, player, :move(move))
+  :moved(charge) = update.effect else return true
+
+  shown = update.status.players
+  shown.of(player).clock_ms == had - charge.charged_ms + game.settings.increment_ms
+    and shown.of(player.opponent()).clock_ms == opponent_had
+}
+
 // Nobody can stall for longer than their clock and their allowance, whatever they've claimed.
 pub fn stalling_ends_the_game(take game: Game, now: Millis) -> Bool {
   claim result

@@ -4,7 +4,7 @@ import /arbiter { Game }
 import ./chess { Side }
 import ./clocks { Clocks }
 import ./messages { Charge, Effect, OfferKind }
-import ./settings { Settings }
+import ./settings { Settings, max_millis }
 
 // What holds of every call that edits a game. Each export claims it, and test/header.sh checks that
 // none is left out. A `claim every pub method` would do both, but the C header lists that kind of
@@ -23,6 +23,39 @@ spec fn renews_no_offer(before: Game, after: Game) -> Bool {
         and offer.expires_at == after.clocks.now + after.settings.offer_lifetime_ms
     }
   }
+}
+
+pub spec fn is_in_range(settings: Settings) -> Bool {
+  times = [
+    settings.initial_ms,
+    settings.increment_ms,
+    settings.lag_allowance_ms,
+    settings.lag_refill_ms,
+    settings.lag_jitter_ms,
+    settings.offer_lifetime_ms,
+    settings.reconnect_ms,
+  ]
+
+  settings.initial_ms != 0
+    and settings.offer_lifetime_ms != 0
+    and every time in times { 0 <= time <= max_millis }
+}
+
+// The player to move has a queued move for this turn.
+pub spec fn awaits_verdict(game: Game) -> Bool {
+  game.queued.of(game.clocks.to_move())?.turn == game.clocks.turn()
+}
+
+// A call at `now` gets as far as running the clocks.
+pub spec fn is_heard(game: Game, now: Int) -> Bool {
+  game.outcome is none and not awaits_verdict(game) and game.clocks.now <= now <= max_millis
+}
+
+// A call runs the clocks to `now`, unless the game ends on the way.
+pub spec fn keeps_time(effect: Effect, before: Game, after: Game, now: Int) -> Bool {
+  if not is_heard(before, now) { return effect is :refused(_) and identical(after, before) }
+  if after.outcome is none { return after.clocks.now == now }
+  before.clocks.now <= after.clocks.now <= now
 }
 
 // A move that arrived at `now` took the clocks from `before` to `after`, and `charge` is its bill.
