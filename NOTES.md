@@ -5,6 +5,8 @@
   player gets their thinking time back and loses the increment. Both lag allowances go back too.
 - **Does the lag allowance refill?** Here, by a set amount after each of the player's moves, up to
   its starting size. A refill of 0 makes it one budget for the whole game.
+- **What does a client that never answers a ping get?** Here, only its allowance limits it, so a liar
+  gains most by not answering. The server should treat such a client as disconnected.
 - **When does an offer expire?** Here, after a set time, or sooner if play overtakes it. What counts
   is when the acceptance reaches the server. Lag credit doesn't extend an offer.
 - **What does a disconnection cost?** Here, the clock keeps running, and a player who stays away for
@@ -24,6 +26,8 @@
 9. **Memory.** Destroying a game frees all that it holds.
 10. **Shown clocks.** My clock loses only the time that passes in my own turns, and the clock that I
     see is the one that I'm charged on.
+11. **Pings.** Once a player has answered a ping, no claim gets them more credit than the slowest of
+    their last 8 and the jitter.
 
 ## Other rules
 - White moves first, and White's clock starts when the game is created.

@@ -12,7 +12,10 @@ import ./src/messages {
   Action, Effect, Move, OfferKind, PlayerStatus, QueuedMove, Refusal, Status, Turn, Update,
 }
 import ./src/offers { Offers }
-import ./src/promises { is_fair, is_in_range, keeps_history, keeps_standing_rules, keeps_time }
+import ./src/promises {
+  credit_due, is_fair, is_heard, is_in_range, is_within_pings, keeps_history, keeps_pings,
+  keeps_standing_rules, keeps_time,
+}
 import ./src/settings { Millis, Settings, ValidSettings, max_millis }
 
 // One game. Calls on it must not overlap, but separate games share nothing.
@@ -44,6 +47,7 @@ export fn Game.new(settings: Settings, now: Int) -> Game? {
     game.settings == settings
       and game.outcome is none
       and game.clocks.past.is_empty()
+      and every player: Side { game.pings.of(player).recent.is_empty() }
       and every player: Side {
         game.clocks.current.accounts.of(player)
           == Account { time: settings.initial_ms, allowance: settings.lag_allowance_ms }
@@ -67,6 +71,18 @@ export fn Game.report(edit self, now: Int, player: Side, action: Action) -> Upda
 
   // **Credit** and **Charge.**
   claim if result.effect is :moved(charge) { is_fair(charge, old @clocks, @clocks, @settings, now) }
+
+  // **Pings.** Whatever a client claims, its credit is limited by its own latest pings.
+  claim if result.effect is :moved(charge) {
+    is_within_pings(charge, old self)
+      and action is :move(move)
+      and charge.credit_ms == credit_due(old self, now, move.thinking_ms)
+  }
+
+  claim keeps_pings(result.effect, old self, self, player, action)
+  claim if action is :ping(round_trip) and 0 <= round_trip <= max_millis {
+    result.effect is :noted or not is_heard(old self, now) or result.just_ended
+  }
 
   // **Takeback.** It needs both players' consent, and goes back to the turn of the one who asked.
   claim keeps_history(result.effect, old @clocks, @clocks)
@@ -116,6 +132,14 @@ export fn Game.judge_queued(edit self, verdict: Verdict) -> Update {
     is_fair(charge, old @clocks, @clocks, @settings, old @clocks.now)
   }
 
+  // **Pings.** A queued move counts as one that took no thinking, and has the same limits.
+  claim if result.effect is :moved(charge) {
+    is_within_pings(charge, old self)
+      and charge.credit_ms == credit_due(old self, old @clocks.now, 0)
+  }
+
+  claim @pings == old @pings
+
   // **Right position.** A queued move is played in its own turn, and at most once.
   claim if result.effect is :moved(charge) {
     old @queued.of(charge.player) is some(queued)
@@ -153,6 +177,7 @@ export fn Game.tick(edit self, now: Int) -> Update {
     @queued.of(side) is none or @queued.of(side) == old @queued.of(side)
   }
 
+  claim @pings == old @pings
   claim result.effect is :noted | :refused(_)
   claim keeps_history(result.effect, old @clocks, @clocks)
   claim result.just_ended == (old @outcome is none and @outcome is not none)

@@ -9,6 +9,7 @@ export const ping_window = 8
 
 // A player's latest round trips, oldest first.
 pub type Pings { pub readonly recent: List<Millis> = [] }
+  claim @recent.size <= ping_window
 
 pub fn Pings.new() -> Pings { Pings {} }
 
