@@ -28,6 +28,7 @@
     see is the one that I'm charged on.
 11. **Pings.** Once a player has answered a ping, no claim gets them more credit than the slowest of
     their last 8 and the jitter.
+12. **Consent.** A takeback or an agreed draw needs one player's open offer and the other's answer.
 
 ## Other rules
 - White moves first, and White's clock starts when the game is created.

@@ -13,8 +13,8 @@ import ./src/messages {
 }
 import ./src/offers { Offers }
 import ./src/promises {
-  credit_due, is_fair, is_heard, is_in_range, is_within_pings, keeps_history, keeps_pings,
-  keeps_standing_rules, keeps_time,
+  credit_due, is_fair, is_heard, is_in_range, is_within_pings, keeps_absences, keeps_history,
+  keeps_offers, keeps_pings, keeps_standing_rules, keeps_time, only_lapses_offers,
 }
 import ./src/settings { Millis, Settings, ValidSettings, max_millis }
 
@@ -34,6 +34,11 @@ pub type Game {
     if @offers.get(player, :takeback) is not none { @clocks.has_moved(player) }
   }
 
+  // An open offer hasn't expired.
+  claim every maker: Side, kind: OfferKind {
+    if @offers.get(maker, kind) is some(offer) { @clocks.now < offer.expires_at }
+  }
+
   // A player's queued move is for one of their own turns.
   claim every player: Side {
     if @queued.of(player) is some(move) { move.turn.player() == player }
@@ -48,6 +53,8 @@ export fn Game.new(settings: Settings, now: Int) -> Game? {
       and game.outcome is none
       and game.clocks.past.is_empty()
       and every player: Side { game.pings.of(player).recent.is_empty() }
+      and every player: Side { game.absences.due_back.of(player) is none }
+      and every maker: Side, kind: OfferKind { game.offers.get(maker, kind) is none }
       and every player: Side {
         game.clocks.current.accounts.of(player)
           == Account { time: settings.initial_ms, allowance: settings.lag_allowance_ms }
@@ -91,6 +98,10 @@ export fn Game.report(edit self, now: Int, player: Side, action: Action) -> Upda
       and action == :accept(offer.id)
       and @clocks.to_move() == player.opponent()
   }
+
+  // **Consent.** Only a player can open their own offer, or begin or end their own absence.
+  claim if is_heard(old self, now) { keeps_offers(result.effect, old self, self, player, action) }
+  claim keeps_absences(result.effect, old self, self, player, action)
 
   // **Right position.** A move is played or queued only as its own player sent it.
   claim if result.effect is :moved(charge) {
@@ -138,7 +149,8 @@ export fn Game.judge_queued(edit self, verdict: Verdict) -> Update {
       and charge.credit_ms == credit_due(old self, old @clocks.now, 0)
   }
 
-  claim @pings == old @pings
+  claim @pings == old @pings and @absences == old @absences
+  claim if old @outcome is none { only_lapses_offers(result.effect, old self, self) }
 
   // **Right position.** A queued move is played in its own turn, and at most once.
   claim if result.effect is :moved(charge) {
@@ -177,7 +189,8 @@ export fn Game.tick(edit self, now: Int) -> Update {
     @queued.of(side) is none or @queued.of(side) == old @queued.of(side)
   }
 
-  claim @pings == old @pings
+  claim @pings == old @pings and @absences == old @absences
+  claim if old @outcome is none { only_lapses_offers(result.effect, old self, self) }
   claim result.effect is :noted | :refused(_)
   claim keeps_history(result.effect, old @clocks, @clocks)
   claim result.just_ended == (old @outcome is none and @outcome is not none)
@@ -212,6 +225,12 @@ export fn Game.status(self) -> Status {
   claim (result.to_move is :white) == (result.turn.ply % 2 == 0)
   claim result.players.white.allowance_ms == @clocks.current.accounts.white.allowance
   claim result.players.black.allowance_ms == @clocks.current.accounts.black.allowance
+  claim every player: Side {
+    result.players.of(player).offers.draw == @offers.get(player, :draw)
+      and result.players.of(player).offers.takeback == @offers.get(player, :takeback)
+      and result.players.of(player).due_back_at == @absences.due_back.of(player)
+  }
+
   claim if result.try_move is some(code) {
     @queued.of(result.to_move) == QueuedMove { turn: result.turn, code }
   }

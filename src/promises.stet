@@ -3,7 +3,7 @@
 import /arbiter { Game }
 import ./chess { Side }
 import ./clocks { Clocks }
-import ./messages { Action, Charge, Effect, OfferKind }
+import ./messages { Action, Charge, Effect, Offer, OfferKind }
 import ./settings { Settings, max_millis }
 
 // What holds of every call that edits a game. Each export claims it, and test/header.sh checks that
@@ -17,6 +17,7 @@ pub spec fn keeps_standing_rules(before: Game, after: Game) -> Bool {
 
 // An offer is never extended, and its id is never used again.
 spec fn renews_no_offer(before: Game, after: Game) -> Bool {
+  opaque
   after.offers.made >= before.offers.made and every maker: Side, kind: OfferKind {
     if after.offers.get(maker, kind) is some(offer) and before.offers.get(maker, kind) != offer {
       offer.id > before.offers.made
@@ -82,6 +83,7 @@ pub spec fn is_fair(
 
 // A player who has answered a ping is never credited more than one of them, and the jitter.
 pub spec fn is_within_pings(charge: Charge, game: Game) -> Bool {
+  opaque
   pings = game.pings.of(charge.player).recent
   pings.is_empty() or any ping in pings { charge.credit_ms <= ping + game.settings.lag_jitter_ms }
 }
@@ -96,6 +98,7 @@ pub spec fn most_credit(game: Game) -> Int {
 
 // The credit that README.md gives to a move that arrives at `now`.
 pub spec fn credit_due(game: Game, now: Int, thinking: Int?) -> Int {
+  opaque
   length = now - game.clocks.turn_began
   lag = if thinking is some(claimed) and claimed >= 0 {
     length - claimed
@@ -114,6 +117,7 @@ pub spec fn keeps_pings(
   player: Side,
   action: Action,
 ) -> Bool {
+  opaque
   every side: Side {
     had = before.pings.of(side).recent
     has = after.pings.of(side).recent
@@ -147,6 +151,92 @@ pub spec fn keeps_history(effect: Effect, before: Clocks, after: Clocks) -> Bool
         and after.past == before.past
         and after.takebacks == before.takebacks
         and after.turn_began == before.turn_began
+    }
+  }
+}
+
+// Returns an offer from before a call, unless time, play or the end of the game has overtaken it.
+spec fn unless_lapsed(
+  effect: Effect,
+  before: Game,
+  after: Game,
+  maker: Side,
+  kind: OfferKind,
+) -> Offer? {
+  offer = before.offers.get(maker, kind) else return none
+  is_overtaken = match effect {
+    :moved(charge) => if kind is :draw { charge.player != maker } else { charge.player == maker }
+    :took_back(_) => true
+    :noted | :refused(_) => false
+  }
+
+  if is_overtaken or after.outcome is not none or offer.expires_at <= after.clocks.now {
+    return none
+  }
+
+  offer
+}
+
+pub spec fn only_lapses_offers(effect: Effect, before: Game, after: Game) -> Bool {
+  opaque
+  every maker: Side, kind: OfferKind {
+    after.offers.get(maker, kind) == unless_lapsed(effect, before, after, maker, kind)
+  }
+}
+
+// An action offers a draw in this turn, or asks to take back the sender's latest move.
+spec fn is_offer(game: Game, player: Side, action: Action, kind: OfferKind) -> Bool {
+  plies = game.clocks.past.size
+  match kind {
+    :draw => action == :offer_draw(game.clocks.turn())
+    :takeback => action is :offer_takeback(turn)
+      and turn.takebacks == game.clocks.takebacks
+      and turn.player() == player
+      and max(plies - 2, 0) <= turn.ply < plies
+  }
+}
+
+// An offer is opened by its maker, and stays open until it lapses or the opponent declines it.
+pub spec fn keeps_offers(
+  effect: Effect,
+  before: Game,
+  after: Game,
+  player: Side,
+  action: Action,
+) -> Bool {
+  opaque
+  every maker: Side, kind: OfferKind {
+    left = unless_lapsed(effect, before, after, maker, kind)
+    has = after.offers.get(maker, kind)
+    if left is some(offer) {
+      if player != maker and action == :decline(offer.id) { has is none } else { has == offer }
+    } else if player == maker and is_offer(before, player, action, kind) and after.outcome is none {
+      // The count of offers has no room left after 2^56 of them.
+      (has is not none) == (before.offers.made < 1 << 56)
+    } else {
+      has is none
+    }
+  }
+}
+
+// A player is away from when they're first reported gone until they're reported back.
+pub spec fn keeps_absences(
+  effect: Effect,
+  before: Game,
+  after: Game,
+  player: Side,
+  action: Action,
+) -> Bool {
+  opaque
+  every side: Side {
+    had = before.absences.due_back.of(side)
+    has = after.absences.due_back.of(side)
+    if side == player and effect is :noted and action is :reconnect {
+      has is none
+    } else if side == player and effect is :noted and action is :disconnect and had is none {
+      has is some(due) and due == after.clocks.now + after.settings.reconnect_ms
+    } else {
+      has == had
     }
   }
 }
