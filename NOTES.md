@@ -29,6 +29,8 @@
 11. **Pings.** Once a player has answered a ping, no claim gets them more credit than the slowest of
     their last 8 and the jitter.
 12. **Consent.** A takeback or an agreed draw needs one player's open offer and the other's answer.
+13. **Right result.** A game ends only for a real cause, and as soon as there is one. I only lose by
+    checkmate, by resigning, by running out of time or by staying away.
 
 ## Other rules
 - White moves first, and White's clock starts when the game is created.

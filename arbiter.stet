@@ -13,9 +13,10 @@ import ./src/messages {
 }
 import ./src/offers { Offers }
 import ./src/promises {
-  credit_due, is_fair, is_heard, is_in_range, is_within_pings, keeps_absences, keeps_history,
-  keeps_offers, keeps_pings, keeps_standing_rules, keeps_time, only_lapses_offers,
+  awaits_verdict, credit_due, is_fair, is_heard, is_in_range, is_within_pings, keeps_absences,
+  keeps_history, keeps_offers, keeps_pings, keeps_standing_rules, keeps_time, only_lapses_offers,
 }
+import ./src/results { has_right_result, ran_out, records_verdict, result_by_time, result_of_move }
 import ./src/settings { Millis, Settings, ValidSettings, max_millis }
 
 // One game. Calls on it must not overlap, but separate games share nothing.
@@ -52,6 +53,7 @@ export fn Game.new(settings: Settings, now: Int) -> Game? {
     game.settings == settings
       and game.outcome is none
       and game.clocks.past.is_empty()
+      and game.clocks.current.cannot_mate is none
       and every player: Side { game.pings.of(player).recent.is_empty() }
       and every player: Side { game.absences.due_back.of(player) is none }
       and every maker: Side, kind: OfferKind { game.offers.get(maker, kind) is none }
@@ -117,6 +119,15 @@ export fn Game.report(edit self, now: Int, player: Side, action: Action) -> Upda
     }
   }
 
+  // **Right result.** A game ends just when the rules say, and the result goes to the right player.
+  claim if is_heard(old self, now) {
+    has_right_result(result.effect, old self, self, now, player, action)
+  }
+
+  claim if result.effect is :moved(_) and action is :move(move) {
+    records_verdict(self, move.verdict)
+  }
+
   // **One result.** It's announced by the call that ends the game, and by no other.
   claim result.just_ended == (old @outcome is none and @outcome is not none)
   claim result.status == @status()
@@ -164,6 +175,15 @@ export fn Game.judge_queued(edit self, verdict: Verdict) -> Update {
     @queued.of(side) is none or @queued.of(side) == old @queued.of(side)
   }
 
+  // **Right result.** A queued move ends the game just as any other would.
+  claim if old @outcome is none and awaits_verdict(old self) {
+    @outcome == result_of_move(result.effect, old self, @clocks.now, verdict, 0)
+  } else {
+    result.effect is :refused(_) and identical(self, old self)
+  }
+
+  claim if result.effect is :moved(_) { records_verdict(self, verdict) }
+
   claim result.effect is :moved(_) | :refused(_)
   claim @clocks.now == old @clocks.now
   claim keeps_history(result.effect, old @clocks, @clocks)
@@ -184,6 +204,16 @@ export fn Game.tick(edit self, now: Int) -> Update {
   // **Shown clocks.** The game's time is the server's, and a call that can't be heard changes
   // nothing.
   claim keeps_time(result.effect, old self, self, now)
+
+  // **Right result.** Time ends a game just when a flag or an absence is due.
+  claim if is_heard(old self, now) {
+    result.effect is :noted
+      and if result_by_time(old self, now) is none {
+        @outcome is none
+      } else {
+        ran_out(old self, self)
+      }
+  }
 
   claim every side: Side {
     @queued.of(side) is none or @queued.of(side) == old @queued.of(side)

@@ -132,6 +132,12 @@ pub fn ticks_are_optional(
 
   var ticked = copy game
   _ = ticked.tick(earlier)
+
+  // A tick leaves alone all that a deadline depends on. Saying so keeps the proof short.
+  prove identical(ticked.pings, game.pings) and ticked.absences == game.absences
+  prove ticked.clocks.past == game.clocks.past and ticked.clocks.current == game.clocks.current
+  prove if ticked.outcome is none { ticked.queued == game.queued }
+
   ticked.report(now, player, action).effect == game.report(now, player, action).effect
     and ticked == game
 }

@@ -1,0 +1,120 @@
+// When a game ends and who wins, for the claims in arbiter.stet. None of this runs. It's written
+// from the rules, and mustn't call the code that decides results, or one slip would change both.
+
+import /arbiter { Game }
+import ./chess { Ending, Outcome, Side, Verdict }
+import ./messages { Action, Effect }
+import ./promises { credit_due, most_credit }
+
+spec fn lost_by(loser: Side, ending: Ending) -> Outcome {
+  Outcome { score: if loser is :white { :black_wins } else { :white_wins }, ending }
+}
+
+// Nobody forfeits to an opponent who can't give checkmate.
+spec fn forfeited_by(game: Game, loser: Side, ending: Ending) -> Outcome {
+  if game.clocks.current.cannot_mate is some(side) and side != loser {
+    return Outcome { score: :draw, ending }
+  }
+
+  lost_by(loser, ending)
+}
+
+spec fn time_left(game: Game) -> Int { game.clocks.current.accounts.of(game.clocks.to_move()).time }
+
+// The result that a game has come to by `now`, with nothing more reported.
+pub spec fn result_by_time(game: Game, now: Int) -> Outcome? {
+  if now - game.clocks.turn_began - most_credit(game) >= time_left(game) {
+    return forfeited_by(game, game.clocks.to_move(), :timeout)
+  }
+
+  match (game.absences.due_back.white, game.absences.due_back.black) {
+    (some(due), none) if due <= now => forfeited_by(game, :white, :abandonment)
+    (none, some(due)) if due <= now => forfeited_by(game, :black, :abandonment)
+    (some(white), some(black)) if white <= now and black <= now => Outcome {
+      score: :no_contest,
+      ending: :abandonment,
+    }
+    else => none
+  }
+}
+
+// Time ended the game at the first moment that it could, with the result that was due then.
+pub spec fn ran_out(before: Game, after: Game) -> Bool {
+  ended_at = after.clocks.now
+  after.outcome is not none
+    and after.outcome == result_by_time(before, ended_at)
+    and (ended_at == before.clocks.now or result_by_time(before, ended_at - 1) is none)
+}
+
+// The result of the mover's own move for this turn, which arrives at `now`.
+pub spec fn result_of_move(
+  effect: Effect,
+  game: Game,
+  now: Int,
+  verdict: Verdict,
+  thinking: Int?,
+) -> Outcome? {
+  mover = game.clocks.to_move()
+  if verdict is :illegal { return none }
+  if now - game.clocks.turn_began - credit_due(game, now, thinking) >= time_left(game) {
+    return forfeited_by(game, mover, :timeout)
+  }
+
+  if effect is not :moved(_) { return none }
+  if verdict is :checkmate { return lost_by(mover.opponent(), :checkmate) }
+  if verdict is :drawn { return Outcome { score: :draw, ending: :drawn_by_rule } }
+  none
+}
+
+// The result that an action brings by itself, if it arrives at `now`.
+spec fn result_of_action(
+  effect: Effect,
+  game: Game,
+  now: Int,
+  player: Side,
+  action: Action,
+) -> Outcome? {
+  if game.offers.get(player.opponent(), :draw) is some(offer) and now < offer.expires_at {
+    if action == :accept(offer.id) or action == :offer_draw(game.clocks.turn()) {
+      return Outcome { score: :draw, ending: :agreement }
+    }
+  }
+
+  match action {
+    :move(move) if move.turn == game.clocks.turn() and player == game.clocks.to_move() =>
+      result_of_move(effect, game, now, move.verdict, move.thinking_ms)
+    :resign => forfeited_by(game, player, :resignation)
+    :claim_draw => Outcome { score: :draw, ending: :drawn_by_rule }
+    else => none
+  }
+}
+
+// A report that comes too late is refused. Otherwise the game ends if the action ends it, or leaves
+// a flag or an absence overdue, and for no other cause.
+pub spec fn has_right_result(
+  effect: Effect,
+  before: Game,
+  after: Game,
+  now: Int,
+  player: Side,
+  action: Action,
+) -> Bool {
+  opaque
+  if result_by_time(before, now) is not none {
+    return effect == :refused(:game_over) and ran_out(before, after)
+  }
+
+  if after.clocks.now != now { return false }
+  if result_of_action(effect, before, now, player, action) is some(outcome) {
+    return after.outcome == outcome
+  }
+
+  after.outcome
+    == if action is :ping(_) | :disconnect | :reconnect { result_by_time(after, now) } else { none }
+}
+
+// The game records who can't give checkmate just as the latest verdict gave it.
+pub spec fn records_verdict(game: Game, verdict: Verdict) -> Bool {
+  (game.clocks.current.cannot_mate == :white) == (verdict is :white_cannot_mate)
+    and (game.clocks.current.cannot_mate == :black) == (verdict is :black_cannot_mate)
+}
