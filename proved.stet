@@ -118,6 +118,49 @@ pub fn timely_acceptance_counts(take game: Game, now: Int, player: Side, kind: O
     and status.players.black.clock_ms == saved.black.time
 }
 
+// **Right result.** Whoever loses was checkmated, resigned, has a clock that shows 0, or stayed
+// away while the winner was there.
+pub fn a_loss_is_earned(take game: Game, now: Int, player: Side, action: Action) -> Bool {
+  claim result
+
+  update = game.report(now, player, action)
+  status = update.status
+  outcome = status.outcome else return true
+  if not update.just_ended or outcome.score is :draw | :no_contest { return true }
+
+  loser: Side = if outcome.score is :white_wins { :black } else { :white }
+  match outcome.ending {
+    :checkmate => player != loser
+      and update.effect is :moved(_)
+      and action is :move(move)
+      and move.verdict is :checkmate
+    :resignation => player == loser and action is :resign
+    :timeout => status.to_move == loser and status.players.of(loser).clock_ms == 0
+    :abandonment => status.players.of(loser).due_back_at is some(due)
+      and due <= now
+      and status.players.of(loser.opponent()).due_back_at is none
+    :drawn_by_rule | :agreement => false
+  }
+}
+
+// **Consent.** While my opponent has offered nothing, no report of mine agrees a draw, takes a move
+// back or makes an offer in their name.
+pub fn nobody_agrees_alone(take game: Game, now: Int, player: Side, action: Action) -> Bool {
+  claim result
+
+  before = game.status()
+  offered = before.players.of(player.opponent()).offers
+  if before.outcome is not none { return true }
+
+  update = game.report(now, player, action)
+  offers = update.status.players.of(player.opponent()).offers
+  if offered.draw is none {
+    if update.status.outcome?.ending == :agreement or offers.draw is not none { return false }
+  }
+
+  offered.takeback is not none or (update.effect is not :took_back(_) and offers.takeback is none)
+}
+
 // No result or clock depends on whether the server's timer fired before a report.
 pub fn ticks_are_optional(
   take game: Game,
