@@ -14,9 +14,12 @@ import ./src/messages {
 import ./src/offers { Offers }
 import ./src/promises {
   awaits_verdict, credit_due, is_fair, is_heard, is_in_range, is_within_pings, keeps_absences,
-  keeps_history, keeps_offers, keeps_pings, keeps_standing_rules, keeps_time, only_lapses_offers,
+  keeps_history, keeps_offers, keeps_pings, keeps_queued, keeps_standing_rules, keeps_time,
+  only_lapses_offers,
 }
-import ./src/results { has_right_result, ran_out, records_verdict, result_by_time, result_of_move }
+import ./src/results {
+  has_right_result, is_up_to_date, ran_out, records_verdict, result_by_time, result_of_move,
+}
 import ./src/settings { Millis, Settings, ValidSettings, max_millis }
 
 // One game. Calls on it must not overlap, but separate games share nothing.
@@ -49,12 +52,14 @@ pub type Game {
 export fn Game.new(settings: Settings, now: Int) -> Game? {
   claim (result is not none) == (is_in_range(settings) and 0 <= now <= max_millis)
   claim if result is some(game) { game.clocks.turn_began == now and game.clocks.now == now }
+  claim if result is some(game) { is_up_to_date(game) }
   claim if result is some(game) {
     game.settings == settings
       and game.outcome is none
       and game.clocks.past.is_empty()
       and game.clocks.current.cannot_mate is none
       and every player: Side { game.pings.of(player).recent.is_empty() }
+      and every player: Side { game.queued.of(player) is none }
       and every player: Side { game.absences.due_back.of(player) is none }
       and every maker: Side, kind: OfferKind { game.offers.get(maker, kind) is none }
       and every player: Side {
@@ -119,6 +124,9 @@ export fn Game.report(edit self, now: Int, player: Side, action: Action) -> Upda
     }
   }
 
+  // **Queued moves.** One that's for the right turn is kept, and the opponent can't displace it.
+  claim if is_heard(old self, now) { keeps_queued(result.effect, old self, self, player, action) }
+
   // **Right result.** A game ends just when the rules say, and the result goes to the right player.
   claim if is_heard(old self, now) {
     has_right_result(result.effect, old self, self, now, player, action)
@@ -146,6 +154,8 @@ export fn Game.report(edit self, now: Int, player: Side, action: Action) -> Upda
 // Gives the server's verdict on the status's `try_move`. An illegal move is dropped. No time passes
 // between the call that asked for the verdict and this one.
 export fn Game.judge_queued(edit self, verdict: Verdict) -> Update {
+  spec mover = old @clocks.to_move()
+
   // **One result** and **Expired offers.** A finished game never changes, and an offer is never
   // extended.
   claim keeps_standing_rules(old self, self)
@@ -173,6 +183,18 @@ export fn Game.judge_queued(edit self, verdict: Verdict) -> Update {
 
   claim every side: Side {
     @queued.of(side) is none or @queued.of(side) == old @queued.of(side)
+  }
+
+  // **Queued moves.** A legal one is played, unless its increment would overflow the clock. The
+  // opponent's is kept for its own turn.
+  claim if old @outcome is none and awaits_verdict(old self) and is_up_to_date(old self) {
+    verdict is :illegal
+      or result.effect is :moved(_)
+      or (old @clocks).current.accounts.of(mover).time + @settings.increment_ms > max_millis
+  }
+
+  claim if @outcome is none and awaits_verdict(old self) {
+    @queued.of(mover) is none and @queued.of(mover.opponent()) == (old @queued).of(mover.opponent())
   }
 
   // **Right result.** A queued move ends the game just as any other would.
@@ -219,6 +241,7 @@ export fn Game.tick(edit self, now: Int) -> Update {
     @queued.of(side) is none or @queued.of(side) == old @queued.of(side)
   }
 
+  claim @outcome is not none or @queued == old @queued
   claim @pings == old @pings and @absences == old @absences
   claim if old @outcome is none { only_lapses_offers(result.effect, old self, self) }
   claim result.effect is :noted | :refused(_)
@@ -261,6 +284,7 @@ export fn Game.status(self) -> Status {
       and result.players.of(player).due_back_at == @absences.due_back.of(player)
   }
 
+  claim (result.try_move is not none) == awaits_verdict(self)
   claim if result.try_move is some(code) {
     @queued.of(result.to_move) == QueuedMove { turn: result.turn, code }
   }

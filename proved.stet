@@ -3,7 +3,7 @@
 
 import ./arbiter { Game }
 import ./src/chess { Side, Verdict }
-import ./src/messages { Action, Charge, Move, Offer, OfferKind }
+import ./src/messages { Action, Charge, Move, Offer, OfferKind, QueuedMove, Turn }
 import ./src/settings { Millis, max_millis }
 
 // **Distance.** A player who moves in time, and whose lag is within their limits, pays only for
@@ -13,24 +13,57 @@ pub fn lag_is_free(take game: Game, thinking: Millis, lag: Millis, verdict: Verd
 
   status = game.status()
   player = status.to_move
-  account = game.clocks.current.accounts.of(player)
-  pings = game.pings.of(player).recent
-  arrival = game.clocks.turn_began + thinking + lag
-
-  is_playable = status.outcome is none and status.try_move is none and verdict is not :illegal
-  is_in_range = game.clocks.now <= arrival <= max_millis
-    and account.time + game.settings.increment_ms <= max_millis
-  is_abandoned =
-    Side.all.any(side => status.players.of(side).due_back_at is some(due) and due <= arrival)
-  is_within_limits = lag <= account.allowance
-    and (pings.is_empty() or pings.any(ping => lag <= ping + game.settings.lag_jitter_ms))
-
-  if not is_playable or not is_in_range or is_abandoned { return true }
-  if thinking >= account.time or not is_within_limits { return true }
+  if verdict is :illegal or not is_timely(game, thinking, lag) { return true }
 
   move = Move { turn: status.turn, verdict, thinking_ms: thinking }
-  update = game.report(arrival, player, :move(move))
+  update = game.report(game.clocks.turn_began + thinking + lag, player, :move(move))
   update.effect == :moved(Charge { player, charged_ms: thinking, credit_ms: lag })
+}
+
+// **Distance** and **Queued moves.** A legal queued move that crossed the opponent's is played at
+// once. It costs no time if its lag is within the player's limits.
+pub fn a_late_queued_move_is_free(
+  take game: Game,
+  lag: Millis,
+  code: Int,
+  verdict: Verdict,
+) -> Bool {
+  claim result
+
+  status = game.status()
+  player = status.to_move
+  if verdict is :illegal or not is_timely(game, 0, lag) { return true }
+
+  move = QueuedMove { turn: status.turn, code }
+  game.report(game.clocks.turn_began + lag, player, :queue_move(move)).status.try_move == code
+    and game.judge_queued(verdict).effect
+      == :moved(Charge { player, charged_ms: 0, credit_ms: lag })
+}
+
+// **Queued moves.** A legal move that was queued before the opponent's is played straight after it,
+// and costs no time and no allowance.
+pub fn an_early_queued_move_is_free(
+  take game: Game,
+  queued_at: Int,
+  code: Int,
+  now: Int,
+  theirs: Move,
+  verdict: Verdict,
+) -> Bool {
+  claim result
+
+  status = game.status()
+  player = status.to_move.opponent()
+  if verdict is :illegal or not has_room(game, player) { return true }
+
+  move = QueuedMove { turn: Turn { ..status.turn, ply: status.turn.ply + 1 }, code }
+  if status.try_move is not none or not game.clocks.now <= queued_at <= max_millis { return true }
+  _ = game.report(queued_at, player, :queue_move(move))
+
+  update = game.report(now, player.opponent(), :move(theirs))
+  if update.effect is not :moved(_) or update.status.outcome is not none { return true }
+  update.status.try_move == code
+    and game.judge_queued(verdict).effect == :moved(Charge { player, charged_ms: 0, credit_ms: 0 })
 }
 
 // **Shown clocks.** Between two statuses of one turn, the mover's clock loses just the time that
@@ -183,6 +216,29 @@ pub fn ticks_are_optional(
 
   ticked.report(now, player, action).effect == game.report(now, player, action).effect
     and ticked == game
+}
+
+// Returns true if the player to move thought for less than their time, and their lag is within
+// their limits, in a game that nothing else has ended by the time that the move arrives.
+fn is_timely(game: Game, thinking: Millis, lag: Millis) -> Bool {
+  status = game.status()
+  account = game.clocks.current.accounts.of(status.to_move)
+  pings = game.pings.of(status.to_move).recent
+  arrival = game.clocks.turn_began + thinking + lag
+
+  is_playable = status.outcome is none and status.try_move is none
+  is_in_range = game.clocks.now <= arrival <= max_millis and has_room(game, status.to_move)
+  is_abandoned =
+    Side.all.any(side => status.players.of(side).due_back_at is some(due) and due <= arrival)
+  is_within_limits = lag <= account.allowance
+    and (pings.is_empty() or pings.any(ping => lag <= ping + game.settings.lag_jitter_ms))
+
+  is_playable and is_in_range and not is_abandoned and thinking < account.time and is_within_limits
+}
+
+// Returns true if an increment can't overflow a player's clock.
+fn has_room(game: Game, player: Side) -> Bool {
+  game.clocks.current.accounts.of(player).time + game.settings.increment_ms <= max_millis
 }
 
 fn is_open(offer: Offer?, id: Int, now: Int) -> Bool {

@@ -4,8 +4,8 @@ import ./chess { Both, Side }
 import ./messages { Charge, Refusal, Turn }
 import ./settings { Millis, ValidSettings }
 
-// What one player has left.
-pub data Account { time: Millis, allowance: Millis }
+// What one player has left at the start of a turn. A move that would use up all of the time loses.
+pub data Account { time: Millis, allowance: Millis } where time > 0
 
 // How things stood at the start of a turn.
 pub data Position { accounts: Both<Account>, cannot_mate: Side? = none }

@@ -3,7 +3,8 @@
 import /arbiter { Game }
 import ./chess { Side }
 import ./clocks { Clocks }
-import ./messages { Action, Charge, Effect, Offer, OfferKind }
+import ./messages { Action, Charge, Effect, Offer, OfferKind, QueuedMove }
+import ./results { is_up_to_date }
 import ./settings { Settings, max_millis }
 
 // What holds of every call that edits a game. Each export claims it, and test/header.sh checks that
@@ -13,6 +14,7 @@ pub spec fn keeps_standing_rules(before: Game, after: Game) -> Bool {
   (before.outcome is none or identical(after, before))
     and after.settings == before.settings
     and renews_no_offer(before, after)
+    and (is_up_to_date(after) or not is_up_to_date(before))
 }
 
 // An offer is never extended, and its id is never used again.
@@ -237,6 +239,41 @@ pub spec fn keeps_absences(
       has is some(due) and due == after.clocks.now + after.settings.reconnect_ms
     } else {
       has == had
+    }
+  }
+}
+
+// A move is for the sender's next turn, which may be this one.
+spec fn is_for_next_turn(game: Game, player: Side, move: QueuedMove) -> Bool {
+  plies = game.clocks.past.size
+  move.turn.takebacks == game.clocks.takebacks
+    and move.turn.player() == player
+    and plies <= move.turn.ply <= plies + 1
+}
+
+// A queued move stays until its own player replaces it, cancels it or asks for a takeback, or until
+// a takeback or the end of the game.
+pub spec fn keeps_queued(
+  effect: Effect,
+  before: Game,
+  after: Game,
+  player: Side,
+  action: Action,
+) -> Bool {
+  opaque
+  every side: Side {
+    has = after.queued.of(side)
+    if after.outcome is not none or effect is :took_back(_) {
+      has is none
+    } else if side != player {
+      has == before.queued.of(side)
+    } else {
+      match action {
+        :queue_move(move) if is_for_next_turn(before, player, move) => has == move
+        :cancel_queued => has is none
+        :offer_takeback(_) if effect is :noted => has is none
+        else => has == before.queued.of(side)
+      }
     }
   }
 }

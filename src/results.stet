@@ -38,6 +38,11 @@ pub spec fn result_by_time(game: Game, now: Int) -> Outcome? {
   }
 }
 
+// A game that's still on has no flag or absence overdue.
+pub spec fn is_up_to_date(game: Game) -> Bool {
+  game.outcome is not none or result_by_time(game, game.clocks.now) is none
+}
+
 // Time ended the game at the first moment that it could, with the result that was due then.
 pub spec fn ran_out(before: Game, after: Game) -> Bool {
   ended_at = after.clocks.now
