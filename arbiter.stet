@@ -15,7 +15,7 @@ import ./src/offers { Offers }
 import ./src/promises {
   awaits_verdict, credit_due, is_fair, is_heard, is_in_range, is_within_pings, keeps_absences,
   keeps_history, keeps_offers, keeps_pings, keeps_queued, keeps_standing_rules, keeps_time,
-  only_lapses_offers,
+  only_lapses_offers, takes_what_is_valid,
 }
 import ./src/results {
   has_right_result, is_up_to_date, ran_out, records_verdict, result_by_time, result_of_move,
@@ -94,9 +94,6 @@ export fn Game.report(edit self, now: Int, player: Side, action: Action) -> Upda
   }
 
   claim keeps_pings(result.effect, old self, self, player, action)
-  claim if action is :ping(round_trip) and 0 <= round_trip <= max_millis {
-    result.effect is :noted or not is_heard(old self, now) or result.just_ended
-  }
 
   // **Takeback.** It needs both players' consent, and goes back to the turn of the one who asked.
   claim keeps_history(result.effect, old @clocks, @clocks)
@@ -134,6 +131,11 @@ export fn Game.report(edit self, now: Int, player: Side, action: Action) -> Upda
 
   claim if result.effect is :moved(_) and action is :move(move) {
     records_verdict(self, move.verdict)
+  }
+
+  // A valid move, ping, disconnection or reconnection that comes in time is never refused.
+  claim if is_heard(old self, now) and result_by_time(old self, now) is none {
+    takes_what_is_valid(result.effect, old self, now, player, action)
   }
 
   // **One result.** It's announced by the call that ends the game, and by no other.

@@ -127,6 +127,17 @@ pub fn late_acceptance_does_nothing(take game: Game, now: Int, player: Side, id:
   game.report(now, player, :accept(id)).effect is :refused(_) and game == silent
 }
 
+// Any other refusal changes nothing either, unless it's of a move that lost on time.
+pub fn a_refusal_does_nothing(take game: Game, now: Int, player: Side, action: Action) -> Bool {
+  claim result
+
+  var silent = copy game
+  _ = silent.tick(now)
+  update = game.report(now, player, action)
+  if update.effect is not :refused(_) { return true }
+  game == silent or (action is :move(_) and update.status.outcome?.ending == :timeout)
+}
+
 // Accepting an open offer in time does what was offered. A takeback shows both clocks as they were
 // when the asker's last turn began.
 pub fn timely_acceptance_counts(take game: Game, now: Int, player: Side, kind: OfferKind) -> Bool {
@@ -213,6 +224,18 @@ pub fn ticks_are_optional(
   prove identical(ticked.pings, game.pings) and ticked.absences == game.absences
   prove ticked.clocks.past == game.clocks.past and ticked.clocks.current == game.clocks.current
   prove if ticked.outcome is none { ticked.queued == game.queued }
+
+  // So two ticks come to the same as one, and the report then finds the same game either way.
+  var twice = copy ticked, once = copy game
+  _ = twice.tick(now)
+  _ = once.tick(now)
+  prove twice.clocks.now == once.clocks.now
+  prove twice.outcome == once.outcome
+  prove twice.clocks == once.clocks
+  prove twice.offers == once.offers
+  prove twice.queued == once.queued
+  prove twice.pings == once.pings
+  prove twice.absences == once.absences
 
   ticked.report(now, player, action).effect == game.report(now, player, action).effect
     and ticked == game

@@ -277,3 +277,29 @@ pub spec fn keeps_queued(
     }
   }
 }
+
+// The other actions are left out because the claims on offers, queued moves and results already say
+// what each must do.
+pub spec fn takes_what_is_valid(
+  effect: Effect,
+  game: Game,
+  now: Int,
+  player: Side,
+  action: Action,
+) -> Bool {
+  opaque
+  match action {
+    :move(move) => {
+      charged = now - game.clocks.turn_began - credit_due(game, now, move.thinking_ms)
+      left = game.clocks.current.accounts.of(player).time - charged
+      is_valid = move.turn == game.clocks.turn()
+        and player == game.clocks.to_move()
+        and move.verdict is not :illegal
+        and 0 < left <= max_millis - game.settings.increment_ms
+      (effect is :moved(_)) == is_valid
+    }
+    :ping(round_trip) => (effect is :noted) == (0 <= round_trip <= max_millis)
+    :disconnect | :reconnect => effect is :noted
+    else => true
+  }
+}

@@ -118,8 +118,10 @@ pub spec fn has_right_result(
     == if action is :ping(_) | :disconnect | :reconnect { result_by_time(after, now) } else { none }
 }
 
-// The game records who can't give checkmate just as the latest verdict gave it.
+// A move that was played was legal, and the game records who can't give checkmate as its verdict
+// gave it.
 pub spec fn records_verdict(game: Game, verdict: Verdict) -> Bool {
-  (game.clocks.current.cannot_mate == :white) == (verdict is :white_cannot_mate)
+  verdict is not :illegal
+    and (game.clocks.current.cannot_mate == :white) == (verdict is :white_cannot_mate)
     and (game.clocks.current.cannot_mate == :black) == (verdict is :black_cannot_mate)
 }
