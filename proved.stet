@@ -205,6 +205,24 @@ pub fn nobody_agrees_alone(take game: Game, now: Int, player: Side, action: Acti
   offered.takeback is not none or (update.effect is not :took_back(_) and offers.takeback is none)
 }
 
+// **Timer.** Nothing falls due before `wake_at`, and at that moment the game ends or an offer
+// expires.
+pub fn the_timer_wakes_on_time(take game: Game, now: Millis) -> Bool {
+  claim result
+
+  before = game.status()
+  if (before.wake_at is none) != (before.outcome is not none) { return false }
+  wake_at = before.wake_at else return true
+  if wake_at < game.clocks.now { return false }
+  if before.try_move is not none or not game.clocks.now <= now <= wake_at { return true }
+
+  after = game.tick(now).status
+  has_changed = after.outcome is not none
+    or after.players.white.offers != before.players.white.offers
+    or after.players.black.offers != before.players.black.offers
+  has_changed == (now == wake_at)
+}
+
 // No result or clock depends on whether the server's timer fired before a report.
 pub fn ticks_are_optional(
   take game: Game,
