@@ -162,6 +162,34 @@ pub fn timely_acceptance_counts(take game: Game, now: Int, player: Side, kind: O
     and status.players.black.clock_ms == saved.black.time
 }
 
+// **Takeback.** After a move, a request, any report of the opponent's and a takeback, both players
+// see the very clocks and allowances that they saw as that move's turn began.
+pub fn a_takeback_shows_the_old_clocks(
+  take game: Game,
+  times: [Int; 4],
+  move: Move,
+  reply: Action,
+  id: Int,
+) -> Bool {
+  claim result
+
+  before = game.status()
+  player = before.to_move
+  if game.clocks.now != game.clocks.turn_began { return true }
+  if game.report(times[0], player, :move(move)).effect is not :moved(_) { return true }
+  _ = game.report(times[1], player, :offer_takeback(before.turn))
+  if game.report(times[2], player.opponent(), reply).effect is :took_back(_) { return true }
+
+  update = game.report(times[3], player.opponent(), :accept(id))
+  if update.effect is not :took_back(_) { return true }
+
+  after = update.status
+  after.turn.ply == before.turn.ply and Side.all.all(side => {
+    after.players.of(side).clock_ms == before.players.of(side).clock_ms
+      and after.players.of(side).allowance_ms == before.players.of(side).allowance_ms
+  })
+}
+
 // **Right result.** Whoever loses was checkmated, resigned, has a clock that shows 0, or stayed
 // away while the winner was there.
 pub fn a_loss_is_earned(take game: Game, now: Int, player: Side, action: Action) -> Bool {
