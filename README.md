@@ -74,7 +74,7 @@ drops all offers and any queued move.
 | Canceling a queued move, and the opponent's move | The first to arrive counts. |
 | Two offers of a draw | It's a draw. |
 | An offer of a draw, and the opponent's move | There's no offer, in either order. |
-| A request for a takeback, and the opponent's reply | The request stands, in either order, and undoes both moves. |
+| A request for a takeback, and the opponent's reply | The request stands, in either order, and undoes both moves. But it's refused if the reply has already set off the asker's queued move. |
 | Two requests for takebacks | Both stand, and the first acceptance counts. |
 | A takeback, and a move or an offer from before it | The takeback drops or refuses it, unless it's the asker's own move and came first. |
 | Anything, and the end of the game | The result stands. |

@@ -104,6 +104,14 @@ test "asking drops the player's own queued move" {
   expect game.report(3300, :white, :accept(id)).effect == :took_back(2)
 }
 
+test "a request is too late once the reply has set off the asker's queued move" {
+  var game = opened()
+  _ = queue(edit game, 3000, :black, 3)
+  _ = play(edit game, 3100)
+  _ = game.judge_queued(:legal)
+  expect game.report(3200, :black, :offer_takeback(turn(game, 1))).effect == :refused(:wrong_turn)
+}
+
 test "taking back a capture gives back the chance to win on time" {
   var game = opened()
   _ = play(edit game, 4000, :black_cannot_mate)
