@@ -268,7 +268,6 @@ pub fn ticks_are_optional(
 
   // A tick leaves alone all that a deadline depends on. Saying so keeps the proof short.
   prove identical(ticked.pings, game.pings) and ticked.absences == game.absences
-  prove ticked.clocks.past == game.clocks.past and ticked.clocks.current == game.clocks.current
   prove if ticked.outcome is none { ticked.queued == game.queued }
 
   // So two ticks come to the same as one, and the report then finds the same game either way.
@@ -277,11 +276,8 @@ pub fn ticks_are_optional(
   _ = once.tick(now)
   prove twice.clocks.now == once.clocks.now
   prove twice.outcome == once.outcome
-  prove twice.clocks == once.clocks
   prove twice.offers == once.offers
   prove twice.queued == once.queued
-  prove twice.pings == once.pings
-  prove twice.absences == once.absences
 
   ticked.report(now, player, action).effect == game.report(now, player, action).effect
     and ticked == game
