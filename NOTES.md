@@ -5,8 +5,8 @@
   player gets their thinking time back and loses the increment. Both lag allowances go back too.
 - **Does the lag allowance refill?** Here, by a set amount after each of the player's moves, up to
   its starting size. A refill of 0 makes it one budget for the whole game.
-- **What does a client that never answers a ping get?** Here, only its allowance limits it, so a liar
-  gains most by not answering. The server should treat such a client as disconnected.
+- **What does a client that never answers a ping get?** Here, only its allowance limits it, so a
+  liar gains most by not answering. The server should treat such a client as disconnected.
 - **When does an offer expire?** Here, after a set time, or sooner if play overtakes it. What counts
   is when the acceptance reaches the server. Lag credit doesn't extend an offer.
 - **What does a disconnection cost?** Here, the clock keeps running, and a player who stays away for

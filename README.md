@@ -42,7 +42,7 @@ Then, for every `Update`, even a refusal:
 2. Send the players the clocks, the turn and the offers in `status`.
 3. If `just_ended` is true, record `status.outcome`.
 4. If there's a `status.try_move`, try that queued move on your board, and call `judge_queued` at
-   once. Other calls are refused until you do. Its update can have the opponent's `try_move` in turn.
+   once. Other calls are refused until you do. That update can have a `try_move` too.
 5. Set a timer for `status.wake_at`, and call `tick` when it fires.
 
 Any number from a client is safe to pass. A `Side` or a `Verdict` that isn't one of its constants
@@ -80,23 +80,63 @@ drops all offers and any queued move.
 | Anything, and the end of the game | The result stands. |
 
 ## What's proved
-For every game and every input, in arbiter.stet and proved.stet:
+These hold for every game and every input. The claims are on the exports in arbiter.stet, and the
+laws about several calls are in proved.stet, which the C header doesn't list.
+
+**Clocks and lag**
+- Only the mover's clock runs, and it shows the time that's left, down to 0. A move leaves it as the
+  turn began, less the charge and plus the increment.
 - A move's credit never exceeds the player's remaining allowance, and comes out of it.
 - No move is charged negative time. Its charge and credit add up to the length of its turn.
+- Credit is just as "Lag" says, for a true, false or missing claim. So once a player has answered a
+  ping, it's never more than the slowest of their own last 8 and the jitter.
 - A player who moves in time, truthfully, with lag that's within their allowance and recorded pings,
   is charged exactly their thinking time. That's unless either player's time to reconnect is up.
 - A turn can't outlast the player's clock and allowance: a `tick` after that ends the game.
-- A takeback needs one player's request and the other's acceptance, and restores both clocks and
-  allowances to the exact millisecond.
-- A game gets one result. One update announces it, and nothing changes afterward.
+
+**Moves**
+- A move, queued or not, is only played if the server calls it legal, for the player who sent it, in
+  the turn that it named. One that's all of those, and in time, is played.
+- A queued move is kept until its turn, unless its own player replaces it, cancels it or asks for a
+  takeback, or there's a takeback, or the game ends.
+- A queued move that came first costs no time and no allowance. One that crossed the opponent's move
+  costs no time if its lag is within the same limits as any other's.
+
+**Offers**
+- A takeback or an agreed draw needs an unexpired offer that one player made, and the other's
+  acceptance. For a draw, the other's own offer counts as that.
+- A takeback restores both clocks and allowances to the exact millisecond.
 - Accepting an expired or unknown offer leaves the game just as silence would, and accepting an open
   one in time works. An offer is never extended, and its id is never reused.
-- A move, queued or not, is only played for the player who sent it, in the turn that it named.
+- An offer stays open until it's answered, it expires, play overtakes it as "Offers" says, or the
+  game ends.
+
+**Results**
+- A game gets one result. One update announces it, and nothing changes afterward.
+- A game ends just when the rules above say, with the result that they give. Whoever loses was
+  checkmated, resigned, has a clock that shows 0, or stayed away while the winner was there.
+
+**Calls**
 - A report has the same effect whether or not a `tick` came before it.
-- No call panics.
+- Nothing falls due before `wake_at`, and at that moment the game ends or an offer expires.
+- A refused report changes nothing that a `tick` wouldn't, unless it's a move that lost on time.
+- No call panics. A release proves that, and test/header.sh makes one.
+
+## Where the proofs stop
+- They take the server's word for its times, pings, verdicts and claims of a draw, and for who sent
+  each message. Nothing checks those.
+- Pings only hold back a client that answers them promptly. One that delays them, or never answers,
+  is limited by its allowance alone.
+- A move is refused if it would take a clock past 10^15 ms, and so is an offer or a takeback after
+  2^56 of them.
+- They're about the Stet source, and not the generated C or arbiter.hpp.
+
+## What's checked at run time
+A `Side`, a `Verdict` or an action's `kind` that isn't one of its constants aborts the process.
 
 ## What's only tested
-Which pings are kept, the credit for a missing or false claim, which moves end an offer or drop a
-queued move, the table above, who wins, disconnections and `wake_at` are tested by examples, and by
-random games against a plain model. The C++ wrapper has tests of its own, including a game of 17,697
-plies and threads that race to end 10,000 games. Nothing checks that the server's verdicts are right.
+Examples and random games against a plain model test the rules again. They alone cover the reasons that
+most refusals give, and the table above as whole exchanges.
+
+The C++ tests check that the wrapper passes on its arguments, and that destroying a game frees its
+memory. They include a game of 17,697 plies, and threads that race to end 10,000 games.

@@ -16,7 +16,7 @@ awk '
   /^\/\/ - `keeps_standing_rules\(old self, self\)`/ { is_claimed = 1 }
   /^static inline .*[(] *arbiter_Game \*|^static inline .*, arbiter_Game \*/ && !/arbiter_drop_/ {
     exports += 1
-    if (!is_claimed) { print "This edits a game, and has to claim keeps_standing_rules:", $0; bad = 1 }
+    if (!is_claimed) { print "This has to claim keeps_standing_rules:", $0; bad = 1 }
   }
   END {
     if (exports == 0) { print "No export that edits a game was found."; bad = 1 }
