@@ -97,3 +97,15 @@ test "a player can't drop the opponent's queued move by queuing an illegal one" 
   expect game.judge_queued(:illegal).status.try_move is none
   expect play(edit game, 300).status.try_move == 7
 }
+
+test "a timer that's set from the update which asked for a verdict doesn't miss the flag" {
+  var game = start()
+  _ = queue(edit game, 100, :black, 1)
+  asked = play(edit game, 59_000).status
+  _ = game.judge_queued(:legal)
+
+  // White has two seconds left, and Black has a minute. The server sets its timer only now.
+  var timer = asked.wake_at
+  while timer is some(at) and at <= 61_000 { timer = game.tick(at).status.wake_at }
+  expect game.status().outcome == Outcome { score: :black_wins, ending: :timeout }
+}
