@@ -251,6 +251,16 @@ pub fn the_timer_wakes_on_time(take game: Game, now: Millis) -> Bool {
   has_changed == (now == wake_at)
 }
 
+// **Timer.** A timer that's set from the status before a verdict is never late for what the queued
+// move brings about.
+pub fn a_verdict_never_makes_the_timer_late(take game: Game, verdict: Verdict) -> Bool {
+  claim result
+
+  timer = game.status().wake_at
+  due = game.judge_queued(verdict).status.wake_at else return true
+  timer is some(at) and at <= due
+}
+
 // No result or clock depends on whether the server's timer fired before a report.
 pub fn ticks_are_optional(
   take game: Game,
