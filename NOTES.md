@@ -31,7 +31,7 @@
 12. **Consent.** A takeback or an agreed draw needs one player's open offer and the other's answer.
 13. **Right result.** A game ends only for a real cause, and as soon as there is one. I only lose by
     checkmate, by resigning, by running out of time or by staying away.
-14. **Timer.** Nothing falls due before `wake_at`.
+14. **Timer.** Nothing falls due before `wake_at`, whatever the verdict on a queued move.
 
 ## Other rules
 - White moves first, and White's clock starts when the game is created.

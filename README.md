@@ -34,6 +34,7 @@ int main() {
 ```
 
 ## What the server does
+When you create a game, set a timer to its `status().wake_at`, since White may never send anything.
 Report each message with its time on a monotonic clock, in milliseconds, one call at a time for each
 game. Pass on the `Turn` that the *client* sent, since that's how an overtaken message is recognized.
 Then, for every `Update`, even a refusal:
@@ -41,9 +42,9 @@ Then, for every `Update`, even a refusal:
 1. If `effect` is `moved`, play the move on your board. If it's `took_back`, undo that many.
 2. Send the players the clocks, the turn and the offers in `status`.
 3. If `just_ended` is true, record `status.outcome`.
-4. If there's a `status.try_move`, try that queued move on your board, and call `judge_queued` at
-   once. Other calls are refused until you do. That update can have a `try_move` too.
-5. Set a timer for `status.wake_at`, and call `tick` when it fires.
+4. Set the game's timer to `status.wake_at`, and call `tick` when it fires.
+5. If there's a `status.try_move`, try that queued move on your board, and call `judge_queued` at
+   once. Other calls are refused until you do. Its update goes through these steps too.
 
 Any number from a client is safe to pass. A `Side` or a `Verdict` that isn't one of its constants
 aborts the process, as does running out of memory.
@@ -118,7 +119,8 @@ laws about several calls are in proved.stet, which the C header doesn't list.
 
 **Calls**
 - A report has the same effect whether or not a `tick` came before it.
-- Nothing falls due before `wake_at`, and at that moment the game ends or an offer expires.
+- Nothing falls due before `wake_at`, even once a `try_move` has been played. With no `try_move`, the
+  game ends or an offer expires at that moment.
 - A refused report changes nothing that a `tick` wouldn't, unless it's a move that lost on time.
 - No call panics. A release proves that, and test/header.sh makes one.
 

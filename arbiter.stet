@@ -296,9 +296,17 @@ export fn Game.status(self) -> Status {
     to_move: @clocks.to_move(),
     players: Both { white: @player_status(:white), black: @player_status(:black) },
     try_move: @due_move()?.code,
-    wake_at: if @is_over() { none } else { @offers.next_expiry(@deadline()) },
+    wake_at: @wake_at(),
     outcome: @outcome,
   }
+}
+
+fn Game.wake_at(self) -> Int? {
+  if @is_over() { return none }
+
+  // What falls due next depends on the verdict, so any later time could be too late.
+  if @due_move() is not none { return @clocks.now }
+  @offers.next_expiry(@deadline())
 }
 
 fn Game.player_status(self, player: Side) -> PlayerStatus {

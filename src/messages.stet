@@ -138,7 +138,8 @@ pub data Status {
   // The code of a queued move whose turn has come. Try it on the board at once, and call
   // `judge_queued`.
   try_move: Int?,
-  // When to call `tick`, if nothing is reported before then. It's none once the game is over.
+  // When to call `tick`, if nothing is reported before then. It's none once the game is over, and
+  // it's the present while there's a `try_move`.
   wake_at: Int?,
   outcome: Outcome?,
 }

@@ -72,10 +72,16 @@ fn expect_same(game: Game, model: Model) {
   }
 }
 
-// Expects `wake_at` to be the first moment at which the game ends or an offer expires.
+// Expects `wake_at` to be the first moment at which a verdict is due, the game ends or an offer
+// expires.
 fn expect_wakes_on_time(game: Game, model: Model) {
   expect (game.status().wake_at is none) == (model.outcome is not none)
   wake_at = game.status().wake_at else return
+  if model.try_move() is not none {
+    expect wake_at == model.now
+    return
+  }
+
   expect wake_at > model.now
 
   var idle = copy model

@@ -34,12 +34,10 @@ class Table {
  public:
   Game game{settings, 0};
 
-  // Call this before each message. It stands for a timer that's set to the status's `wake_at`.
+  // Call this before each message. It fires the timer if that's due by then.
   Millis at(Millis now) {
-    for (;;) {
-      const arbiter_IntOrNone wake_at = game.status().wake_at;
-      if (!wake_at.is_some || wake_at.value > now) break;
-      now_ = wake_at.value;
+    while (timer_.is_some && timer_.value <= now) {
+      now_ = timer_.value;
       handle("(timer)", game.tick(now_));
     }
     return now_ = now;
@@ -54,6 +52,7 @@ class Table {
 
     print(event, update);
     if (update.just_ended) record(update.status.outcome.value);
+    timer_ = update.status.wake_at;
 
     if (update.status.try_move.is_some) {
       const std::string &queued = codes_[update.status.try_move.value];
@@ -102,6 +101,7 @@ class Table {
   }
 
   Millis now_ = 0;
+  arbiter_IntOrNone timer_ = game.status().wake_at;
   std::vector<std::string> board_;
   // The queued moves. A move's code is its position here.
   std::vector<std::string> codes_;
