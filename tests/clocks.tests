@@ -2,7 +2,7 @@ import /arbiter { Game }
 import /src/chess { Outcome, Side, Verdict }
 import /src/messages { Charge, Move, Turn }
 import /src/settings { Settings, max_millis }
-import ./helpers { bullet, clocks, play, start }
+import ./helpers { bullet, clocks, play, queue, start }
 
 test "a move costs its time, earns the increment and starts the other clock" {
   var game = start()
@@ -96,4 +96,13 @@ test "a clock can't overflow" {
   var game = start(Settings { ..bullet, initial_ms: max_millis })
   expect play(edit game, 999).effect == :refused(:out_of_range)
   expect play(edit game, 1000).effect is :moved(_)
+}
+
+test "a game with the longest clocks can be played, whatever its increment" {
+  var game =
+    start(Settings { ..bullet, initial_ms: max_millis, increment_ms: each(1000, max_millis) })
+  _ = queue(edit game, 100, :black, 1)
+  expect play(edit game, 999).effect is :moved(_)
+  expect game.judge_queued(:legal).effect is :moved(_)
+  expect clocks(game) == (max_millis, max_millis)
 }
