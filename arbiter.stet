@@ -187,12 +187,9 @@ export fn Game.judge_queued(edit self, verdict: Verdict) -> Update {
     @queued.of(side) is none or @queued.of(side) == old @queued.of(side)
   }
 
-  // **Queued moves.** A legal one is played, unless its increment would overflow the clock. The
-  // opponent's is kept for its own turn.
+  // **Queued moves.** A legal one is played. The opponent's is kept for its own turn.
   claim if old @outcome is none and awaits_verdict(old self) and is_up_to_date(old self) {
-    verdict is :illegal
-      or result.effect is :moved(_)
-      or (old @clocks).current.accounts.of(mover).time + @settings.increment_ms > max_millis
+    verdict is :illegal or result.effect is :moved(_)
   }
 
   claim if @outcome is none and awaits_verdict(old self) {
@@ -201,7 +198,7 @@ export fn Game.judge_queued(edit self, verdict: Verdict) -> Update {
 
   // **Right result.** A queued move ends the game just as any other would.
   claim if old @outcome is none and awaits_verdict(old self) {
-    @outcome == result_of_move(result.effect, old self, @clocks.now, verdict, 0)
+    @outcome == result_of_move(old self, @clocks.now, verdict, 0)
   } else {
     result.effect is :refused(_) and identical(self, old self)
   }

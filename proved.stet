@@ -54,7 +54,7 @@ pub fn an_early_queued_move_is_free(
 
   status = game.status()
   player = status.to_move.opponent()
-  if verdict is :illegal or not has_room(game, player) { return true }
+  if verdict is :illegal { return true }
 
   move = QueuedMove { turn: Turn { ..status.turn, ply: status.turn.ply + 1 }, code }
   if status.try_move is not none or not game.clocks.now <= queued_at <= max_millis { return true }
@@ -302,18 +302,13 @@ fn is_timely(game: Game, thinking: Millis, lag: Millis) -> Bool {
   arrival = game.clocks.turn_began + thinking + lag
 
   is_playable = status.outcome is none and status.try_move is none
-  is_in_range = game.clocks.now <= arrival <= max_millis and has_room(game, status.to_move)
+  is_in_range = game.clocks.now <= arrival <= max_millis
   is_abandoned =
     Side.all.any(side => status.players.of(side).due_back_at is some(due) and due <= arrival)
   is_within_limits = lag <= account.allowance
     and (pings.is_empty() or pings.any(ping => lag <= ping + game.settings.lag_jitter_ms))
 
   is_playable and is_in_range and not is_abandoned and thinking < account.time and is_within_limits
-}
-
-// Returns true if an increment can't overflow a player's clock.
-fn has_room(game: Game, player: Side) -> Bool {
-  game.clocks.current.accounts.of(player).time + game.settings.increment_ms <= max_millis
 }
 
 fn is_open(offer: Offer?, id: Int, now: Int) -> Bool {

@@ -295,7 +295,7 @@ pub spec fn takes_what_is_valid(
       is_valid = move.turn == game.clocks.turn()
         and player == game.clocks.to_move()
         and move.verdict is not :illegal
-        and 0 < left <= max_millis - game.settings.increment_ms
+        and left > 0
       (effect is :moved(_)) == is_valid
     }
     :ping(round_trip) => (effect is :noted) == (0 <= round_trip <= max_millis)

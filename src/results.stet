@@ -52,33 +52,20 @@ pub spec fn ran_out(before: Game, after: Game) -> Bool {
 }
 
 // The result of the mover's own move for this turn, which arrives at `now`.
-pub spec fn result_of_move(
-  effect: Effect,
-  game: Game,
-  now: Int,
-  verdict: Verdict,
-  thinking: Int?,
-) -> Outcome? {
+pub spec fn result_of_move(game: Game, now: Int, verdict: Verdict, thinking: Int?) -> Outcome? {
   mover = game.clocks.to_move()
   if verdict is :illegal { return none }
   if now - game.clocks.turn_began - credit_due(game, now, thinking) >= time_left(game) {
     return forfeited_by(game, mover, :timeout)
   }
 
-  if effect is not :moved(_) { return none }
   if verdict is :checkmate { return lost_by(mover.opponent(), :checkmate) }
   if verdict is :drawn { return Outcome { score: :draw, ending: :drawn_by_rule } }
   none
 }
 
 // The result that an action brings by itself, if it arrives at `now`.
-spec fn result_of_action(
-  effect: Effect,
-  game: Game,
-  now: Int,
-  player: Side,
-  action: Action,
-) -> Outcome? {
+spec fn result_of_action(game: Game, now: Int, player: Side, action: Action) -> Outcome? {
   if game.offers.get(player.opponent(), :draw) is some(offer) and now < offer.expires_at {
     if action == :accept(offer.id) or action == :offer_draw(game.clocks.turn()) {
       return Outcome { score: :draw, ending: :agreement }
@@ -87,7 +74,7 @@ spec fn result_of_action(
 
   match action {
     :move(move) if move.turn == game.clocks.turn() and player == game.clocks.to_move() =>
-      result_of_move(effect, game, now, move.verdict, move.thinking_ms)
+      result_of_move(game, now, move.verdict, move.thinking_ms)
     :resign => forfeited_by(game, player, :resignation)
     :claim_draw => Outcome { score: :draw, ending: :drawn_by_rule }
     else => none
@@ -110,7 +97,7 @@ pub spec fn has_right_result(
   }
 
   if after.clocks.now != now { return false }
-  if result_of_action(effect, before, now, player, action) is some(outcome) {
+  if result_of_action(before, now, player, action) is some(outcome) {
     return after.outcome == outcome
   }
 
