@@ -129,8 +129,8 @@ laws about several calls are in proved.stet, which the C header doesn't list.
   each message. Nothing checks those.
 - Pings only hold back a client that answers them promptly. One that delays them, or never answers,
   is limited by its allowance alone.
-- A move is refused if it would take a clock past 10^15 ms, and so is an offer or a takeback after
-  2^56 of them.
+- Time stops at 10^15 ms. A clock grows no further, and a later call is refused. So is an offer or a
+  takeback after 2^56 of them.
 - They're about the Stet source, and not the generated C or arbiter.hpp.
 
 ## What's checked at run time

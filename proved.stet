@@ -99,7 +99,7 @@ pub fn a_move_shows_its_charge(take game: Game, now: Int, player: Side, move: Mo
   :moved(charge) = update.effect else return true
 
   shown = update.status.players
-  shown.of(player).clock_ms == had - charge.charged_ms + game.settings.increment_ms
+  shown.of(player).clock_ms == min(had - charge.charged_ms + game.settings.increment_ms, max_millis)
     and shown.of(player.opponent()).clock_ms == opponent_had
 }
 

@@ -2,7 +2,7 @@
 
 import ./chess { Both, Side }
 import ./messages { Charge, Refusal, Turn }
-import ./settings { Millis, ValidSettings }
+import ./settings { Millis, ValidSettings, max_millis }
 
 // What one player has left at the start of a turn. A move that would use up all of the time loses.
 pub data Account { time: Millis, allowance: Millis } where time > 0
@@ -74,7 +74,8 @@ pub fn Clocks.press(
   charged = @elapsed() - credit
   if charged >= account.time { return none }
 
-  time = Millis.of(account.time - charged + settings.increment_ms) else fail Refusal.out_of_range
+  // A clock stops growing at `max_millis`, which is as long as any game can last.
+  time = min(account.time - charged + settings.increment_ms, max_millis)
   allowance = min(account.allowance - credit + settings.lag_refill_ms, settings.lag_allowance_ms)
   @past.push(@current)
   @current.accounts.of(player) = Account { time, allowance }

@@ -58,7 +58,7 @@ pub type Action =
 // Why a report wasn't acted on.
 pub type Refusal =
   | game_over
-  // A time was out of range, or a clock or a count would overflow.
+  // A time was out of range, or a count would overflow.
   | out_of_range
   // `now` was earlier than in a previous call.
   | time_went_backwards

@@ -78,7 +78,7 @@ pub spec fn is_fair(
       == min(had.allowance - charge.credit_ms + settings.lag_refill_ms, settings.lag_allowance_ms)
     and 0 <= charge.charged_ms < had.time
     and charge.charged_ms + charge.credit_ms == now - before.turn_began
-    and has.time == had.time - charge.charged_ms + settings.increment_ms
+    and has.time == min(had.time - charge.charged_ms + settings.increment_ms, max_millis)
     and after.current.accounts.of(other) == before.current.accounts.of(other)
     and after.turn_began == now
 }

@@ -94,8 +94,9 @@ test "bad settings make no game" {
 
 test "a clock can't overflow" {
   var game = start(Settings { ..bullet, initial_ms: max_millis })
-  expect play(edit game, 999).effect == :refused(:out_of_range)
-  expect play(edit game, 1000).effect is :moved(_)
+  now = each(999, 1000, 1001)
+  expect play(edit game, now).effect is :moved(_)
+  expect clocks(game).0 == if now == 1001 { max_millis - 1 } else { max_millis }
 }
 
 test "a game with the longest clocks can be played, whatever its increment" {
