@@ -122,6 +122,8 @@ laws about several calls are in proved.stet, which the C header doesn't list.
 - Nothing falls due before `wake_at`, even once a `try_move` has been played. With no `try_move`, the
   game ends or an offer expires at that moment.
 - A refused report changes nothing that a `tick` wouldn't, unless it's a move that lost on time.
+- A report that changes nothing is refused, unless it only repeats a queued move, a ping or whether
+  a player is connected.
 - No call panics. A release proves that, and test/header.sh makes one.
 
 ## Where the proofs stop

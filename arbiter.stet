@@ -57,6 +57,7 @@ export fn Game.new(settings: Settings, now: Int) -> Game? {
     game.settings == settings
       and game.outcome is none
       and game.clocks.past.is_empty()
+      and game.clocks.takebacks == 0
       and game.clocks.current.cannot_mate is none
       and every player: Side { game.pings.of(player).recent.is_empty() }
       and every player: Side { game.queued.of(player) is none }

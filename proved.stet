@@ -138,6 +138,28 @@ pub fn a_refusal_does_nothing(take game: Game, now: Int, player: Side, action: A
   game == silent or (action is :move(_) and update.status.outcome?.ending == :timeout)
 }
 
+// A report that changes nothing is refused, so nobody is told that a late cancellation, queued move
+// or offer worked. The exceptions only repeat what the game already holds.
+pub fn an_ignored_report_is_refused(
+  take game: Game,
+  now: Int,
+  player: Side,
+  action: Action,
+) -> Bool {
+  claim result
+
+  var silent = copy game
+  _ = silent.tick(now)
+  if game.report(now, player, action).effect is :refused(_) or game != silent { return true }
+
+  match action {
+    :queue_move(move) => game.queued.of(player) == move
+    // The claims on `report` say exactly when these are taken, and what they change.
+    :ping(_) | :disconnect | :reconnect => true
+    else => false
+  }
+}
+
 // Accepting an open offer in time does what was offered. A takeback shows both clocks as they were
 // when the asker's last turn began.
 pub fn timely_acceptance_counts(take game: Game, now: Int, player: Side, kind: OfferKind) -> Bool {
