@@ -73,7 +73,7 @@ drops all offers and any queued move.
 | A queued move, and the opponent's move | It's tried. It's free if it came first, and otherwise its delay is lag. |
 | Both players' queued moves | Each is tried in its own turn. |
 | Canceling a queued move, and the opponent's move | The first to arrive counts. |
-| Two offers of a draw | It's a draw. |
+| Two offers of a draw | It's a draw, unless one of them also crosses the opponent's move. |
 | An offer of a draw, and the opponent's move | There's no offer, in either order. |
 | A request for a takeback, and the opponent's reply | The request stands, in either order, and undoes both moves. But it's refused if the reply has already set off the asker's queued move. |
 | Two requests for takebacks | Both stand, and the first acceptance counts. |
@@ -105,7 +105,7 @@ laws about several calls are in proved.stet, which the C header doesn't list.
 
 **Offers**
 - A takeback or an agreed draw needs an unexpired offer that one player made, and the other's
-  acceptance. For a draw, the other's own offer counts as that.
+  acceptance. For a draw, the other's own offer for the current turn counts as that.
 - A takeback restores both clocks and allowances to the exact millisecond.
 - Accepting an expired or unknown offer leaves the game just as silence would, and accepting an open
   one in time works. An offer is never extended, and its id is never reused.

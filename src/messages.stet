@@ -40,7 +40,7 @@ pub type Action =
   // The player answered a ping. This holds the round trip in milliseconds, as the server timed it.
   | ping(Int)
   // This holds the turn that the player's board shows, counting any move that they've just sent.
-  // If the opponent's own offer is open, the two make a draw.
+  // If that's the current turn and the opponent's own offer is open, the two make a draw.
   | offer_draw(Turn)
   // The player wants their latest move back. This holds that move's ply, and the number of
   // takebacks that the player has seen.

@@ -68,6 +68,17 @@ test "two offers that cross make a draw, unless the first has expired" {
   expect late.report(10_000, :black, :offer_draw(turn)).status.outcome is none
 }
 
+test "two offers make no draw if one crosses the other player's move, but it can still be agreed" {
+  var game = start()
+  seen = game.status().turn
+  id = offer(edit game, 0, :white)
+  _ = play(edit game, 10)
+
+  update = game.report(20, :black, :offer_draw(seen))
+  expect update.effect == :refused(:wrong_turn) and update.status.outcome is none
+  expect game.report(400, :black, :accept(id)).status.outcome == agreed
+}
+
 test "an offer that crosses the opponent's move is refused" {
   var game = start()
   seen = game.status().turn
