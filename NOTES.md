@@ -6,11 +6,27 @@
 - **Does the lag allowance refill?** Here, by a set amount after each of the player's moves, up to
   its starting size. A refill of 0 makes it one budget for the whole game.
 - **What does a client that never answers a ping get?** Here, only its allowance limits it, so a
-  liar gains most by not answering. The server should treat such a client as disconnected.
+  liar gains most by not answering, or by answering late. With README.md's settings, that's 18.6 s
+  in 40 moves, against 12.8 s with a true ping of 20 ms. The server should treat a silent client as
+  disconnected. Giving it only the jitter would hurt a distant player's first move, and wouldn't
+  stop late answers.
 - **When does an offer expire?** Here, after a set time, or sooner if play overtakes it. What counts
   is when the acceptance reaches the server. Lag credit doesn't extend an offer.
 - **What does a disconnection cost?** Here, the clock keeps running, and a player who stays away for
   a set time forfeits.
+- **Can a player who has left for good win on time?** Here, yes, if the opponent drops before the
+  forfeit and their flag falls while they're away. It could be no contest instead.
+- **Can a player whose clock shows 0 still win or draw without moving?** Here, yes, until the flag
+  falls: by claiming or accepting a draw, or if the opponent resigns or forfeits. That wait is up to
+  their whole allowance. The alternative is to hold such a result until a move proves to be in time.
+- **Should two offers of a draw agree if one crossed a move?** Here, no. If White offers and then
+  moves, Black's offer from before that move is refused, and Black has to accept White's. It could be
+  a draw, since both offered in the same position.
+- **Should a queued move overtake its own player's later message?** Here, it does. Once it's played,
+  their request to take back the move before is refused, and so is their acceptance of a draw. The
+  alternative is a takeback of three or four moves, and an offer that outlasts a queued move.
+- **How often may a player offer?** Here, as soon as the last offer is declined, so the server has to
+  stop a player who pesters.
 
 ## Rules that must always hold
 1. **Credit.** Nobody gets more lag credit than they have allowance left.
@@ -38,8 +54,7 @@
 - Every setting and time is from 0 to 10^15 ms. The starting time and an offer's lifetime can't be 0.
 - A call whose time is earlier than the previous one's is refused, and changes nothing.
 - A negative thinking time counts as no claim. One that's longer than the turn gets no credit.
-- A clock can show 0 while the flag waits for a lagging move. The game is still on until it falls, so
-  either player can resign or accept an offer.
+- A clock can show 0 while the flag waits for a lagging move. The game is still on until it falls.
 - If a flag and a time to reconnect fall due together, the flag decides.
 - Each player has one queued move, and a second replaces it. Asking for a takeback drops it.
 - A player can have one open offer of each kind, and can't withdraw or renew it.

@@ -36,8 +36,8 @@ int main() {
 ## What the server does
 When you create a game, set a timer to its `status().wake_at`, since White may never send anything.
 Report each message with its time on a monotonic clock, in milliseconds, one call at a time for each
-game. Pass on the `Turn` that the *client* sent, since that's how an overtaken message is recognized.
-Then, for every `Update`, even a refusal:
+game, and in the order that its player sent it. Pass on the `Turn` that the *client* sent, since
+that's how an overtaken message is recognized. Then, for every `Update`, even a refusal:
 
 1. If `effect` is `moved`, play the move on your board. If it's `took_back`, undo that many.
 2. Send the players the clocks, the turn and the offers in `status`.
@@ -57,11 +57,12 @@ aborts the process, as does running out of memory.
 - the player's allowance, which regains `lag_refill_ms` after each move, up to `lag_allowance_ms`
 
 **Flags.** A move that's charged all of a player's time loses. With no move, the flag falls once even
-the most credit couldn't save one. A player who runs out of time, resigns or leaves only draws if
-the opponent can't give checkmate, which the server says in its verdict on each move.
+the most credit couldn't save one. Running out of time, resigning or leaving is a draw if the
+opponent can't give checkmate, which the server says in its verdict on each move.
 
 **Disconnections.** The clock keeps running, and a player who's away for `reconnect_ms` forfeits.
-That waits while the opponent is away too, and if both stay away, it's no contest.
+That waits while the opponent is away too. If both stay away, it's no contest, unless a flag falls
+first.
 
 **Offers** last `offer_lifetime_ms`, and are accepted or declined by id. An offer of a draw also ends
 when the opponent moves. A request for a takeback is for the asker's latest move, and ends when they

@@ -1,5 +1,5 @@
 import /src/chess { Outcome, Side }
-import ./helpers { clocks, play, queue, start }
+import ./helpers { clocks, play, queue, start, worldwide }
 
 test "a player who stays away forfeits, and the clocks stop at that moment" {
   var game = start()
@@ -46,6 +46,20 @@ test "a short drop doesn't cost a player their win" {
   update = game.report(22_000, :black, :reconnect)
   expect update.effect == :noted and update.just_ended
   expect update.status.outcome == Outcome { score: :black_wins, ending: :abandonment }
+}
+
+test "a flag falls while both are away, even if the winner is overdue" {
+  var game = start()
+  _ = game.report(30_000, :black, :disconnect)
+  _ = game.report(49_000, :white, :disconnect)
+  expect game.tick(60_000).status.outcome == Outcome { score: :black_wins, ending: :timeout }
+}
+
+test "a player whose clock shows 0 can win while the flag waits for their move" {
+  var game = start(worldwide)
+  _ = game.report(41_000, :black, :disconnect)
+  expect game.tick(61_000).status.outcome == Outcome { score: :white_wins, ending: :abandonment }
+  expect clocks(game) == (0, 60_000)
 }
 
 test "an overdue player can still come back while the opponent is away" {
