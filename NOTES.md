@@ -1,32 +1,7 @@
 # Notes
 
 ## Open questions about the spec
-- **Which moment does a takeback restore?** Here, the start of the turn that's played again. The
-  player gets their thinking time back and loses the increment. Both lag allowances go back too.
-- **Does the lag allowance refill?** Here, by a set amount after each of the player's moves, up to
-  its starting size. A refill of 0 makes it one budget for the whole game.
-- **What does a client that never answers a ping get?** Here, only its allowance limits it, so a
-  liar gains most by not answering, or by answering late. With README.md's settings, that's 18.6 s
-  in 40 moves, against 12.8 s with a true ping of 20 ms. The server should treat a silent client as
-  disconnected. Giving it only the jitter would hurt a distant player's first move, and wouldn't
-  stop late answers.
-- **When does an offer expire?** Here, after a set time, or sooner if play overtakes it. What counts
-  is when the acceptance reaches the server. Lag credit doesn't extend an offer.
-- **What does a disconnection cost?** Here, the clock keeps running, and a player who stays away for
-  a set time forfeits.
-- **Can a player who has left for good win on time?** Here, yes, if the opponent drops before the
-  forfeit and their flag falls while they're away. It could be no contest instead.
-- **Can a player whose clock shows 0 still win or draw without moving?** Here, yes, until the flag
-  falls: by claiming or accepting a draw, or if the opponent resigns or forfeits. That wait is up to
-  their whole allowance. The alternative is to hold such a result until a move proves to be in time.
-- **Should two offers of a draw agree if one crossed a move?** Here, no. If White offers and then
-  moves, Black's offer from before that move is refused, and Black has to accept White's. It could be
-  a draw, since both offered in the same position.
-- **Should a queued move overtake its own player's later message?** Here, it does. Once it's played,
-  their request to take back the move before is refused, and so is their acceptance of a draw. The
-  alternative is a takeback of three or four moves, and an offer that outlasts a queued move.
-- **How often may a player offer?** Here, as soon as the last offer is declined, so the server has to
-  stop a player who pesters.
+None. The owner has settled the first ten, whose answers are at the end.
 
 ## Rules that must always hold
 1. **Credit.** Nobody gets more lag credit than they have allowance left.
@@ -48,10 +23,15 @@
 13. **Right result.** A game ends only for a real cause, and as soon as there is one. I only lose by
     checkmate, by resigning, by running out of time or by staying away.
 14. **Timer.** Nothing falls due before `wake_at`, whatever the verdict on a queued move.
+15. **Restart.** A restart neither costs nor gives anyone time or allowance. Once play resumes,
+    clocks, charges, flags and takebacks are as if the game had never stopped, to the millisecond.
+16. **Pause.** Nobody loses on time while the game is paused.
+17. **Forged saves.** No bytes can crash the server, or give a game in which a rule breaks.
 
 ## Other rules
 - White moves first, and White's clock starts when the game is created.
-- Every setting and time is from 0 to 10^15 ms. The starting time and an offer's lifetime can't be 0.
+- Every setting and time is from 0 to 10^15 ms. The starting time, an offer's lifetime and a
+  restore's wait can't be 0.
 - A call whose time is earlier than the previous one's is refused, and changes nothing.
 - A negative thinking time counts as no claim. One that's longer than the turn gets no credit.
 - A clock can show 0 while the flag waits for a lagging move. The game is still on until it falls.
@@ -60,3 +40,30 @@
 - A player can have one open offer of each kind, and can't withdraw or renew it.
 - A disconnection drops no offer or queued move, and the player's messages still count. Only
   `reconnect` ends it, and reporting it twice gives no more time.
+- If a restore's numbers and bytes are both bad, it's refused for its numbers.
+- A finished game is restored with the very status that it ended with, so any `due_back_at` is still
+  on the old server's clock.
+- A report is only refused as paused if its time is good, no verdict is awaited and the game is on.
+- A fast ping in a pause can use up the time that a flag was waiting for. The flag then falls at the
+  moment that play resumes, unless a slower ping has come since.
+
+### Settled by the owner
+- A takeback restores the start of the turn that's played again. The player gets their thinking time
+  back and loses the increment. Both lag allowances go back too.
+- The lag allowance refills by a set amount after each of the player's moves, up to its starting
+  size. A refill of 0 makes it one budget for the whole game.
+- A client that never answers a ping is limited only by its allowance, so a liar gains most by not
+  answering, or by answering late. The server should treat a silent client as disconnected.
+- An offer expires after a set time, or sooner if play overtakes it. What counts is when the
+  acceptance reaches the server. Lag credit doesn't extend an offer.
+- A disconnection leaves the clock running, and a player who stays away for a set time forfeits.
+- A player who has left for good can win on time, if the opponent drops before the forfeit and their
+  flag falls while they're away.
+- A player whose clock shows 0 can still win or draw without moving, until the flag falls: by
+  claiming or accepting a draw, or if the opponent resigns or forfeits.
+- Two offers of a draw don't agree if one crossed a move. If White offers and then moves, Black's
+  offer from before that move is refused, and Black has to accept White's.
+- A queued move overtakes its own player's later message. Once it's played, their request to take
+  back the move before is refused, and so is their acceptance of a draw.
+- A player may offer again as soon as the last offer is declined, so the server has to stop a player
+  who pesters.
