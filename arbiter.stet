@@ -20,6 +20,7 @@ import ./src/promises {
 import ./src/results {
   has_right_result, is_up_to_date, ran_out, records_verdict, result_by_time, result_of_move,
 }
+import ./src/saved { Finish, Saved }
 import ./src/settings { Millis, Settings, ValidSettings, max_millis }
 
 // One game. Calls on it must not overlap, but separate games share nothing.
@@ -296,6 +297,23 @@ export fn Game.status(self) -> Status {
     try_move: @due_move()?.code,
     wake_at: @wake_at(),
     outcome: @outcome,
+  }
+}
+
+// Returns the game as of its latest call, as bytes that this version and later ones can restore.
+export fn Game.save(self) -> List<u8> { @saved().to_bytes() }
+
+fn Game.saved(self) -> Saved {
+  Saved {
+    settings: @settings,
+    current: @clocks.current,
+    past: @clocks.past,
+    takebacks: @clocks.takebacks,
+    elapsed: @clocks.elapsed(),
+    pings: @pings,
+    queued: @queued,
+    offers_made: @offers.made,
+    finish: @outcome.map(outcome => Finish { outcome, due_back: @absences.due_back }),
   }
 }
 

@@ -2,6 +2,7 @@
 // so its pings limit what it's believed about. It can delay those too, so its allowance limits
 // both.
 
+import bytes { Bytes }
 import ./settings { Millis }
 
 // How many of a player's latest pings count.
@@ -10,6 +11,8 @@ export const ping_window = 8
 // A player's latest round trips, oldest first.
 pub type Pings { pub readonly recent: List<Millis> = [] }
   claim @recent.size <= ping_window
+
+pub Pings is Bytes
 
 pub fn Pings.new() -> Pings { Pings {} }
 

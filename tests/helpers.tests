@@ -22,6 +22,16 @@ pub const worldwide = Settings {
   lag_jitter_ms: 100,
 }
 
+// The terms of the games that are saved and restored.
+pub const restartable = Settings {
+  ..bullet,
+  lag_allowance_ms: 3000,
+  lag_refill_ms: 400,
+  lag_jitter_ms: 300,
+  offer_lifetime_ms: 30_000,
+  reconnect_ms: 10_000,
+}
+
 // Begins a game at time 0.
 pub fn start(settings: Settings = bullet) -> Game {
   Game.new(settings, 0) else panic("the settings are valid")
@@ -50,4 +60,13 @@ pub fn queue(edit game: Game, now: Int, player: Side, ply: Int, code: Int = 7) -
 pub fn clocks(game: Game) -> (Int, Int) {
   players = game.status().players
   (players.white.clock_ms, players.black.clock_ms)
+}
+
+// Returns a game in which White has moved, and Black has offered a draw and thought for 5 seconds.
+pub fn interrupted_game() -> Game {
+  var game = start(restartable)
+  _ = play(edit game, 3000, thinking_ms: 2000)
+  _ = game.report(4000, :black, :offer_draw(turn(game, 1)))
+  _ = game.tick(8000)
+  game
 }
