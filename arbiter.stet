@@ -9,7 +9,8 @@ import ./src/chess { Both, Ending, Outcome, Side, Verdict, forfeit_by, win_for }
 import ./src/clocks { Account, Clocks }
 import ./src/lag { Pings }
 import ./src/messages {
-  Action, Effect, Move, OfferKind, PlayerStatus, QueuedMove, Refusal, Status, Turn, Update,
+  Action, Effect, Move, OfferKind, PlayerStatus, QueuedMove, Refusal, RestoreError, Status, Turn,
+  Update,
 }
 import ./src/offers { Offers }
 import ./src/promises {
@@ -72,6 +73,27 @@ export fn Game.new(settings: Settings, now: Int) -> Game? {
 
   valid = try ValidSettings.of(settings)
   Game { settings: valid, clocks: Clocks(valid, try Millis.of(now)) }
+}
+
+// Carries on a saved game, at `now` on the new server's clock. Unless it had finished, it's paused,
+// and both players have `wait_ms` to come back, which is from 1 to `max_millis`.
+export fn Game.restore(bytes: [u8], now: Int, wait_ms: Int) -> Game fails RestoreError {
+  if not (0 <= now <= max_millis and 1 <= wait_ms <= max_millis) { fail :bad_numbers }
+  saved = Saved.from_bytes(bytes) else fail :bad_bytes
+
+  Game {
+    settings: saved.settings,
+    clocks: Clocks.after_restart(saved, now) else fail :bad_bytes,
+    pings: saved.pings,
+    queued: saved.queued,
+    offers: Offers.after_restart(saved.offers_made),
+    absences: if saved.finish is some(finish) {
+      Absences.of(finish.due_back)
+    } else {
+      Absences.after_restart(now, wait_ms)
+    },
+    outcome: saved.finish?.outcome,
+  }
 }
 
 // Reports something that reached the server at `now`. Whatever was due by then happens first, so
@@ -297,6 +319,7 @@ export fn Game.status(self) -> Status {
     try_move: @due_move()?.code,
     wake_at: @wake_at(),
     outcome: @outcome,
+    is_paused: @is_paused(),
   }
 }
 
@@ -340,6 +363,8 @@ fn Game.update(self, effect: Effect, was_over: Bool) -> Update {
 
 fn Game.is_over(self) -> Bool { @outcome is not none }
 
+fn Game.is_paused(self) -> Bool { not @is_over() and @absences.wait_ends_at is not none }
+
 // Returns the queued move whose turn has come, if there is one.
 fn Game.due_move(self) -> QueuedMove? {
   move = try @queued.of(@clocks.to_move())
@@ -367,7 +392,8 @@ fn Game.run_to(edit self, time: Millis) {
   require time >= @clocks.now
 
   deadline = @deadline()
-  @clocks.run_to(min(time, deadline))
+  until = min(time, deadline)
+  if @is_paused() { @clocks.hold_until(until) } else { @clocks.run_to(until) }
   @offers.expire(@clocks.now)
   if deadline <= time { @finish(@outcome_at_deadline()) }
 }
@@ -379,11 +405,15 @@ fn Game.flag_falls_at(self) -> Int { @clocks.zero_at() + @credit_limit() }
 // fast ping does, but not into the past.
 fn Game.deadline(self) -> Int {
   flag = @flag_falls_at()
-  max(min(flag, @absences.deadline() else flag), @clocks.now)
+  absence = @absences.deadline() else return max(flag, @clocks.now)
+  max(if @is_paused() { absence } else { min(flag, absence) }, @clocks.now)
 }
 
 fn Game.outcome_at_deadline(self) -> Outcome {
-  if @flag_falls_at() <= @clocks.now { return @loss_for(@clocks.to_move(), :timeout) }
+  // A fast ping can make the flag due in a pause, but it has to wait for play to resume.
+  if not @is_paused() and @flag_falls_at() <= @clocks.now {
+    return @loss_for(@clocks.to_move(), :timeout)
+  }
 
   if @absences.is_away(:white) and @absences.is_away(:black) {
     return Outcome { score: :no_contest, ending: :abandonment }
@@ -394,6 +424,7 @@ fn Game.outcome_at_deadline(self) -> Outcome {
 
 fn Game.act(edit self, player: Side, action: Action) -> Effect fails Refusal {
   if @is_over() { fail :game_over }
+  if @is_paused() and not action.counts_in_a_pause() { fail :paused }
 
   match action {
     :move(move) => return @play(player, move)

@@ -2,6 +2,7 @@
 
 import ./chess { Both, Side }
 import ./messages { Charge, Refusal, Turn }
+import ./saved { Saved }
 import ./settings { Millis, ValidSettings, max_millis }
 
 // What one player has left at the start of a turn. A move that would use up all of the time loses.
@@ -10,12 +11,17 @@ pub data Account { time: Millis, allowance: Millis } where time > 0
 // How things stood at the start of a turn.
 pub data Position { accounts: Both<Account>, cannot_mate: Side? = none }
 
+// A restored turn may have begun before the server's clock read 0, by as much as a whole clock and
+// a whole allowance.
+pub type TurnStart = Int where -2 * max_millis <= it <= max_millis
+
 pub type Clocks {
   pub readonly current: Position,
   // The position before each move that stands.
   pub readonly past: List<Position> = [],
   pub readonly takebacks: Size = 0,
-  pub readonly turn_began: Millis,
+  // When this turn would have begun on the server's clock, had there been no outage or pause.
+  pub readonly turn_began: TurnStart,
   pub readonly now: Millis,
 } where turn_began <= now
 
@@ -23,6 +29,12 @@ pub fn Clocks.new(settings: ValidSettings, now: Millis) -> Clocks {
   account = Account { time: settings.initial_ms, allowance: settings.lag_allowance_ms }
   current = Position { accounts: Both { white: account, black: account } }
   Clocks { current, turn_began: now, now }
+}
+
+// Returns none if the saved turn is longer than any can be.
+pub fn Clocks.after_restart(saved: Saved, now: Millis) -> Clocks? {
+  turn_began = try TurnStart.of(now - saved.elapsed)
+  Clocks { current: saved.current, past: saved.past, takebacks: saved.takebacks, turn_began, now }
 }
 
 pub fn Clocks.turn(self) -> Turn { Turn { ply: @past.size, takebacks: @takebacks } }
@@ -42,7 +54,7 @@ pub fn Clocks.last_turn_of(self, player: Side) -> Turn {
 pub fn Clocks.has_moved(self, player: Side) -> Bool { @last_turn_of(player).ply >= 0 }
 
 // Returns how long this turn has lasted.
-pub fn Clocks.elapsed(self) -> Millis { @now - @turn_began }
+pub fn Clocks.elapsed(self) -> Size { @now - @turn_began }
 
 // Returns what a player's clock shows. A running clock stops at 0.
 pub fn Clocks.shown(self, player: Side) -> Millis {
@@ -57,6 +69,15 @@ pub fn Clocks.run_to(edit self, now: Millis) {
   require now >= @now
 
   @now = now
+}
+
+// Lets time pass without making the turn any longer.
+pub fn Clocks.hold_until(edit self, now: Millis) {
+  require now >= @now
+
+  elapsed = @elapsed()
+  @now = now
+  @turn_began = now - elapsed
 }
 
 // Charges the player to move for all of the turn but `credit`, and starts the opponent's clock.

@@ -29,7 +29,7 @@ pub fn Pings.credit_limit(self, allowance: Millis, jitter: Millis) -> Millis {
 
 // Returns how much of `elapsed` seems to have been lag. A negative thinking time can't be true, so
 // it counts as none.
-pub fn Pings.apparent_lag(self, elapsed: Millis, thinking: Int?) -> Millis {
+pub fn Pings.apparent_lag(self, elapsed: Size, thinking: Int?) -> Size {
   if thinking is some(claimed) and claimed >= 0 { return max(elapsed - claimed, 0) }
   fastest = @recent.min() else return 0
   min(fastest, elapsed)

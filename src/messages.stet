@@ -55,6 +55,12 @@ pub type Action =
   // The player claimed a draw, as by repetition, and the server has found that the claim is right.
   | claim_draw
 
+pub table Action.counts_in_a_pause(self) -> Bool {
+  :ping(_) or :disconnect or :reconnect or :resign                  => true
+  :move(_) or :queue_move(_) or :cancel_queued or :claim_draw       => false
+  :offer_draw(_) or :offer_takeback(_) or :accept(_) or :decline(_) => false
+}
+
 // Why a report wasn't acted on.
 pub type Refusal =
   | game_over
@@ -73,6 +79,15 @@ pub type Refusal =
   | already_offered
   // The opponent has no open offer with this id. It may have expired.
   | no_such_offer
+  // Only pings, disconnections, reconnections and resignations count until play resumes.
+  | paused
+
+// Why a save wasn't restored.
+pub type RestoreError =
+  // The time or the wait was out of range. The bytes weren't looked at.
+  | bad_numbers
+  // The bytes are damaged, or in a format that this version doesn't know.
+  | bad_bytes
 
 // What a move cost.
 pub data Charge {
@@ -132,7 +147,7 @@ pub data PlayerStatus {
 // The state of a game as of the latest call, or as it ended.
 pub data Status {
   turn: Turn,
-  // Whose clock is running, unless the game is over.
+  // Whose clock is running, unless the game is paused or over.
   to_move: Side,
   players: Both<PlayerStatus>,
   // The code of a queued move whose turn has come. Try it on the board at once, and call
@@ -142,6 +157,8 @@ pub data Status {
   // it's the present while there's a `try_move`.
   wake_at: Int?,
   outcome: Outcome?,
+  // A restored game is paused until both players are connected. A finished game never is.
+  is_paused: Bool,
 }
 
 // The answer to a call.

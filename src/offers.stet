@@ -20,6 +20,9 @@ pub type Offers {
 
 pub fn Offers.new() -> Offers { Offers {} }
 
+// Open offers lapse in a restart, but their ids stay used.
+pub fn Offers.after_restart(made: Size) -> Offers { Offers { made } }
+
 pub fn Offers.get(self, maker: Side, kind: OfferKind) -> Offer? { @open.of(maker).of(kind) }
 
 // Returns the kind of a player's open offer that has this id.

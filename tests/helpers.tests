@@ -70,3 +70,19 @@ pub fn interrupted_game() -> Game {
   _ = game.tick(8000)
   game
 }
+
+// Saves a game, and restores it at `now`.
+pub fn restarted(game: Game, now: Int, wait_ms: Int = 120_000) -> Game {
+  Game.restore(game.save(), now, wait_ms) catch _ { panic("a save can be restored") }
+}
+
+// Reports both players back.
+pub fn resume(edit game: Game, now: Int) -> Update {
+  _ = game.report(now, :white, :reconnect)
+  game.report(now, :black, :reconnect)
+}
+
+pub fn allowances(game: Game) -> (Int, Int) {
+  players = game.status().players
+  (players.white.allowance_ms, players.black.allowance_ms)
+}

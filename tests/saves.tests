@@ -1,6 +1,8 @@
+import /arbiter { Game }
 import /src/chess { Both, Outcome }
 import /src/clocks { Account }
 import /src/saved { Finish, Saved }
+import /src/settings { max_millis }
 import ./helpers { interrupted_game }
 
 test "a save holds the game as of its latest call" {
@@ -18,4 +20,37 @@ test "a finished game's save holds its result, and who was away" {
     outcome: Outcome { score: :white_wins, ending: :abandonment },
     due_back: Both { white: none, black: 19_000 },
   }
+}
+
+test "a save that's cut short, added to or changed in any byte is refused" {
+  save = interrupted_game().save()
+  for size in 0..save.size {
+    expect Game.restore(save[..size], 0, 120_000) fails :bad_bytes
+  }
+
+  for byte in 0..256 {
+    expect Game.restore(save + [u8(byte)], 0, 120_000) fails :bad_bytes
+
+    for at in 0..save.size {
+      var changed = copy save
+      changed[at] = u8(byte)
+      if changed != save { expect Game.restore(changed, 0, 120_000) fails :bad_bytes }
+    }
+  }
+}
+
+test "a time or a wait that's out of range is refused, whatever the bytes" {
+  save = each(interrupted_game().save(), [])
+  for bad in [Int.min_value(), -1, max_millis + 1, Int.max_value()] {
+    expect Game.restore(save, bad, 120_000) fails :bad_numbers
+    expect Game.restore(save, 0, bad) fails :bad_numbers
+  }
+
+  expect Game.restore(save, 0, 0) fails :bad_numbers
+}
+
+test "the ends of those ranges are taken" {
+  now = each(0, max_millis)
+  wait = each(1, max_millis)
+  expect Game.restore(interrupted_game().save(), now, wait).status().wake_at == now + wait
 }

@@ -1,0 +1,161 @@
+import /arbiter { Game }
+import /src/chess { Outcome, Side }
+import /src/messages { Action, Charge, Move, OpenOffers, QueuedMove }
+import ./helpers {
+  allowances, clocks, interrupted_game, play, queue, restartable, restarted, resume, start, turn,
+}
+
+fn due_back(game: Game, player: Side) -> Int? { game.status().players.of(player).due_back_at }
+
+// Returns a game in which White's clock shows 0, and the flag has a second left to wait.
+fn nearly_flagged_game() -> Game {
+  var game = start(restartable)
+  _ = game.tick(62_000)
+  game
+}
+
+test "a restored game is paused, with both players away and no offers" {
+  game = restarted(interrupted_game(), 0)
+  status = game.status()
+  expect status.is_paused and status.turn.ply == 1 and status.wake_at == 120_000
+  expect clocks(game) == (59_000, 55_000) and allowances(game) == (2400, 3000)
+
+  for player in Side.all {
+    expect status.players.of(player).offers == OpenOffers {} and due_back(game, player) == 120_000
+  }
+}
+
+test "the interrupted turn carries on once both are back, and can be taken back" {
+  var game = restarted(interrupted_game(), 0)
+  expect game.report(1000, :black, :reconnect).status.is_paused
+  expect play(edit game, 80_000).effect == :refused(:paused)
+  expect clocks(game) == (59_000, 55_000)
+
+  resumed = game.report(100_000, :white, :reconnect).status
+  expect not resumed.is_paused and resumed.wake_at == 158_000
+  expect play(edit game, 101_500, thinking_ms: 6000).effect
+    == :moved(Charge { player: :black, charged_ms: 6000, credit_ms: 500 })
+  expect clocks(game) == (59_000, 55_000) and allowances(game) == (2400, 2900)
+
+  expect game.report(102_000, :white, :accept(1)).effect == :refused(:no_such_offer)
+  asked = game.report(102_000, :white, :offer_takeback(turn(game, 0))).status
+  expect asked.players.white.offers.takeback?.id == 2
+  expect game.report(103_000, :black, :accept(2)).effect == :took_back(2)
+  expect clocks(game) == (60_000, 60_000) and allowances(game) == (3000, 3000)
+}
+
+test "moves, offers and claims are refused in a pause" {
+  var game = restarted(interrupted_game(), 0)
+  before = game.status()
+  action: Action = each(
+    :move(Move { turn: before.turn, verdict: :checkmate, thinking_ms: 0 }),
+    :queue_move(QueuedMove { turn: before.turn, code: 7 }),
+    :cancel_queued,
+    :offer_draw(before.turn),
+    :offer_takeback(turn(game, 0)),
+    :accept(1),
+    :decline(1),
+    :claim_draw,
+  )
+
+  update = game.report(5, each(Side.all), action)
+  expect update.effect == :refused(:paused) and update.status == before
+}
+
+test "if nobody comes back, it's no contest" {
+  var game = restarted(interrupted_game(), 500_000)
+  expect not game.tick(619_999).just_ended
+
+  status = game.tick(620_000).status
+  expect status.outcome == Outcome { score: :no_contest, ending: :abandonment }
+  expect not status.is_paused and clocks(game) == (59_000, 55_000)
+}
+
+test "if one player comes back, they win" {
+  var game = restarted(interrupted_game(), 500_000)
+  _ = game.report(501_000, :white, :reconnect)
+  expect not game.tick(619_999).just_ended
+  expect game.tick(620_000).status.outcome == Outcome { score: :white_wins, ending: :abandonment }
+}
+
+test "a player who drops again has the later of the wait and their usual time" {
+  var game = restarted(interrupted_game(), 500_000)
+  _ = game.report(501_000, :white, :reconnect)
+  _ = game.report(502_000, :white, :disconnect)
+  expect due_back(game, :white) == 620_000
+
+  _ = game.report(503_000, :white, :reconnect)
+  _ = game.report(615_000, :white, :disconnect)
+  expect due_back(game, :white) == 625_000
+  expect not game.tick(620_000).just_ended
+
+  update = game.report(624_000, :white, :reconnect)
+  expect update.just_ended
+  expect update.status.outcome == Outcome { score: :white_wins, ending: :abandonment }
+}
+
+test "a disconnection after play has resumed doesn't pause it, or get the wait" {
+  var game = restarted(interrupted_game(), 0)
+  _ = resume(edit game, 1000)
+  expect not game.report(2000, :black, :disconnect).status.is_paused
+  _ = game.tick(3000)
+  expect due_back(game, :black) == 12_000 and clocks(game) == (59_000, 53_000)
+}
+
+test "a flag that was waiting waits for just the rest of its time" {
+  var game = restarted(nearly_flagged_game(), 7)
+  _ = resume(edit game, 50_000)
+
+  var idle = copy game
+  expect not idle.tick(50_999).just_ended
+  expect idle.tick(51_000).status.outcome == Outcome { score: :black_wins, ending: :timeout }
+
+  expect play(edit game, 50_400, thinking_ms: 59_500).effect
+    == :moved(Charge { player: :white, charged_ms: 59_500, credit_ms: 2900 })
+  expect clocks(game).0 == 1500 and allowances(game).0 == 500
+}
+
+test "a flag that a fast ping makes due in a pause only falls if play resumes" {
+  var game = restarted(nearly_flagged_game(), 0)
+  pinged = game.report(10, :white, :ping(20))
+  expect pinged.effect == :noted and pinged.status.is_paused and pinged.status.wake_at == 120_000
+  if each(false, true) { game = restarted(game, 0) }
+
+  var deserted = copy game
+  _ = deserted.report(20, :white, :reconnect)
+  expect deserted.tick(120_000).status.outcome
+    == Outcome { score: :white_wins, ending: :abandonment }
+  expect resume(edit game, 20).status.outcome == Outcome { score: :black_wins, ending: :timeout }
+}
+
+test "a queued move that awaited its verdict still does" {
+  var game = start(restartable)
+  _ = queue(edit game, 500, :black, 1)
+  _ = play(edit game, 3000, thinking_ms: 2000)
+  game = restarted(game, 40)
+  expect game.status().try_move == 7 and game.status().wake_at == 40
+  expect game.report(50, :white, :reconnect).effect == :refused(:awaiting_verdict)
+
+  update = game.judge_queued(:legal)
+  expect update.effect == :moved(Charge { player: :black, charged_ms: 0, credit_ms: 0 })
+  expect update.status.is_paused and update.status.turn.ply == 2
+  expect clocks(game) == (59_000, 61_000) and update.status.wake_at == 120_040
+}
+
+test "a paused game can be restored again, and a finished one comes back as it ended" {
+  var game = restarted(interrupted_game(), 0)
+  _ = game.report(1000, :white, :reconnect)
+  _ = game.tick(90_000)
+  game = restarted(game, 10)
+  expect game.status().is_paused and clocks(game) == (59_000, 55_000)
+  expect due_back(game, :white) == 120_010 and due_back(game, :black) == 120_010
+
+  resigned = game.report(20, :black, :resign)
+  expect resigned.just_ended and not resigned.status.is_paused
+  expect resigned.status.outcome == Outcome { score: :white_wins, ending: :resignation }
+
+  game = restarted(game, 5)
+  expect game.status() == resigned.status and clocks(game) == (59_000, 55_000)
+  update = game.tick(7)
+  expect update.effect == :refused(:game_over) and not update.just_ended
+}
