@@ -18,7 +18,9 @@ pub data Model {
   pings: List<(Side, Int)> = [],
   proposals: List<Proposal> = [],
   queued: Map<Side, QueuedMove> = Map(),
-  left_at: Map<Side, Int> = Map(),
+  due_back: Map<Side, Int> = Map(),
+  is_paused: Bool = false,
+  wait_ends_at: Int = 0,
   outcome: Outcome? = none,
 }
 
@@ -77,6 +79,7 @@ fn Model.credit(self, thinking: Int?) -> Int {
 
 fn Model.end(edit self, score: Score, ending: Ending) {
   @outcome = Outcome { score, ending }
+  @is_paused = false
   @proposals.clear()
   @queued.clear()
 }
@@ -89,23 +92,32 @@ fn Model.lose(edit self, side: Side, ending: Ending) {
 fn Model.look(edit self) {
   if @outcome is not none { return }
   @proposals.retain(open => @now < open.offer.expires_at)
+  if @due_back.is_empty() { @is_paused = false }
 
-  overdue = @left_at.count((_, time) => @now - time >= @settings.reconnect_ms)
-  if @elapsed - @credit(0) >= @time(@mover()) {
+  overdue = @due_back.count((_, due) => @now >= due)
+  if not @is_paused and @elapsed - @credit(0) >= @time(@mover()) {
     @lose(@mover(), :timeout)
   } else if overdue == 2 {
     @end(:no_contest, :abandonment)
-  } else if overdue == 1 and @left_at.size == 1 {
-    @lose(@left_at.keys()[0], :abandonment)
+  } else if overdue == 1 and @due_back.size == 1 {
+    @lose(@due_back.keys()[0], :abandonment)
   }
 }
 
 pub fn Model.wait_until(edit self, now: Int) {
   while @outcome is none and @now < now {
     @now += 1
-    @elapsed += 1
+    if not @is_paused { @elapsed += 1 }
     @look()
   }
+}
+
+pub fn Model.restart(edit self, now: Int, wait: Int) {
+  @now = now
+  @is_paused = true
+  @wait_ends_at = now + wait
+  for side in Side.all { @due_back[side] = @wait_ends_at }
+  @proposals.clear()
 }
 
 pub fn Model.judge(edit self, verdict: Verdict) -> Effect {
@@ -116,6 +128,10 @@ pub fn Model.judge(edit self, verdict: Verdict) -> Effect {
 pub fn Model.report(edit self, now: Int, side: Side, action: Action) -> Effect {
   @wait_until(now)
   if @outcome is not none { return :refused(:game_over) }
+  if @is_paused and action is not :ping(_) | :disconnect | :reconnect | :resign {
+    return :refused(:paused)
+  }
+
   effect = @act(side, action)
   @look()
   effect
@@ -146,8 +162,11 @@ fn Model.act(edit self, side: Side, action: Action) -> Effect {
       proposal = @proposals.remove(at)
       if action is :accept(_) { return @agree(proposal) }
     }
-    :disconnect => _ = @left_at.get_or_insert(side, @now)
-    :reconnect => _ = @left_at.swap_remove(side)
+    :disconnect => {
+      usual = @now + @settings.reconnect_ms
+      _ = @due_back.get_or_insert(side, if @is_paused { max(usual, @wait_ends_at) } else { usual })
+    }
+    :reconnect => _ = @due_back.swap_remove(side)
     :resign => @lose(side, :resignation)
     :claim_draw => @end(:draw, :drawn_by_rule)
   }

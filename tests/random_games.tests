@@ -5,7 +5,7 @@ import /arbiter { Game }
 import /src/chess { Ending, Side, Verdict }
 import /src/messages { Action, Effect, Move, OfferKind, QueuedMove, Turn }
 import /src/settings { Settings }
-import ./helpers { start }
+import ./helpers { restarted, start }
 import ./model { Model }
 
 fn random_settings(edit rng: Rng) -> Settings {
@@ -39,6 +39,9 @@ fn random_turn(edit rng: Rng, model: Model, first: Int, spread: Int) -> Turn {
 }
 
 fn random_action(edit rng: Rng, model: Model) -> Action {
+  // Otherwise few pauses would end in play.
+  if model.is_paused and rng.below(2) == 0 { return :reconnect }
+
   match rng.below(200) {
     0..=69 => {
       thinking_ms: Int? = if rng.below(4) == 0 { none } else { rng.below(12) - 1 }
@@ -63,11 +66,12 @@ fn expect_same(game: Game, model: Model) {
   status = game.status()
   expect status.turn == model.turn() and status.to_move == model.mover()
   expect status.outcome == model.outcome and status.try_move == model.try_move()
+  expect status.is_paused == model.is_paused
 
   for side in Side.all {
     player = status.players.of(side)
     expect player.clock_ms == model.clock(side) and player.allowance_ms == model.allowance(side)
-    expect player.due_back_at == model.left_at.get(side).map(at => at + model.settings.reconnect_ms)
+    expect player.due_back_at == model.due_back.get(side)
     for kind in OfferKind.all { expect player.offers.of(kind) == model.offer(side, kind) }
   }
 }
@@ -92,12 +96,20 @@ fn expect_wakes_on_time(game: Game, model: Model) {
 }
 
 // Returns every effect of the game, and how it ended.
-fn play_random_game(seed: Int) -> (List<Effect>, Ending) {
+fn play_random_game(seed: Int, has_restarts: Bool = false) -> (List<Effect>, Ending) {
   var rng = random.new(seed), effects = List<Effect>()
   settings = random_settings(edit rng)
   var game = start(settings), model = Model { settings }
 
   loop {
+    if has_restarts and rng.below(12) == 0 {
+      (new_now, wait) = (rng.below(200), 1 + rng.below(80))
+      game = restarted(game, new_now, wait)
+      model.restart(new_now, wait)
+      expect_same(game, model)
+      expect_wakes_on_time(game, model)
+    }
+
     now = model.now + rng.below(6)
     (update, expected) = if model.try_move() is not none {
       verdict = random_verdict(edit rng)
@@ -115,20 +127,27 @@ fn play_random_game(seed: Int) -> (List<Effect>, Ending) {
     expect_same(game, model)
     if rng.below(8) == 0 { expect_wakes_on_time(game, model) }
     effects.push(expected)
-    if model.outcome is some(outcome) { return (effects, outcome.ending) }
+    if model.outcome is some(outcome) {
+      expect restarted(game, rng.below(200)).status() == update.status
+      return (effects, outcome.ending)
+    }
   }
 }
 
 test "the library agrees with the model" (seed: Int) { _ = play_random_game(seed) }
 
+test "it agrees through restarts too" (seed: Int) { _ = play_random_game(seed, has_restarts: true) }
+
 test "the random games reach every ending, and both kinds of takeback" {
+  has_restarts = each(false, true)
   var endings = Set<Ending>(), effects = List<Effect>()
   for seed in 0..300 {
-    (seen, ending) = play_random_game(seed)
+    (seen, ending) = play_random_game(seed, has_restarts)
     effects.extend(seen)
     endings.add(ending)
   }
 
   expect endings.size == Ending.all.size
   expect effects.has(:took_back(1)) and effects.has(:took_back(2))
+  expect effects.has(:refused(:paused)) == has_restarts
 }

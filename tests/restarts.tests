@@ -1,6 +1,7 @@
 import /arbiter { Game }
 import /src/chess { Outcome, Side }
 import /src/messages { Action, Charge, Move, OpenOffers, QueuedMove }
+import /src/settings { Settings, max_millis }
 import ./helpers {
   allowances, clocks, interrupted_game, play, queue, restartable, restarted, resume, start, turn,
 }
@@ -158,4 +159,19 @@ test "a paused game can be restored again, and a finished one comes back as it e
   expect game.status() == resigned.status and clocks(game) == (59_000, 55_000)
   update = game.tick(7)
   expect update.effect == :refused(:game_over) and not update.just_ended
+}
+
+test "restarts can make a turn longer than any one server's clock can run" {
+  var game = start(Settings { ..restartable, initial_ms: max_millis, lag_allowance_ms: max_millis })
+  for until in [max_millis, max_millis - 1] {
+    expect not game.tick(until).just_ended
+    game = restarted(game, 0)
+    expect resume(edit game, 0).effect == :noted
+  }
+
+  var idle = copy game
+  expect idle.tick(1).status.outcome?.ending == :timeout
+  expect restarted(idle, 0).status() == idle.status()
+  expect play(edit game, 0, thinking_ms: 0).effect
+    == :moved(Charge { player: :white, charged_ms: max_millis - 1, credit_ms: max_millis })
 }
