@@ -5,6 +5,7 @@
 must not panic
 
 import ./src/absences { Absences }
+import ./src/audit
 import ./src/chess { Both, Ending, Outcome, Side, Verdict, forfeit_by, win_for }
 import ./src/clocks { Account, Clocks }
 import ./src/lag { Pings }
@@ -81,7 +82,7 @@ export fn Game.restore(bytes: [u8], now: Int, wait_ms: Int) -> Game fails Restor
   if not (0 <= now <= max_millis and 1 <= wait_ms <= max_millis) { fail :bad_numbers }
   saved = Saved.from_bytes(bytes) else fail :bad_bytes
 
-  Game {
+  game = Game {
     settings: saved.settings,
     clocks: Clocks.after_restart(saved, now) else fail :bad_bytes,
     pings: saved.pings,
@@ -94,6 +95,9 @@ export fn Game.restore(bytes: [u8], now: Int, wait_ms: Int) -> Game fails Restor
     },
     outcome: saved.finish?.outcome,
   }
+
+  if not audit.passes(game) { fail :bad_bytes }
+  game
 }
 
 // Reports something that reached the server at `now`. Whatever was due by then happens first, so

@@ -11,6 +11,11 @@ pub data Account { time: Millis, allowance: Millis } where time > 0
 // How things stood at the start of a turn.
 pub data Position { accounts: Both<Account>, cannot_mate: Side? = none }
 
+pub fn Position.at_start(settings: ValidSettings) -> Position {
+  account = Account { time: settings.initial_ms, allowance: settings.lag_allowance_ms }
+  Position { accounts: Both { white: account, black: account } }
+}
+
 // A restored turn may have begun before the server's clock read 0, by as much as a whole clock and
 // a whole allowance.
 pub type TurnStart = Int where -2 * max_millis <= it <= max_millis
@@ -26,9 +31,7 @@ pub type Clocks {
 } where turn_began <= now
 
 pub fn Clocks.new(settings: ValidSettings, now: Millis) -> Clocks {
-  account = Account { time: settings.initial_ms, allowance: settings.lag_allowance_ms }
-  current = Position { accounts: Both { white: account, black: account } }
-  Clocks { current, turn_began: now, now }
+  Clocks { current: Position.at_start(settings), turn_began: now, now }
 }
 
 // Returns none if the saved turn is longer than any can be.

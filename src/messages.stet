@@ -86,7 +86,7 @@ pub type Refusal =
 pub type RestoreError =
   // The time or the wait was out of range. The bytes weren't looked at.
   | bad_numbers
-  // The bytes are damaged, or in a format that this version doesn't know.
+  // The bytes are damaged, hold a game that breaks the rules, or are in an unknown format.
   | bad_bytes
 
 // What a move cost.

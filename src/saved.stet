@@ -2,7 +2,7 @@
 // (`stet doc SCHEMAS`), and tests/samples/ has saves to try.
 
 import bytes { Bytes }
-import ./chess { Both, Outcome }
+import ./chess { Both, Outcome, Side }
 import ./clocks { Position }
 import ./envelope
 import ./lag { Pings }
@@ -21,7 +21,7 @@ pub data Saved {
   queued: Both<QueuedMove?>,
   offers_made: Size,
   finish: Finish?,
-}
+} where is_own_move(queued.white, :white) and is_own_move(queued.black, :black)
 
 pub Saved is Bytes { is_saved = true }
 
@@ -33,4 +33,9 @@ pub fn Saved.to_bytes(self) -> List<u8> { envelope.wrap(bytes.encode(self)) }
 // Returns none if the bytes are damaged, or in an unknown format.
 pub fn Saved.from_bytes(stored: [u8]) -> Saved? {
   bytes.try_decode<Saved>(try envelope.unwrap(stored))
+}
+
+fn is_own_move(queued: QueuedMove?, player: Side) -> Bool {
+  move = queued else return true
+  move.turn.player() == player
 }

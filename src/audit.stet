@@ -1,0 +1,81 @@
+// Decides whether a game that was read from a save keeps the rules. A checksum only shows
+// accidents, and anyone can give a good one to a game that could never have been played.
+//
+// A rule that's added here also has to hold of every game that an earlier version saved.
+
+import /arbiter { Game }
+import ./chess { Outcome, Side, forfeit_by, win_for }
+import ./clocks { Clocks, Position }
+import ./settings { ValidSettings, max_millis }
+
+pub fn passes(game: Game) -> Bool {
+  if not has_lawful_history(game.clocks, game.settings) { return false }
+  outcome = game.outcome else return can_play_on(game)
+  game.queued.white is none and game.queued.black is none and has_cause(game, outcome)
+}
+
+// A takeback can bring back any position, so each has to follow from the one before.
+fn has_lawful_history(clocks: Clocks, settings: ValidSettings) -> Bool {
+  for ply, before in clocks.past {
+    after = clocks.past.get(ply + 1) else clocks.current
+    mover: Side = if ply % 2 == 0 { :white } else { :black }
+    if not is_lawful_move(mover, before, after, settings) { return false }
+  }
+
+  (clocks.past.first() else clocks.current) == Position.at_start(settings)
+}
+
+fn is_lawful_move(mover: Side, before: Position, after: Position, settings: ValidSettings) -> Bool {
+  had = before.accounts.of(mover)
+  has = after.accounts.of(mover)
+  refill = settings.lag_refill_ms
+  full = settings.lag_allowance_ms
+
+  min(1 + settings.increment_ms, max_millis) <= has.time <= had.time + settings.increment_ms
+    and min(refill, full) <= has.allowance <= min(had.allowance + refill, full)
+    and after.accounts.of(mover.opponent()) == before.accounts.of(mover.opponent())
+}
+
+fn can_play_on(game: Game) -> Bool {
+  clocks = game.clocks
+  for player in Side.all {
+    if game.queued.of(player) is some(move) and move.turn != clocks.next_turn_of(player) {
+      return false
+    }
+  }
+
+  // A ping in a pause can leave the flag overdue, so in general only the allowance limits a turn.
+  // But a queued move that's due came in time. If it hadn't, it would lose on time in the pause.
+  mover = clocks.to_move()
+  allowance = clocks.current.accounts.of(mover).allowance
+  most_credit = if game.queued.of(mover) is none {
+    allowance
+  } else {
+    game.pings.of(mover).credit_limit(allowance, game.settings.lag_jitter_ms)
+  }
+
+  clocks.now < clocks.zero_at() + most_credit
+}
+
+fn has_cause(game: Game, outcome: Outcome) -> Bool {
+  clocks = game.clocks
+  mover = clocks.to_move()
+
+  match outcome.ending {
+    :checkmate =>
+      clocks.has_moved(mover.opponent()) and outcome == win_for(mover.opponent(), :checkmate)
+    :drawn_by_rule | :agreement => outcome.score is :draw
+    :resignation => is_forfeit(game, outcome, :white) or is_forfeit(game, outcome, :black)
+    :timeout => clocks.shown(mover) == 0 and is_forfeit(game, outcome, mover)
+    :abandonment => match (game.absences.is_away(:white), game.absences.is_away(:black)) {
+      (true, true) => outcome.score is :no_contest
+      (true, false) => is_forfeit(game, outcome, :white)
+      (false, true) => is_forfeit(game, outcome, :black)
+      (false, false) => false
+    }
+  }
+}
+
+fn is_forfeit(game: Game, outcome: Outcome, loser: Side) -> Bool {
+  outcome == forfeit_by(loser, outcome.ending, game.clocks.current.cannot_mate)
+}
