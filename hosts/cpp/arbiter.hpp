@@ -3,8 +3,11 @@
 #pragma once
 
 #include <cstdint>
+#include <memory>
 #include <optional>
+#include <span>
 #include <stdexcept>
+#include <vector>
 
 // Without this the library's types are hidden, and g++ warns about each class that holds one.
 #ifndef STET_HIDES_NOTHING
@@ -15,6 +18,7 @@
 namespace arbiter {
 
 using Millis = std::int64_t;
+using Save = std::vector<std::uint8_t>;
 using Settings = arbiter_Settings;
 using Side = arbiter_Side;
 using Status = arbiter_Status;
@@ -24,6 +28,10 @@ using Verdict = arbiter_Verdict;
 
 inline constexpr Side white = arbiter_Side_white;
 inline constexpr Side black = arbiter_Side_black;
+
+struct BadBytes : std::runtime_error {
+  BadBytes() : std::runtime_error("the save is damaged, or in an unknown format") {}
+};
 
 // Calls on one Game must not overlap. Under a lock, read `now` after taking it, so that times don't
 // go backwards. A Game can't be copied, since each copy could announce a result.
@@ -36,11 +44,32 @@ class Game {
     game_ = made.value;
   }
 
+  // Restores a save, at `now` on this server's clock. Unless the game had finished, it's paused, and
+  // both players have `wait_ms` to come back. Throws std::invalid_argument if `now` or `wait_ms` is
+  // out of range, and otherwise BadBytes if the save can't be used.
+  Game(std::span<const std::uint8_t> save, Millis now, Millis wait_ms) {
+    const auto made = arbiter_Game_restore({save.data(), save.size()}, now, wait_ms);
+    if (made.kind == arbiter_GameOrRestoreError_failed) {
+      if (made.failed == arbiter_RestoreError_bad_bytes) throw BadBytes();
+      throw std::invalid_argument("the time or the wait is out of range");
+    }
+    game_ = made.ok;
+  }
+
   Game(const Game &) = delete;
   Game &operator=(const Game &) = delete;
   ~Game() { arbiter_drop_Game(&game_); }
 
   Status status() const { return arbiter_Game_status(&game_); }
+
+  // Store this after an update, and before telling anyone of it.
+  [[nodiscard]] Save save() const {
+    arbiter_U8List bytes = arbiter_Game_save(&game_);
+    // This frees the library's bytes even if copying them throws.
+    const std::unique_ptr<arbiter_U8List, void (*)(arbiter_U8List *)> owner(&bytes,
+                                                                            arbiter_drop_U8List);
+    return Save(bytes.data, bytes.data + bytes.size);
+  }
 
   [[nodiscard]] Update tick(Millis now) { return arbiter_Game_tick(&game_, now); }
 

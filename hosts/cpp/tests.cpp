@@ -222,12 +222,51 @@ void wild_numbers_do_not_abort_the_server() {
   }
 }
 
+void a_game_is_saved_and_restored() {
+  Game before(bullet, 1000);
+  play(before, 3500);
+  CHECK(!before.tick(4000).status.is_paused);
+
+  Game after(before.save(), 7, 5000);
+  CHECK(after.status().is_paused && after.status().wake_at.value == 5007);
+  CHECK(after.save() == before.save());
+  CHECK(is_refused(play(after, 10), arbiter_Refusal_paused));
+  CHECK(after.reconnect(20, white).status.is_paused);
+
+  const Status resumed = after.reconnect(30, black).status;
+  CHECK(!resumed.is_paused);
+  CHECK(resumed.players.white.clock_ms == 58'500 && resumed.players.black.clock_ms == 59'500);
+}
+
+template <class Error>
+bool restore_throws(const Save &save, Millis now, Millis wait_ms) {
+  try {
+    Game never(save, now, wait_ms);
+  } catch (const Error &) {
+    return true;
+  }
+  return false;
+}
+
+void bad_numbers_are_told_from_bad_bytes() {
+  Save save = Game(bullet, 0).save();
+  for (const std::int64_t wild : {INT64_MIN, std::int64_t{-1}, INT64_MAX}) {
+    CHECK(restore_throws<std::invalid_argument>(save, wild, 1));
+    CHECK(restore_throws<std::invalid_argument>(save, 0, wild));
+  }
+
+  save.back() ^= 1;
+  CHECK(restore_throws<BadBytes>(save, 0, 1));
+  CHECK(restore_throws<BadBytes>({}, 0, 1));
+}
+
 void a_game_frees_its_memory() {
   const std::int64_t before = live_blocks;
   {
     Game game(bullet, 0);
     CHECK(game.ping(0, white, 250).effect.kind == arbiter_Effect_noted);
     play(game, 1000);
+    const Game restored(game.save(), 0, 1);
     CHECK(live_blocks > before);  // Otherwise the count isn't seeing the library's blocks.
   }
   CHECK(live_blocks == before);
@@ -253,6 +292,38 @@ void the_longest_game_is_taken_back_to_the_start() {
     const auto restored = game.accept(now += 7, opponent, offer.value.id).status.players;
     CHECK(restored.white.clock_ms == saved.players.white.clock_ms);
     CHECK(restored.black.clock_ms == saved.players.black.clock_ms);
+  }
+}
+
+// Takes back the latest move, and returns the status after that.
+Status take_back(Game &game, Millis now) {
+  const Status status = game.status();
+  const Side asker = opponent_of(status.to_move);
+  const Turn turn{status.turn.ply - 1, status.turn.takebacks};
+  const auto offer = part_of(game.offer_takeback(now, asker, turn).status, asker).offers.takeback;
+  return game.accept(now, status.to_move, offer.value.id).status;
+}
+
+void the_longest_game_is_restored_and_taken_back_to_the_start() {
+  Game unsaved(bullet, 0), saved(bullet, 0);
+  Millis now = 0;
+  for (int ply = 0; ply < 17'697; ply++) {
+    now += ply % 997 + ply % 613;
+    for (Game *game : {&unsaved, &saved}) play(*game, now, ply % 997);
+  }
+
+  Game restored(saved.save(), 0, 120'000);
+  CHECK(restored.reconnect(1, white).status.is_paused);
+  CHECK(!restored.reconnect(2, black).status.is_paused);
+
+  Millis new_now = 2;
+  for (int ply = 17'696; ply >= 0; ply--) {
+    const Status expected = take_back(unsaved, now += 7), got = take_back(restored, new_now += 3);
+    CHECK(got.turn.ply == ply);
+    for (const Side player : {white, black}) {
+      CHECK(part_of(got, player).clock_ms == part_of(expected, player).clock_ms);
+      CHECK(part_of(got, player).allowance_ms == part_of(expected, player).allowance_ms);
+    }
   }
 }
 
@@ -307,8 +378,11 @@ int main() {
     a_report_is_made_for_its_own_player(player);
   }
   wild_numbers_do_not_abort_the_server();
+  a_game_is_saved_and_restored();
+  bad_numbers_are_told_from_bad_bytes();
   a_game_frees_its_memory();
   the_longest_game_is_taken_back_to_the_start();
+  the_longest_game_is_restored_and_taken_back_to_the_start();
   racing_threads_get_one_result_a_game();
 
   CHECK(live_blocks == 0);
