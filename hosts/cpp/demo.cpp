@@ -1,6 +1,7 @@
 // A tiny stand-in for a server. It replays one game between White, who lives next door, and Black,
 // who is 320 ms away, and prints what the arbiter decides.
 #include <cstdio>
+#include <optional>
 #include <string>
 #include <vector>
 
@@ -25,6 +26,7 @@ const char *refusal_text(arbiter_Refusal refusal) {
     case arbiter_Refusal_game_over: return "the game is over";
     case arbiter_Refusal_wrong_turn: return "wrong turn";
     case arbiter_Refusal_no_such_offer: return "no such offer";
+    case arbiter_Refusal_paused: return "the game is paused";
     default: return "see arbiter_Refusal in arbiter.h";
   }
 }
@@ -32,13 +34,13 @@ const char *refusal_text(arbiter_Refusal refusal) {
 // A real server has a board, a timer and two sockets where this has a list of moves and a printout.
 class Table {
  public:
-  Game game{settings, 0};
+  std::optional<Game> game{std::in_place, settings, 0};
 
   // Call this before each message. It fires the timer if that's due by then.
   Millis at(Millis now) {
     while (timer_.is_some && timer_.value <= now) {
       now_ = timer_.value;
-      handle("(timer)", game.tick(now_));
+      handle("(timer)", game->tick(now_));
     }
     return now_ = now;
   }
@@ -50,29 +52,44 @@ class Table {
       board_.resize(board_.size() - update.effect.took_back);
     }
 
+    // A real server stores this durably, with its board and its queued moves, before it goes on.
+    stored_ = game->save();
+
     print(event, update);
     if (update.just_ended) record(update.status.outcome.value);
-    timer_ = update.status.wake_at;
-
-    if (update.status.try_move.is_some) {
-      const std::string &queued = codes_[update.status.try_move.value];
-      handle("(queued " + queued + " is legal)", game.judge_queued(arbiter_Verdict_legal), queued);
-    }
+    follow(update.status);
   }
 
   void move(Millis now, Side player, Turn turn, const std::string &move, Millis thinking_ms) {
     handle(name(player) + " plays " + move,
-           game.move(at(now), player, turn, arbiter_Verdict_legal, thinking_ms), move);
+           game->move(at(now), player, turn, arbiter_Verdict_legal, thinking_ms), move);
   }
 
   void queue(Millis now, Side player, Turn turn, const std::string &move) {
     codes_.push_back(move);
     handle(name(player) + " queues " + move,
-           game.queue_move(at(now), player, turn, std::ssize(codes_) - 1));
+           game->queue_move(at(now), player, turn, std::ssize(codes_) - 1));
+  }
+
+  // Loses the game, as a crash would, and restores the newest save at `now` on a new clock.
+  void restart(Millis now, Millis wait_ms) {
+    game.emplace(stored_, now_ = now, wait_ms);
+    std::puts("The server restarts, with a new clock.");
+    follow(game->status());
   }
 
  private:
   static std::string name(Side player) { return player == white ? "White" : "Black"; }
+
+  // Sets the timer, and judges any queued move whose turn has come.
+  void follow(const Status &status) {
+    timer_ = status.wake_at;
+
+    if (status.try_move.is_some) {
+      const std::string &queued = codes_[status.try_move.value];
+      handle("(queued " + queued + " is legal)", game->judge_queued(arbiter_Verdict_legal), queued);
+    }
+  }
 
   void print(const std::string &event, const Update &update) const {
     const arbiter_Effect &effect = update.effect;
@@ -87,7 +104,7 @@ class Table {
     } else if (effect.kind == arbiter_Effect_refused) {
       std::printf(": refused, %s", refusal_text(effect.refused));
     }
-    std::puts("");
+    std::puts(update.status.is_paused ? " [paused]" : "");
   }
 
   void record(arbiter_Outcome outcome) const {
@@ -101,7 +118,8 @@ class Table {
   }
 
   Millis now_ = 0;
-  arbiter_IntOrNone timer_ = game.status().wake_at;
+  arbiter_IntOrNone timer_ = game->status().wake_at;
+  Save stored_ = game->save();
   std::vector<std::string> board_;
   // The queued moves. A move's code is its position here.
   std::vector<std::string> codes_;
@@ -111,11 +129,11 @@ class Table {
 
 int main() {
   Table table;
-  Game &game = table.game;
+  std::optional<Game> &game = table.game;
   std::puts("  Time   White   Black");
 
-  table.handle("White's ping is 20 ms", game.ping(table.at(20), white, 20));
-  table.handle("Black's ping is 320 ms", game.ping(table.at(320), black, 320));
+  table.handle("White's ping is 20 ms", game->ping(table.at(20), white, 20));
+  table.handle("Black's ping is 320 ms", game->ping(table.at(320), black, 320));
 
   // Each thinks for a second, and each pays a second. A Turn is {ply, takebacks}.
   table.move(1020, white, {0, 0}, "e4", 1000);
@@ -127,23 +145,30 @@ int main() {
 
   // Black's request crosses White's reply, and Black's next move crosses the takeback.
   table.move(3500, white, {4, 0}, "Qxe5+", 380);
-  table.handle("Black asks for Nf6 back", game.offer_takeback(table.at(3600), black, {3, 0}));
-  const auto takeback = game.status().players.black.offers.takeback.value.id;
-  table.handle("White accepts", game.accept(table.at(4500), white, takeback));
+  table.handle("Black asks for Nf6 back", game->offer_takeback(table.at(3600), black, {3, 0}));
+  const auto takeback = game->status().players.black.offers.takeback.value.id;
+  table.handle("White accepts", game->accept(table.at(4500), white, takeback));
   table.move(4550, black, {5, 0}, "Be7", 730);
 
   // White accepts a draw too late.
-  table.handle("Black offers a draw", game.offer_draw(table.at(5000), black, {3, 1}));
-  const auto draw = game.status().players.black.offers.draw.value.id;
-  table.handle("White accepts", game.accept(table.at(8010), white, draw));
+  table.handle("Black offers a draw", game->offer_draw(table.at(5000), black, {3, 1}));
+  const auto draw = game->status().players.black.offers.draw.value.id;
+  table.handle("White accepts", game->accept(table.at(8010), white, draw));
 
-  table.handle("Black drops", game.disconnect(table.at(9000), black));
-  table.handle("Black is back", game.reconnect(table.at(12'000), black));
+  table.handle("Black drops", game->disconnect(table.at(9000), black));
+  table.handle("Black is back", game->reconnect(table.at(12'000), black));
 
   // Black moves with 50 ms left. The clock shows 0 before the move arrives, but it counts.
-  table.handle("(a look at the clocks)", game.tick(table.at(18'600)));
+  table.handle("(a look at the clocks)", game->tick(table.at(18'600)));
   table.move(18'770, black, {3, 1}, "Nc6", 13'950);
 
-  // White never replies.
-  table.handle("White resigns", game.resign(table.at(40'000), white));
+  // The server is upgraded while White thinks. The clocks stand still until both players are back.
+  table.handle("(a last tick before an upgrade)", game->tick(table.at(20'000)));
+  table.restart(0, 120'000);
+  table.handle("White is back", game->reconnect(table.at(2000), white));
+  table.move(3000, white, {4, 1}, "Bc4", 1210);
+  table.handle("Black is back", game->reconnect(table.at(25'000), black));
+
+  // White never moves again.
+  table.handle("White resigns", game->resign(table.at(40'000), white));
 }

@@ -17,6 +17,11 @@
 12.000  13.360   6.500  Black is back
 18.600  13.360   0.000  (a look at the clocks)
 18.770  13.360   0.050  Black plays Nc6: charged 13.950, credited 0.320
-32.350   0.000   0.050  (timer)
+20.000  12.130   0.050  (a last tick before an upgrade)
+The server restarts, with a new clock.
+ 2.000  12.130   0.050  White is back [paused]
+ 3.000  12.130   0.050  White plays Bc4: refused, the game is paused [paused]
+25.000  12.130   0.050  Black is back
+37.350   0.000   0.050  (timer)
 Result: e4 e5 Qh5 Nc6 0-1 on time
 40.000   0.000   0.050  White resigns: refused, the game is over
