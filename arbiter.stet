@@ -15,9 +15,9 @@ import ./src/messages {
 }
 import ./src/offers { Offers }
 import ./src/promises {
-  awaits_verdict, credit_due, is_fair, is_heard, is_in_range, is_within_pings, keeps_absences,
-  keeps_history, keeps_offers, keeps_pings, keeps_queued, keeps_standing_rules, keeps_time,
-  only_lapses_offers, takes_what_is_valid,
+  awaits_players, awaits_verdict, credit_due, is_fair, is_heard, is_in_range, is_within_pings,
+  keeps_absences, keeps_history, keeps_offers, keeps_pings, keeps_queued, keeps_standing_rules,
+  keeps_time, only_lapses_offers, takes_what_is_valid,
 }
 import ./src/results {
   has_right_result, is_up_to_date, ran_out, records_verdict, result_by_time, result_of_move,
@@ -46,6 +46,11 @@ pub type Game {
     if @offers.get(maker, kind) is some(offer) { @clocks.now < offer.expires_at }
   }
 
+  // No offer is open in a pause.
+  claim every maker: Side, kind: OfferKind {
+    @absences.wait_ends_at is none or @offers.get(maker, kind) is none
+  }
+
   // A player's queued move is for one of their own turns.
   claim every player: Side {
     if @queued.of(player) is some(move) { move.turn.player() == player }
@@ -59,6 +64,7 @@ export fn Game.new(settings: Settings, now: Int) -> Game? {
   claim if result is some(game) {
     game.settings == settings
       and game.outcome is none
+      and not awaits_players(game)
       and game.clocks.past.is_empty()
       and game.clocks.takebacks == 0
       and game.clocks.current.cannot_mate is none
@@ -124,7 +130,7 @@ export fn Game.report(edit self, now: Int, player: Side, action: Action) -> Upda
   claim keeps_pings(result.effect, old self, self, player, action)
 
   // **Takeback.** It needs both players' consent, and goes back to the turn of the one who asked.
-  claim keeps_history(result.effect, old @clocks, @clocks)
+  claim keeps_history(result.effect, old self, @clocks)
   claim if result.effect is :took_back(_) {
     old @offers.get(player.opponent(), :takeback) is some(offer)
       and action == :accept(offer.id)
@@ -161,7 +167,8 @@ export fn Game.report(edit self, now: Int, player: Side, action: Action) -> Upda
     records_verdict(self, move.verdict)
   }
 
-  // A valid move, ping, disconnection or reconnection that comes in time is never refused.
+  // A valid move, ping, disconnection or reconnection that comes in time is never refused, unless a
+  // pause bars it.
   claim if is_heard(old self, now) and result_by_time(old self, now) is none {
     takes_what_is_valid(result.effect, old self, now, player, action)
   }
@@ -235,7 +242,7 @@ export fn Game.judge_queued(edit self, verdict: Verdict) -> Update {
 
   claim result.effect is :moved(_) | :refused(_)
   claim @clocks.now == old @clocks.now
-  claim keeps_history(result.effect, old @clocks, @clocks)
+  claim keeps_history(result.effect, old self, @clocks)
   claim result.just_ended == (old @outcome is none and @outcome is not none)
   claim result.status == @status()
 
@@ -272,7 +279,7 @@ export fn Game.tick(edit self, now: Int) -> Update {
   claim @pings == old @pings and @absences == old @absences
   claim if old @outcome is none { only_lapses_offers(result.effect, old self, self) }
   claim result.effect is :noted | :refused(_)
-  claim keeps_history(result.effect, old @clocks, @clocks)
+  claim keeps_history(result.effect, old self, @clocks)
   claim result.just_ended == (old @outcome is none and @outcome is not none)
   claim result.status == @status()
 
@@ -301,6 +308,7 @@ export fn Game.status(self) -> Status {
   }
 
   claim result.outcome == @outcome
+  claim result.is_paused == (@outcome is none and awaits_players(self))
   claim result.turn == Turn { ply: @clocks.past.size, takebacks: @clocks.takebacks }
   claim (result.to_move is :white) == (result.turn.ply % 2 == 0)
   claim result.players.white.allowance_ms == @clocks.current.accounts.white.allowance
@@ -486,6 +494,8 @@ fn Game.play_queued(edit self, verdict: Verdict) -> Effect fails Refusal {
 // An offer that crossed the opponent's move is refused. It would have lapsed had it come first, and
 // that move may be a blunder which the player hasn't seen.
 fn Game.offer_draw(edit self, player: Side, turn: Turn) fails Refusal {
+  proved require not awaits_players(self)
+
   if turn != @clocks.turn() { fail :wrong_turn }
 
   if @offers.get(player.opponent(), :draw) is not none {
@@ -498,6 +508,8 @@ fn Game.offer_draw(edit self, player: Side, turn: Turn) fails Refusal {
 // It makes no difference whether the opponent's reply got here first, since the move that's to be
 // undone is the same.
 fn Game.offer_takeback(edit self, player: Side, turn: Turn) fails Refusal {
+  proved require not awaits_players(self)
+
   if turn != @clocks.last_turn_of(player) or not @clocks.has_moved(player) { fail :wrong_turn }
   @offers.make(player, :takeback, @clocks.now, @settings.offer_lifetime_ms)
 

@@ -67,7 +67,8 @@ pub fn an_early_queued_move_is_free(
 }
 
 // **Shown clocks.** Between two statuses of one turn, the mover's clock loses just the time that
-// passed, and the opponent's loses none, whatever either player reports.
+// passed, and the opponent's loses none, whatever either player reports. In a pause, neither loses
+// any.
 pub fn only_the_movers_clock_runs(
   take game: Game,
   earlier: Millis,
@@ -84,7 +85,8 @@ pub fn only_the_movers_clock_runs(
 
   mover = second.to_move
   had = first.status.players
-  second.players.of(mover).clock_ms == max(had.of(mover).clock_ms - (now - earlier), 0)
+  passed = if first.status.is_paused { 0 } else { now - earlier }
+  second.players.of(mover).clock_ms == max(had.of(mover).clock_ms - passed, 0)
     and second.players.of(mover.opponent()).clock_ms == had.of(mover.opponent()).clock_ms
 }
 
@@ -103,13 +105,14 @@ pub fn a_move_shows_its_charge(take game: Game, now: Int, player: Side, move: Mo
     and shown.of(player.opponent()).clock_ms == opponent_had
 }
 
-// Nobody can stall for longer than their clock and their allowance, whatever they've claimed.
+// Outside a pause, nobody can stall for longer than their clock and their allowance, whatever
+// they've claimed.
 pub fn stalling_ends_the_game(take game: Game, now: Millis) -> Bool {
   claim result
 
   status = game.status()
   account = game.clocks.current.accounts.of(status.to_move)
-  if now < game.clocks.now or status.try_move is not none { return true }
+  if now < game.clocks.now or status.try_move is not none or status.is_paused { return true }
   if now < game.clocks.turn_began + account.time + account.allowance { return true }
   game.tick(now).status.outcome is not none
 }
@@ -323,7 +326,7 @@ fn is_timely(game: Game, thinking: Millis, lag: Millis) -> Bool {
   pings = game.pings.of(status.to_move).recent
   arrival = game.clocks.turn_began + thinking + lag
 
-  is_playable = status.outcome is none and status.try_move is none
+  is_playable = status.outcome is none and status.try_move is none and not status.is_paused
   is_in_range = game.clocks.now <= arrival <= max_millis
   is_abandoned =
     Side.all.any(side => status.players.of(side).due_back_at is some(due) and due <= arrival)

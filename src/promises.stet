@@ -49,6 +49,15 @@ pub spec fn awaits_verdict(game: Game) -> Bool {
   game.queued.of(game.clocks.to_move())?.turn == game.clocks.turn()
 }
 
+// The game was restored, and its players haven't both been connected since. It's paused, unless it
+// has ended.
+pub spec fn awaits_players(game: Game) -> Bool { game.absences.wait_ends_at is not none }
+
+// An action is one of those that a pause refuses.
+pub spec fn is_barred(game: Game, action: Action) -> Bool {
+  awaits_players(game) and action is not :ping(_) | :disconnect | :reconnect | :resign
+}
+
 // A call at `now` gets as far as running the clocks.
 pub spec fn is_heard(game: Game, now: Int) -> Bool {
   game.outcome is none and not awaits_verdict(game) and game.clocks.now <= now <= max_millis
@@ -134,8 +143,12 @@ pub spec fn keeps_pings(
 }
 
 // Only a move or a takeback changes the players' accounts. A move saves the position that its turn
-// began with, and a takeback starts a saved one again, with no time gone from either clock.
-pub spec fn keeps_history(effect: Effect, before: Clocks, after: Clocks) -> Bool {
+// began with, and a takeback starts a saved one again, with no time gone from either clock. A pause
+// adds nothing to the turn.
+pub spec fn keeps_history(effect: Effect, game: Game, after: Clocks) -> Bool {
+  before = game.clocks
+  paused_for = if awaits_players(game) { after.now - before.now } else { 0 }
+
   match effect {
     :moved(_) =>
       after.past == before.past + [before.current] and after.takebacks == before.takebacks
@@ -152,7 +165,7 @@ pub spec fn keeps_history(effect: Effect, before: Clocks, after: Clocks) -> Bool
       after.current == before.current
         and after.past == before.past
         and after.takebacks == before.takebacks
-        and after.turn_began == before.turn_began
+        and after.turn_began == before.turn_began + paused_for
     }
   }
 }
@@ -188,6 +201,7 @@ pub spec fn only_lapses_offers(effect: Effect, before: Game, after: Game) -> Boo
 
 // An action offers a draw in this turn, or asks to take back the sender's latest move.
 spec fn is_offer(game: Game, player: Side, action: Action, kind: OfferKind) -> Bool {
+  if awaits_players(game) { return false }
   plies = game.clocks.past.size
   match kind {
     :draw => action == :offer_draw(game.clocks.turn())
@@ -221,7 +235,8 @@ pub spec fn keeps_offers(
   }
 }
 
-// A player is away from when they're first reported gone until they're reported back.
+// A player is away from when they're first reported gone until they're reported back. In a pause
+// they have until the wait ends, if that's longer than usual. A pause lasts until both are back.
 pub spec fn keeps_absences(
   effect: Effect,
   before: Game,
@@ -230,13 +245,20 @@ pub spec fn keeps_absences(
   action: Action,
 ) -> Bool {
   opaque
+  wait_ends_at = before.absences.wait_ends_at
+  usual = after.clocks.now + after.settings.reconnect_ms
+  are_both_back = after.absences.due_back.white is none and after.absences.due_back.black is none
+  if after.absences.wait_ends_at != (if are_both_back { none } else { wait_ends_at }) {
+    return false
+  }
+
   every side: Side {
     had = before.absences.due_back.of(side)
     has = after.absences.due_back.of(side)
     if side == player and effect is :noted and action is :reconnect {
       has is none
     } else if side == player and effect is :noted and action is :disconnect and had is none {
-      has is some(due) and due == after.clocks.now + after.settings.reconnect_ms
+      has is some(due) and due == max(usual, wait_ends_at else 0)
     } else {
       has == had
     }
@@ -265,7 +287,7 @@ pub spec fn keeps_queued(
     has = after.queued.of(side)
     if after.outcome is not none or effect is :took_back(_) {
       has is none
-    } else if side != player {
+    } else if side != player or awaits_players(before) {
       has == before.queued.of(side)
     } else {
       match action {
@@ -278,8 +300,8 @@ pub spec fn keeps_queued(
   }
 }
 
-// The other actions are left out because the claims on offers, queued moves and results already say
-// what each must do.
+// A pause refuses just what it bars. Beyond that, the other actions are left out because the claims
+// on offers, queued moves and results already say what each must do.
 pub spec fn takes_what_is_valid(
   effect: Effect,
   game: Game,
@@ -288,6 +310,9 @@ pub spec fn takes_what_is_valid(
   action: Action,
 ) -> Bool {
   opaque
+  if is_barred(game, action) { return effect == :refused(:paused) }
+  if effect == :refused(:paused) { return false }
+
   match action {
     :move(move) => {
       charged = now - game.clocks.turn_began - credit_due(game, now, move.thinking_ms)

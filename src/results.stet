@@ -4,7 +4,7 @@
 import /arbiter { Game }
 import ./chess { Ending, Outcome, Side, Verdict }
 import ./messages { Action, Effect }
-import ./promises { credit_due, most_credit }
+import ./promises { awaits_players, awaits_verdict, credit_due, is_barred, most_credit }
 
 spec fn lost_by(loser: Side, ending: Ending) -> Outcome {
   Outcome { score: if loser is :white { :black_wins } else { :white_wins }, ending }
@@ -21,9 +21,13 @@ spec fn forfeited_by(game: Game, loser: Side, ending: Ending) -> Outcome {
 
 spec fn time_left(game: Game) -> Int { game.clocks.current.accounts.of(game.clocks.to_move()).time }
 
+spec fn is_out_of_time(game: Game, now: Int) -> Bool {
+  now - game.clocks.turn_began - most_credit(game) >= time_left(game)
+}
+
 // The result that a game has come to by `now`, with nothing more reported.
 pub spec fn result_by_time(game: Game, now: Int) -> Outcome? {
-  if now - game.clocks.turn_began - most_credit(game) >= time_left(game) {
+  if not awaits_players(game) and is_out_of_time(game, now) {
     return forfeited_by(game, game.clocks.to_move(), :timeout)
   }
 
@@ -38,9 +42,12 @@ pub spec fn result_by_time(game: Game, now: Int) -> Outcome? {
   }
 }
 
-// A game that's still on has no flag or absence overdue.
+// A game that's still on has no flag or absence overdue. A flag can wait out a pause, but not
+// while a queued move could run into it.
 pub spec fn is_up_to_date(game: Game) -> Bool {
-  game.outcome is not none or result_by_time(game, game.clocks.now) is none
+  if game.outcome is not none { return true }
+  if awaits_verdict(game) and is_out_of_time(game, game.clocks.now) { return false }
+  result_by_time(game, game.clocks.now) is none
 }
 
 // Time ended the game at the first moment that it could, with the result that was due then.
@@ -66,6 +73,8 @@ pub spec fn result_of_move(game: Game, now: Int, verdict: Verdict, thinking: Int
 
 // The result that an action brings by itself, if it arrives at `now`.
 spec fn result_of_action(game: Game, now: Int, player: Side, action: Action) -> Outcome? {
+  if is_barred(game, action) { return none }
+
   if game.offers.get(player.opponent(), :draw) is some(offer) and now < offer.expires_at {
     if action == :accept(offer.id) or action == :offer_draw(game.clocks.turn()) {
       return Outcome { score: :draw, ending: :agreement }
