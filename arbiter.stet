@@ -60,7 +60,7 @@ pub type Game {
 export fn Game.new(settings: Settings, now: Int) -> Game? {
   claim (result is not none) == (is_in_range(settings) and 0 <= now <= max_millis)
   claim if result is some(game) { game.clocks.turn_began == now and game.clocks.now == now }
-  claim if result is some(game) { is_up_to_date(game) }
+  claim if result is some(game) { is_up_to_date(game) and audit.passes(game) }
   claim if result is some(game) {
     game.settings == settings
       and game.outcome is none
@@ -85,6 +85,24 @@ export fn Game.new(settings: Settings, now: Int) -> Game? {
 // Carries on a saved game, at `now` on the new server's clock. Unless it had finished, it's paused,
 // and both players have `wait_ms` to come back, which is from 1 to `max_millis`.
 export fn Game.restore(bytes: [u8], now: Int, wait_ms: Int) -> Game fails RestoreError {
+  claim (fails :bad_numbers) == (now < 0 or now > max_millis or wait_ms < 1 or wait_ms > max_millis)
+
+  // **Forged saves.** Whatever the bytes, the game is one that the other claims can rely on.
+  claim if succeeds { is_up_to_date(result) and audit.passes(result) }
+
+  // **Pause.** A game that's still on waits for both players, and no game has an open offer.
+  claim if succeeds {
+    result.clocks.now == now
+      and awaits_players(result) == (result.outcome is none)
+      and every maker: Side, kind: OfferKind { result.offers.get(maker, kind) is none }
+  }
+
+  claim if succeeds and result.outcome is none {
+    every player: Side {
+      result.absences.due_back.of(player) is some(due) and due == now + wait_ms
+    }
+  }
+
   if not (0 <= now <= max_millis and 1 <= wait_ms <= max_millis) { fail :bad_numbers }
   saved = Saved.from_bytes(bytes) else fail :bad_bytes
 

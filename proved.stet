@@ -2,8 +2,10 @@
 // proved to return true for every game and every argument.
 
 import ./arbiter { Game }
+import ./src/audit
 import ./src/chess { Side, Verdict }
 import ./src/messages { Action, Charge, Move, Offer, OfferKind, QueuedMove, Turn }
+import ./src/results { is_up_to_date }
 import ./src/settings { Millis, max_millis }
 
 // **Distance.** A player who moves in time, and whose lag is within their limits, pays only for
@@ -317,6 +319,39 @@ pub fn ticks_are_optional(
   ticked.report(now, player, action).effect == game.report(now, player, action).effect
     and ticked == game
 }
+
+// **Forged saves.** A new or restored game is sound, and these three laws say that each call keeps
+// it so. The audit therefore never refuses a real game.
+pub fn a_report_keeps_a_game_sound(
+  take game: Game,
+  now: Int,
+  player: Side,
+  action: Action,
+) -> ProofOnly<Bool> {
+  claim result
+
+  spec was_sound = is_sound(game)
+  _ = game.report(now, player, action)
+  proof_only(is_sound(game) or not was_sound)
+}
+
+pub fn a_verdict_keeps_a_game_sound(take game: Game, verdict: Verdict) -> ProofOnly<Bool> {
+  claim result
+
+  spec was_sound = is_sound(game)
+  _ = game.judge_queued(verdict)
+  proof_only(is_sound(game) or not was_sound)
+}
+
+pub fn a_tick_keeps_a_game_sound(take game: Game, now: Int) -> ProofOnly<Bool> {
+  claim result
+
+  spec was_sound = is_sound(game)
+  _ = game.tick(now)
+  proof_only(is_sound(game) or not was_sound)
+}
+
+spec fn is_sound(game: Game) -> Bool { is_up_to_date(game) and audit.passes(game) }
 
 // Returns true if the player to move thought for less than their time, and their lag is within
 // their limits, in a game that nothing else has ended by the time that the move arrives.

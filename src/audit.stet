@@ -16,14 +16,13 @@ pub fn passes(game: Game) -> Bool {
 
 // A takeback can bring back any position, so each has to follow from the one before.
 fn has_lawful_history(clocks: Clocks, settings: ValidSettings) -> Bool {
-  for ply, before in clocks.past {
-    after = clocks.past.get(ply + 1) else clocks.current
+  position_at(clocks, 0) == Position.at_start(settings) and every ply, before in clocks.past {
     mover: Side = if ply % 2 == 0 { :white } else { :black }
-    if not is_lawful_move(mover, before, after, settings) { return false }
+    is_lawful_move(mover, before, position_at(clocks, ply + 1), settings)
   }
-
-  (clocks.past.first() else clocks.current) == Position.at_start(settings)
 }
+
+fn position_at(clocks: Clocks, ply: Int) -> Position { clocks.past.get(ply) else clocks.current }
 
 fn is_lawful_move(mover: Side, before: Position, after: Position, settings: ValidSettings) -> Bool {
   had = before.accounts.of(mover)
