@@ -46,9 +46,9 @@ pub type Game {
     if @offers.get(maker, kind) is some(offer) { @clocks.now < offer.expires_at }
   }
 
-  // No offer is open in a pause.
+  // No offer is open in a pause, or after the end.
   claim every maker: Side, kind: OfferKind {
-    @absences.wait_ends_at is none or @offers.get(maker, kind) is none
+    if @offers.get(maker, kind) is not none { @absences.wait_ends_at is none and @outcome is none }
   }
 
   // A player's queued move is for one of their own turns.
@@ -512,7 +512,7 @@ fn Game.play_queued(edit self, verdict: Verdict) -> Effect fails Refusal {
 // An offer that crossed the opponent's move is refused. It would have lapsed had it come first, and
 // that move may be a blunder which the player hasn't seen.
 fn Game.offer_draw(edit self, player: Side, turn: Turn) fails Refusal {
-  proved require not awaits_players(self)
+  proved require not @is_over(), not @is_paused()
 
   if turn != @clocks.turn() { fail :wrong_turn }
 
@@ -526,7 +526,7 @@ fn Game.offer_draw(edit self, player: Side, turn: Turn) fails Refusal {
 // It makes no difference whether the opponent's reply got here first, since the move that's to be
 // undone is the same.
 fn Game.offer_takeback(edit self, player: Side, turn: Turn) fails Refusal {
-  proved require not awaits_players(self)
+  proved require not @is_over(), not @is_paused()
 
   if turn != @clocks.last_turn_of(player) or not @clocks.has_moved(player) { fail :wrong_turn }
   @offers.make(player, :takeback, @clocks.now, @settings.offer_lifetime_ms)

@@ -6,6 +6,7 @@ import ./src/audit
 import ./src/chess { Side, Verdict }
 import ./src/messages { Action, Charge, Move, Offer, OfferKind, QueuedMove, Turn }
 import ./src/results { is_up_to_date }
+import ./src/saved { Saved }
 import ./src/settings { Millis, max_millis }
 
 // **Distance.** A player who moves in time, and whose lag is within their limits, pays only for
@@ -312,6 +313,8 @@ pub fn ticks_are_optional(
   _ = twice.tick(now)
   _ = once.tick(now)
   prove twice.clocks.now == once.clocks.now
+  prove twice.clocks.turn_began == once.clocks.turn_began
+  prove twice.absences == once.absences
   prove twice.outcome == once.outcome
   prove twice.offers == once.offers
   prove twice.queued == once.queued
@@ -349,6 +352,138 @@ pub fn a_tick_keeps_a_game_sound(take game: Game, now: Int) -> ProofOnly<Bool> {
   spec was_sound = is_sound(game)
   _ = game.tick(now)
   proof_only(is_sound(game) or not was_sound)
+}
+
+// **Restart.** Every sound game's save can be restored.
+pub fn a_save_is_restored(game: Game, now: Millis, wait: Millis) -> ProofOnly<Bool> {
+  claim result
+
+  save = game.save()
+  prove Saved.from_bytes(save) is some(saved) and saved.elapsed == game.clocks.elapsed()
+  prove if is_sound(game) { game.clocks.elapsed() <= 2 * max_millis }
+  _ = Game.restore(save, now, wait) catch _ { return proof_only(wait == 0 or not is_sound(game)) }
+
+  proof_only(true)
+}
+
+// **Restart.** It keeps all that play depends on, and a finished game keeps its whole status.
+pub fn a_restart_loses_nothing(game: Game, now: Int, wait: Int) -> Bool {
+  claim result
+
+  restored = Game.restore(game.save(), now, wait) catch _ { return true }
+  is_same_play(restored, game) and (game.outcome is none or restored.status() == game.status())
+}
+
+// **Restart.** However long the players take within the wait, play resumes where it stopped. If
+// that was in an earlier pause, a ping may have left a flag to fall.
+pub fn play_resumes_where_it_stopped(
+  game: Game,
+  now: Millis,
+  wait: Millis,
+  first: Side,
+  first_at: Millis,
+  second_at: Millis,
+) -> ProofOnly<Bool> {
+  claim result
+
+  status = game.status()
+  is_in_play = status.outcome is none and status.try_move is none and not status.is_paused
+  if not (is_in_play and now <= first_at <= second_at < now + wait) { return proof_only(true) }
+
+  var restored = Game.restore(game.save(), now, wait) catch _ {
+    return proof_only(not is_sound(game))
+  }
+
+  prove is_same_play(restored, game)
+  _ = restored.report(first_at, first, :reconnect)
+  prove restored.outcome is none
+  prove is_same_play(restored, game)
+  resumed = restored.report(second_at, first.opponent(), :reconnect).status
+  prove has_both_players(restored)
+  prove identical(restored.pings, game.pings)
+  prove if is_up_to_date(game) { restored.outcome is none }
+  proof_only(not is_sound(game) or (is_same_play(restored, game) and not resumed.is_paused))
+}
+
+// **Restart.** A queued move that awaited its verdict is charged as it would have been.
+pub fn a_restored_queued_move_is_charged_the_same(
+  take game: Game,
+  now: Int,
+  wait: Int,
+  verdict: Verdict,
+) -> Bool {
+  claim result
+
+  var restored = Game.restore(game.save(), now, wait) catch _ { return true }
+  prove is_same_play(restored, game)
+  prove identical(restored.pings, game.pings)
+  restored.judge_queued(verdict).effect == game.judge_queued(verdict).effect
+    and is_same_play(restored, game)
+}
+
+// **Restart.** Play doesn't depend on what the server's clock reads. So a resumed game, and one
+// that never stopped, give the same charge or flag for a move that comes after the same delay.
+pub fn a_resumed_turn_is_charged_the_same(
+  take resumed: Game,
+  take unstopped: Game,
+  delay: Millis,
+  player: Side,
+  move: Move,
+) -> Bool {
+  claim result
+
+  if not is_same_play(resumed, unstopped) { return true }
+  if not has_both_players(resumed) or not has_both_players(unstopped) { return true }
+  if max(resumed.clocks.now, unstopped.clocks.now) + delay > max_millis { return true }
+
+  resumed.report(resumed.clocks.now + delay, player, :move(move)).effect
+      == unstopped.report(unstopped.clocks.now + delay, player, :move(move)).effect
+    and is_same_play(resumed, unstopped)
+}
+
+// **Pause.** No tick or report in a pause changes a clock or an allowance, and no flag falls until
+// both players are back.
+pub fn a_pause_costs_nothing(take game: Game, now: Int, player: Side, report: Action?) -> Bool {
+  claim result
+
+  before = game.status()
+  if not before.is_paused { return true }
+
+  update = if report is some(action) { game.report(now, player, action) } else { game.tick(now) }
+  after = update.status
+  (after.outcome?.ending != :timeout or has_both_players(game))
+    and after.is_paused == (after.outcome is none and not has_both_players(game))
+    and Side.all.all(side => {
+      after.players.of(side).clock_ms == before.players.of(side).clock_ms
+        and after.players.of(side).allowance_ms == before.players.of(side).allowance_ms
+    })
+}
+
+// **Pause.** Nor does a verdict lose a sound game on time.
+pub fn a_verdict_never_loses_on_time(take game: Game, verdict: Verdict) -> ProofOnly<Bool> {
+  claim result
+
+  spec was_sound = is_sound(game)
+  update = game.judge_queued(verdict)
+  proof_only(not (was_sound and update.just_ended and update.status.outcome?.ending == :timeout))
+}
+
+// Returns true if two games differ only in the server's clock, their open offers and who's away.
+fn is_same_play(a: Game, b: Game) -> Bool {
+  a.settings == b.settings
+    and a.clocks.current == b.clocks.current
+    and a.clocks.past == b.clocks.past
+    and a.clocks.takebacks == b.clocks.takebacks
+    and a.clocks.now - a.clocks.turn_began == b.clocks.now - b.clocks.turn_began
+    and a.pings == b.pings
+    and a.queued == b.queued
+    and a.offers.made == b.offers.made
+    and a.outcome == b.outcome
+}
+
+fn has_both_players(game: Game) -> Bool {
+  players = game.status().players
+  players.white.due_back_at is none and players.black.due_back_at is none
 }
 
 spec fn is_sound(game: Game) -> Bool { is_up_to_date(game) and audit.passes(game) }

@@ -11,7 +11,13 @@ import ./settings { ValidSettings, max_millis }
 pub fn passes(game: Game) -> Bool {
   if not has_lawful_history(game.clocks, game.settings) { return false }
   outcome = game.outcome else return can_play_on(game)
-  game.queued.white is none and game.queued.black is none and has_cause(game, outcome)
+  clocks = game.clocks
+  allowance = clocks.current.accounts.of(clocks.to_move()).allowance
+
+  game.queued.white is none
+    and game.queued.black is none
+    and clocks.now <= clocks.zero_at() + allowance
+    and has_cause(game, outcome)
 }
 
 // A takeback can bring back any position, so each has to follow from the one before.

@@ -61,6 +61,13 @@ test "a turn can't have outlasted its clock and allowance" {
   expect is_refused(Saved { ..saved_from(interrupted_game()), elapsed }) == (elapsed != 62_999)
 }
 
+test "nor can the last turn of a finished game" {
+  var game = interrupted_game()
+  _ = game.tick(99_000)
+  elapsed = each(63_000, 63_001)
+  expect is_refused(Saved { ..saved_from(game), elapsed }) == (elapsed == 63_001)
+}
+
 test "a queued move has to be for its player's next turn" {
   var forged = saved_from(interrupted_game())
   forged.queued.white = each(queued_for(0), queued_for(4), queued_for(2, takebacks: 1))
