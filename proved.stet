@@ -4,6 +4,7 @@
 import ./arbiter { Game }
 import ./src/audit
 import ./src/chess { Side, Verdict }
+import ./src/envelope
 import ./src/messages { Action, Charge, Move, Offer, OfferKind, QueuedMove, Turn }
 import ./src/results { is_up_to_date }
 import ./src/saved { Saved }
@@ -466,6 +467,35 @@ pub fn a_verdict_never_loses_on_time(take game: Game, verdict: Verdict) -> Proof
   spec was_sound = is_sound(game)
   update = game.judge_queued(verdict)
   proof_only(not (was_sound and update.just_ended and update.status.outcome?.ending == :timeout))
+}
+
+// A save that's cut short or added to is always refused. Of two runs of bytes where one begins the
+// other, at most one can be restored.
+pub fn a_save_has_one_size(bytes: [u8], size: Size, now: Int, wait: Int) -> Bool {
+  claim result
+
+  size >= bytes.size
+    or not can_restore(bytes, now, wait)
+    or not can_restore(bytes[..size], now, wait)
+}
+
+// So is one that has any one byte changed.
+pub fn a_changed_save_is_refused(save: [u8], at: Size, byte: u8, now: Int, wait: Int) -> Bool {
+  claim result
+
+  if at >= save.size or save[at] == byte { return true }
+
+  var changed = copy save
+  changed[at] = byte
+  proof envelope.shows_change(save, at, byte)
+  not can_restore(save, now, wait) or not can_restore(changed, now, wait)
+}
+
+fn can_restore(bytes: [u8], now: Int, wait: Int) -> Bool {
+  claim if result { envelope.is_intact(bytes) }
+
+  _ = Game.restore(bytes, now, wait) catch _ { return false }
+  true
 }
 
 // Returns true if two games differ only in the server's clock, their open offers and who's away.
