@@ -90,6 +90,14 @@ export fn Game.restore(bytes: [u8], now: Int, wait_ms: Int) -> Game fails Restor
   // **Forged saves.** Whatever the bytes, the game is one that the other claims can rely on.
   claim if succeeds { is_up_to_date(result) and audit.passes(result) }
 
+  // No forger can give a player more allowance than the settings do, even by way of a takeback.
+  claim if succeeds {
+    every position in result.clocks.past + [result.clocks.current] {
+      max(position.accounts.white.allowance, position.accounts.black.allowance)
+        <= result.settings.lag_allowance_ms
+    }
+  }
+
   // **Pause.** A game that's still on waits for both players, and no game has an open offer.
   claim if succeeds {
     result.clocks.now == now
