@@ -1,8 +1,8 @@
 # Arbiter
 Runs both clocks of an online chess game, as a library for a C++ server. It gives limited credit for
 network lag, so that nobody loses on time for living far away, and it settles queued moves, draw
-offers and takebacks that cross in transit. The server keeps the connections and the board. The
-library reads no clock and starts no thread.
+offers and takebacks that cross in transit. A game can be saved, and carried through a restart. The
+server keeps the connections and the board. The library reads no clock and starts no thread.
 
 ## Build it and try it
     stet release arbiter.stet --lib c -o dist/c
@@ -49,6 +49,27 @@ that's how an overtaken message is recognized. Then, for every `Update`, even a 
 Any number from a client is safe to pass. A `Side` or a `Verdict` that isn't one of its constants
 aborts the process, as does running out of memory.
 
+## Restarting the server
+`game.save()` gives the game as of its latest call, as bytes that later versions can read too. They
+take about 30 bytes a ply. `arbiter::Game(save, now, wait_ms)` restores them, where `now` is on the
+new server's clock, which may read 0, and the players have `wait_ms` to come back. It throws
+`std::invalid_argument` for bad numbers, and `arbiter::BadBytes` for bytes that are damaged or in an
+unknown format.
+
+Only you can ensure these:
+- **Save after an update, and before telling anyone of it.** That's between steps 1 and 2 above, and
+  also when you create a game. Otherwise a crash can undo a move or a result that a player has seen.
+  Store your board, and what your queued moves' codes mean, in the same write.
+- **Restore only the newest save, in one place.** An older save or a second copy is a valid game, and
+  could reach a second result.
+- **Have clients stop their thinking timers for the outage and the pause.** A claim covers the
+  thinking before the save and since play resumed. One that counts the outage loses its credit.
+
+A restore gives no `Update`, so take its `status()` through steps 2, 4 and 5, and then report each
+player's `reconnect` as they come back. A finished game doesn't announce its result again, so record
+`status().outcome` if a crash came before step 3. Before a planned stop, `tick` each game and save
+it, or the mover's time since the latest call isn't counted.
+
 ## The rules
 **Lag.** A move is charged the length of its turn, less credit. The credit is the smallest of:
 - the turn's length less the claimed thinking time, or with no claim, the fastest of the player's
@@ -81,6 +102,15 @@ drops all offers and any queued move.
 | A takeback, and a move or an offer from before it | The takeback drops or refuses it, unless it's the asker's own move and came first. |
 | Anything, and the end of the game | The result stands. |
 
+**Restarts.** A finished game comes back as it ended. Any other comes back with `status.is_paused`,
+and with all but its open offers, whose ids aren't used again.
+- Both players start away, and are due back when the wait ends. One who comes back and drops again
+  has until then or for `reconnect_ms`, whichever is later. Forfeits and no contests are as usual.
+- No clock runs and no flag falls. Ticks, pings, disconnections, reconnections and resignations
+  count, and any other report is refused as `paused`. A `try_move` still has to be judged first.
+- Play resumes once both players are connected. The turn's length is its time before the save plus
+  the time since then. Later disconnections don't pause the game.
+
 ## What's proved
 These hold for every game and every input. The claims are on the exports in arbiter.stet, and the
 laws about several calls are in proved.stet, which the C header doesn't list.
@@ -93,12 +123,15 @@ laws about several calls are in proved.stet, which the C header doesn't list.
 - Credit is just as "Lag" says, for a true, false or missing claim. So once a player has answered a
   ping, it's never more than the slowest of their own last 8 and the jitter.
 - A player who moves in time, truthfully, with lag that's within their allowance and recorded pings,
-  is charged exactly their thinking time. That's unless either player's time to reconnect is up.
-- A turn can't outlast the player's clock and allowance: a `tick` after that ends the game.
+  is charged exactly their thinking time. That's unless either player's time to reconnect is up, or
+  the game is paused.
+- A turn can't outlast the player's clock and allowance: outside a pause, a `tick` after that ends
+  the game.
 
 **Moves**
 - A move, queued or not, is only played if the server calls it legal, for the player who sent it, in
-  the turn that it named. One that's all of those, and in time, is played.
+  the turn that it named. One that's all of those, and in time, is played, unless it's sent in a
+  pause.
 - A queued move is kept until its turn, unless its own player replaces it, cancels it or asks for a
   takeback, or there's a takeback, or the game ends.
 - A queued move that came first costs no time and no allowance. One that crossed the opponent's move
@@ -111,12 +144,27 @@ laws about several calls are in proved.stet, which the C header doesn't list.
 - Accepting an expired or unknown offer leaves the game just as silence would, and accepting an open
   one in time works. An offer is never extended, and its id is never reused.
 - An offer stays open until it's answered, it expires, play overtakes it as "Offers" says, or the
-  game ends.
+  game ends or is restored.
 
 **Results**
 - A game gets one result. One update announces it, and nothing changes afterward.
 - A game ends just when the rules above say, with the result that they give. Whoever loses was
   checkmated, resigned, has a clock that shows 0, or stayed away while the winner was there.
+
+**Restarts**
+- The save of any game that the library's calls have made can be restored, at any time and wait that
+  are in range. A restore is refused for bad numbers just when they aren't.
+- It keeps the settings, the turn and its length, the clocks, allowances, pings, queued moves and
+  used ids, who can't checkmate, and every position that a takeback can bring back. A finished game
+  keeps its whole status.
+- Any other is paused until both players are back or it ends, and refuses just what "Restarts" says.
+  No tick or report in a pause changes a clock or an allowance, and nobody loses on time in one.
+- A game that was in play resumes just where it stopped, if both players come back within the wait.
+  A move then gets the charge or the flag that it would have if the game had never stopped, and so
+  does a queued move that awaited its verdict.
+- A save that's cut short, added to or changed in any one byte is refused.
+- All of these claims hold of a game that's restored from forged bytes too. It has no more allowance
+  than its settings give, even after a takeback.
 
 **Calls**
 - A report has the same effect whether or not a `tick` came before it.
@@ -130,6 +178,8 @@ laws about several calls are in proved.stet, which the C header doesn't list.
 ## Where the proofs stop
 - They take the server's word for its times, pings, verdicts and claims of a draw, and for who sent
   each message. Nothing checks those.
+- A save isn't signed. Someone who can write to your storage can put another lawful game in its
+  place, with other settings, clocks or a result. A restore's memory is in proportion to its bytes.
 - Pings only hold back a client that answers them promptly. One that delays them, or never answers,
   is limited by its allowance alone.
 - Time stops at 10^15 ms. A clock grows no further, and a later call is refused. So is an offer or a
@@ -139,9 +189,17 @@ laws about several calls are in proved.stet, which the C header doesn't list.
 ## What's checked at run time
 A `Side`, a `Verdict` or an action's `kind` that isn't one of its constants aborts the process.
 
+Every restore checks the game that it has read (src/audit.stet). Each position has to follow from the
+one before, each queued move has to be for its player's next turn, the turn can't have outlasted its
+clock and allowance, and a result needs its cause. A game that fails is refused as bad bytes.
+
 ## What's only tested
 Examples and random games against a plain model test the rules again. They alone cover the reasons that
-most refusals give, and the table above as whole exchanges.
+most refusals give, and the table above as whole exchanges. The random games include restarts.
+
+tests/samples/ has saves from the first version, which every later one has to read. saved/ records the
+saved types, so `stet check` also refuses a change to them that would lose old saves.
 
 The C++ tests check that the wrapper passes on its arguments, and that destroying a game frees its
-memory. They include a game of 17,697 plies, and threads that race to end 10,000 games.
+memory. They include a game of 17,697 plies that's restored and taken back to its start, and threads
+that race to end 10,000 games.
