@@ -165,6 +165,7 @@ export fn Game.report(edit self, now: Int, player: Side, action: Action) -> Upda
 
   // **Consent.** Only a player can open their own offer, or begin or end their own absence.
   claim if is_heard(old self, now) { keeps_offers(result.effect, old self, self, player, action) }
+  claim action is :offer_draw(_) | :offer_takeback(_) or @offers.made == old @offers.made
   claim keeps_absences(result.effect, old self, self, player, action)
 
   // **Right position.** A move is played or queued only as its own player sent it.

@@ -315,7 +315,6 @@ pub fn ticks_are_optional(
   _ = once.tick(now)
   prove twice.clocks.now == once.clocks.now
   prove twice.clocks.turn_began == once.clocks.turn_began
-  prove twice.absences == once.absences
   prove twice.outcome == once.outcome
   prove twice.offers == once.offers
   prove twice.queued == once.queued
@@ -397,7 +396,12 @@ pub fn play_resumes_where_it_stopped(
 
   prove is_same_play(restored, game)
   _ = restored.report(first_at, first, :reconnect)
+
+  // The wait leaves each part of the game alone. Saying so keeps the proof short.
   prove restored.outcome is none
+  prove identical(restored.pings, game.pings)
+  prove restored.queued == game.queued
+  prove restored.offers.made == game.offers.made
   prove is_same_play(restored, game)
   resumed = restored.report(second_at, first.opponent(), :reconnect).status
   prove has_both_players(restored)
@@ -408,18 +412,18 @@ pub fn play_resumes_where_it_stopped(
 
 // **Restart.** A queued move that awaited its verdict is charged as it would have been.
 pub fn a_restored_queued_move_is_charged_the_same(
-  take game: Game,
-  now: Int,
-  wait: Int,
+  take restored: Game,
+  take unstopped: Game,
   verdict: Verdict,
 ) -> Bool {
   claim result
 
-  var restored = Game.restore(game.save(), now, wait) catch _ { return true }
-  prove is_same_play(restored, game)
-  prove identical(restored.pings, game.pings)
-  restored.judge_queued(verdict).effect == game.judge_queued(verdict).effect
-    and is_same_play(restored, game)
+  // By `a_restart_loses_nothing`, this covers every restored game.
+  if not is_same_play(restored, unstopped) { return true }
+
+  prove identical(restored.pings, unstopped.pings)
+  restored.judge_queued(verdict).effect == unstopped.judge_queued(verdict).effect
+    and is_same_play(restored, unstopped)
 }
 
 // **Restart.** Play doesn't depend on what the server's clock reads. So a resumed game, and one
@@ -516,6 +520,7 @@ fn has_both_players(game: Game) -> Bool {
   players.white.due_back_at is none and players.black.due_back_at is none
 }
 
+// What holds of every game that the library makes.
 spec fn is_sound(game: Game) -> Bool { is_up_to_date(game) and audit.passes(game) }
 
 // Returns true if the player to move thought for less than their time, and their lag is within

@@ -46,9 +46,5 @@ pub proof fn shows_change(wrapped: [u8], at: Int, byte: u8) {
 
   if at >= contents_at {
     crc.crc64_shows_change(0, wrapped[contents_at..], at - contents_at, byte)
-    prove wrapped.with_item_at(at, byte)[contents_at..]
-      == wrapped[contents_at..].with_item_at(at - contents_at, byte)
-  } else if wrapped.size >= contents_at {
-    prove wrapped.with_item_at(at, byte)[contents_at..] == wrapped[contents_at..]
   }
 }
