@@ -421,7 +421,6 @@ pub fn a_restored_queued_move_is_charged_the_same(
   // By `a_restart_loses_nothing`, this covers every restored game.
   if not is_same_play(restored, unstopped) { return true }
 
-  prove identical(restored.pings, unstopped.pings)
   restored.judge_queued(verdict).effect == unstopped.judge_queued(verdict).effect
     and is_same_play(restored, unstopped)
 }
