@@ -44,9 +44,9 @@ class Game {
     game_ = made.value;
   }
 
-  // Restores a save, at `now` on this server's clock. Unless the game had finished, it's paused, and
-  // both players have `wait_ms` to come back. Throws std::invalid_argument if `now` or `wait_ms` is
-  // out of range, and otherwise BadBytes if the save can't be used.
+  // Restores a save, at `now` on this server's clock. Unless the game had finished, it's paused,
+  // and both players have `wait_ms` to come back. Throws std::invalid_argument if `now` or
+  // `wait_ms` is out of range, and otherwise BadBytes if the save can't be used.
   Game(std::span<const std::uint8_t> save, Millis now, Millis wait_ms) {
     const auto made = arbiter_Game_restore({save.data(), save.size()}, now, wait_ms);
     if (made.kind == arbiter_GameOrRestoreError_failed) {
