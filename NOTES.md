@@ -1,7 +1,13 @@
 # Notes
 
 ## Open questions about the spec
-None. The owner has settled the first ten, whose answers are at the end.
+**Should a gift of time outlive a takeback?** A giver can't withdraw a gift, but a takeback restores
+both clocks exactly (rule 4), and the two clash when a gift came in a turn that's taken back. For now
+rule 4 wins: a takeback undoes every gift since the start of the turn that's played again, and keeps
+earlier ones. So a player who gives time, and then accepts a request that was already open, undoes
+their own gift.
+
+The owner has settled ten earlier questions, whose answers are at the end.
 
 ## Rules that must always hold
 1. **Credit.** Nobody gets more lag credit than they have allowance left.
@@ -27,6 +33,8 @@ None. The owner has settled the first ten, whose answers are at the end.
     clocks, charges, flags and takebacks are as if the game had never stopped, to the millisecond.
 16. **Pause.** Nobody loses on time while the game is paused.
 17. **Forged saves.** No bytes can crash the server, or give a game in which a rule breaks.
+18. **Gifts.** A gift adds exactly its amount to the opponent's time, and costs the giver nothing.
+19. **No self-help.** Nobody can give time to themselves, or use a gift to take any away.
 
 ## Other rules
 - White moves first, and White's clock starts when the game is created.
@@ -46,6 +54,8 @@ None. The owner has settled the first ten, whose answers are at the end.
 - A report is only refused as paused if its time is good, no verdict is awaited and the game is on.
 - A fast ping in a pause can use up the time that a flag was waiting for. The flag then falls at the
   moment that play resumes, unless a slower ping has come since.
+- A gift in a pause is refused as paused, even if its amount is out of range too.
+- A gift belongs to the turn in which it's reported, even in that turn's first millisecond.
 
 ### Settled by the owner
 - A takeback restores the start of the turn that's played again. The player gets their thinking time
