@@ -478,6 +478,7 @@ fn Game.act(edit self, player: Side, action: Action) -> Effect fails Refusal {
     :reconnect => @absences.end(player)
     :resign => @finish(@loss_for(player, :resignation))
     :claim_draw => @finish(Outcome { score: :draw, ending: :drawn_by_rule })
+    :give_time(amount) => @clocks.add_time(player.opponent(), amount)
   }
 
   // A fast ping can make the flag due, and a player who comes back can find the other overdue.

@@ -108,6 +108,13 @@ pub fn Clocks.press(
   Charge { player, charged_ms: charged, credit_ms: credit }
 }
 
+// Adds to a player's time. The turn goes on, so any time that they've overrun comes out of it.
+pub fn Clocks.add_time(edit self, player: Side, amount: Int) fails Refusal {
+  time = @current.accounts.of(player).time
+  if not (1 <= amount <= max_millis - time) { fail :out_of_range }
+  @current.accounts.of(player).time = time + amount
+}
+
 // Starts a player's last turn again, and returns how many moves that undid.
 pub fn Clocks.take_back(edit self, player: Side) -> Int fails Refusal {
   require @has_moved(player)

@@ -54,17 +54,20 @@ pub type Action =
   | resign
   // The player claimed a draw, as by repetition, and the server has found that the claim is right.
   | claim_draw
+  // The player gives the opponent this many milliseconds, which has to be at least 1.
+  | give_time(Int)
 
 pub table Action.counts_in_a_pause(self) -> Bool {
-  :ping(_) or :disconnect or :reconnect or :resign                  => true
-  :move(_) or :queue_move(_) or :cancel_queued or :claim_draw       => false
+  :ping(_) or :disconnect or :reconnect or :resign => true
+  :move(_) or :queue_move(_) or :cancel_queued or :claim_draw => false
   :offer_draw(_) or :offer_takeback(_) or :accept(_) or :decline(_) => false
+  :give_time(_)                                    => false
 }
 
 // Why a report wasn't acted on.
 pub type Refusal =
   | game_over
-  // A time was out of range, or a count would overflow.
+  // A time or a gift was out of range, or a count would overflow.
   | out_of_range
   // `now` was earlier than in a previous call.
   | time_went_backwards

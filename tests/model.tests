@@ -1,11 +1,12 @@
-// A slow, plain arbiter, written from the rules in README.md. It works out the clocks from the list
-// of moves, and has no deadlines, since it looks at every millisecond in turn.
+// A slow, plain arbiter, written from the rules in README.md. It works out the clocks from the
+// lists of moves and gifts, and has no deadlines, since it looks at every millisecond in turn.
 
 import /src/chess { Ending, Outcome, Score, Side, Verdict }
 import /src/messages { Action, Charge, Effect, Move, Offer, OfferKind, QueuedMove, Turn }
 import /src/settings { Settings }
 
 data Played { charge: Charge, verdict: Verdict }
+data Gift { receiver: Side, ms: Int }
 data Proposal { maker: Side, kind: OfferKind, offer: Offer, ply: Int }
 
 pub data Model {
@@ -15,6 +16,7 @@ pub data Model {
   takebacks: Int = 0,
   offers_made: Int = 0,
   moves: List<Played> = [],
+  gifts: List<Gift> = [],
   pings: List<(Side, Int)> = [],
   proposals: List<Proposal> = [],
   queued: Map<Side, QueuedMove> = Map(),
@@ -45,7 +47,9 @@ fn Model.charges(self, side: Side) -> List<Charge> {
 }
 
 fn Model.time(self, side: Side) -> Int {
-  @settings.initial_ms + @charges(side).sum(charge => @settings.increment_ms - charge.charged_ms)
+  @settings.initial_ms
+    + @charges(side).sum(charge => @settings.increment_ms - charge.charged_ms)
+    + @gifts.filter(gift => gift.receiver == side).sum(gift => gift.ms)
 }
 
 pub fn Model.clock(self, side: Side) -> Int {
@@ -169,6 +173,13 @@ fn Model.act(edit self, side: Side, action: Action) -> Effect {
     :reconnect => _ = @due_back.swap_remove(side)
     :resign => @lose(side, :resignation)
     :claim_draw => @end(:draw, :drawn_by_rule)
+    :give_time(ms) => {
+      if ms < 1 or ms > 1_000_000_000_000_000 - @time(other(side)) {
+        return :refused(:out_of_range)
+      }
+
+      @gifts.push(Gift { receiver: other(side), ms })
+    }
   }
 
   :noted
