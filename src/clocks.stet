@@ -5,15 +5,31 @@ import ./messages { Charge, Refusal, Turn }
 import ./saved { Saved }
 import ./settings { Millis, ValidSettings, max_millis }
 
-// What one player has left at the start of a turn. A move that would use up all of the time loses.
+// What one player has left, before anything is taken off for the turn. A move that would use up all
+// of the time loses.
 pub data Account { time: Millis, allowance: Millis } where time > 0
 
-// How things stood at the start of a turn.
-pub data Position { accounts: Both<Account>, cannot_mate: Side? = none }
+pub type TimeLeft = Millis where it > 0
+
+// How things stood at the start of a turn, plus any gifts that have come in it.
+pub data Position {
+  accounts: Both<Account>,
+  cannot_mate: Side? = none,
+  // The times that the turn began with. It's none unless a gift has changed them.
+  before_gifts: Both<TimeLeft>? = none,
+}
 
 pub fn Position.at_start(settings: ValidSettings) -> Position {
   account = Account { time: settings.initial_ms, allowance: settings.lag_allowance_ms }
   Position { accounts: Both { white: account, black: account } }
+}
+
+// Returns the position that the turn began with.
+pub fn Position.without_gifts(self) -> Position {
+  times = @before_gifts else return self
+  white = Account { ..@accounts.white, time: times.white }
+  black = Account { ..@accounts.black, time: times.black }
+  Position { ..self, accounts: Both { white, black }, before_gifts: none }
 }
 
 // A restored turn may have begun before the server's clock read 0, by as much as a whole clock and
@@ -104,6 +120,7 @@ pub fn Clocks.press(
   @past.push(@current)
   @current.accounts.of(player) = Account { time, allowance }
   @current.cannot_mate = cannot_mate
+  @current.before_gifts = none
   @turn_began = @now
   Charge { player, charged_ms: charged, credit_ms: credit }
 }
@@ -112,17 +129,21 @@ pub fn Clocks.press(
 pub fn Clocks.add_time(edit self, player: Side, amount: Int) fails Refusal {
   time = @current.accounts.of(player).time
   if not (1 <= amount <= max_millis - time) { fail :out_of_range }
+
+  began = @current.without_gifts().accounts
+  @current.before_gifts = Both<TimeLeft> { white: began.white.time, black: began.black.time }
   @current.accounts.of(player).time = time + amount
 }
 
-// Starts a player's last turn again, and returns how many moves that undid.
+// Starts a player's last turn again, and returns how many moves that undid. The clocks go back
+// exactly, so any gifts since that turn began are undone too.
 pub fn Clocks.take_back(edit self, player: Side) -> Int fails Refusal {
   require @has_moved(player)
 
   @takebacks = Size.of(@takebacks + 1) else fail :out_of_range
   ply = @last_turn_of(player).ply
   undone = @past.size - ply
-  @current = @past[ply]
+  @current = @past[ply].without_gifts()
   @past.truncate(ply)
   @turn_began = @now
   undone

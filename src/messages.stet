@@ -58,10 +58,10 @@ pub type Action =
   | give_time(Int)
 
 pub table Action.counts_in_a_pause(self) -> Bool {
-  :ping(_) or :disconnect or :reconnect or :resign => true
-  :move(_) or :queue_move(_) or :cancel_queued or :claim_draw => false
-  :offer_draw(_) or :offer_takeback(_) or :accept(_) or :decline(_) => false
-  :give_time(_)                                    => false
+  :ping(_) or :disconnect or :reconnect or :resign      => true
+  :move(_) or :queue_move(_) or :cancel_queued          => false
+  :offer_draw(_) or :offer_takeback(_) or :give_time(_) => false
+  :accept(_) or :decline(_) or :claim_draw              => false
 }
 
 // Why a report wasn't acted on.

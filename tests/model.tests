@@ -6,7 +6,7 @@ import /src/messages { Action, Charge, Effect, Move, Offer, OfferKind, QueuedMov
 import /src/settings { Settings }
 
 data Played { charge: Charge, verdict: Verdict }
-data Gift { receiver: Side, ms: Int }
+data Gift { receiver: Side, ms: Int, ply: Int }
 data Proposal { maker: Side, kind: OfferKind, offer: Offer, ply: Int }
 
 pub data Model {
@@ -178,7 +178,7 @@ fn Model.act(edit self, side: Side, action: Action) -> Effect {
         return :refused(:out_of_range)
       }
 
-      @gifts.push(Gift { receiver: other(side), ms })
+      @gifts.push(Gift { receiver: other(side), ms, ply: plies })
     }
   }
 
@@ -225,6 +225,7 @@ fn Model.agree(edit self, proposal: Proposal) -> Effect {
 
   undone = @moves.size - proposal.ply
   @moves.truncate(proposal.ply)
+  @gifts.retain(gift => gift.ply < proposal.ply)
   @takebacks += 1
   @elapsed = 0
   @proposals.clear()

@@ -112,6 +112,32 @@ test "a request is too late once the reply has set off the asker's queued move" 
   expect game.report(3200, :black, :offer_takeback(turn(game, 1))).effect == :refused(:wrong_turn)
 }
 
+test "a takeback undoes the gifts since its turn began, to either player" {
+  var game = opened()
+  before = game.status().players
+  for now in [3000, 3500] { _ = game.report(now, each(Side.all), :give_time(15_000)) }
+  _ = play(edit game, 4000)
+  id = ask(edit game, 4100, :white, 2)
+  _ = game.report(4200, each(Side.all), :give_time(700))
+  if each(false, true) { _ = play(edit game, 4300) }
+  expect game.report(4400, each(Side.all), :give_time(9)).effect == :noted
+
+  expect game.report(5000, :black, :accept(id)).status.players == before
+  expect clocks(game) == (59_877, 59_123)
+}
+
+test "it keeps a gift from an earlier turn, until that turn is taken back too" {
+  var game = opened()
+  _ = game.report(3000, :white, :give_time(15_000))
+  _ = play(edit game, 4000)
+  _ = play(edit game, 5000)
+  _ = game.report(5100, :white, :accept(ask(edit game, 5000, :black, 3)))
+  expect clocks(game) == (59_877, 74_123)
+
+  _ = game.report(5300, :black, :accept(ask(edit game, 5200, :white, 2)))
+  expect clocks(game) == (59_877, 59_123)
+}
+
 test "taking back a capture gives back the chance to win on time" {
   var game = opened()
   _ = play(edit game, 4000, :black_cannot_mate)
