@@ -20,15 +20,25 @@ pub fn passes(game: Game) -> Bool {
     and has_cause(game, outcome)
 }
 
-// A takeback can bring back any position, so each has to follow from the one before.
+// A takeback can bring back the start of any turn, so each has to follow from the turn before.
 fn has_lawful_history(clocks: Clocks, settings: ValidSettings) -> Bool {
-  position_at(clocks, 0) == Position.at_start(settings) and every ply, before in clocks.past {
-    mover: Side = if ply % 2 == 0 { :white } else { :black }
-    is_lawful_move(mover, before, position_at(clocks, ply + 1), settings)
-  }
+  start_of(clocks, 0) == Position.at_start(settings)
+    and has_lawful_gifts(clocks.current)
+    and every ply, before in clocks.past {
+      mover: Side = if ply % 2 == 0 { :white } else { :black }
+      has_lawful_gifts(before)
+        and is_lawful_move(mover, before, start_of(clocks, ply + 1), settings)
+    }
 }
 
-fn position_at(clocks: Clocks, ply: Int) -> Position { clocks.past.get(ply) else clocks.current }
+fn start_of(clocks: Clocks, ply: Int) -> Position {
+  (clocks.past.get(ply) else clocks.current).without_gifts()
+}
+
+fn has_lawful_gifts(position: Position) -> Bool {
+  had = position.before_gifts else return true
+  had.white <= position.accounts.white.time and had.black <= position.accounts.black.time
+}
 
 fn is_lawful_move(mover: Side, before: Position, after: Position, settings: ValidSettings) -> Bool {
   had = before.accounts.of(mover)

@@ -2,11 +2,12 @@
 
 import /arbiter { Game }
 import /src/chess { Both, Outcome, Side }
+import /src/clocks { TimeLeft }
 import /src/envelope
 import /src/messages { QueuedMove, Turn }
 import /src/saved { Finish, Saved }
 import ./helpers {
-  allowances, interrupted_game, play, queue, restartable, restarted, resume, start,
+  allowances, generous_game, interrupted_game, play, queue, restartable, restarted, resume, start,
 }
 
 fn saved_from(game: Game) -> Saved {
@@ -53,6 +54,37 @@ test "a takeback can't lead to a position that breaks the rules" {
 test "a game has to begin as its settings say" {
   var forged = saved_from(start())
   forged.current.accounts.white.time += 1
+  expect is_refused(forged)
+}
+
+test "a gift can't have taken time away" {
+  var forged = saved_from(generous_game())
+  loss = each(0, 1)
+  if each(Side.all) is :white {
+    forged.current.accounts.white.time = 73_000 - loss
+  } else {
+    forged.current.accounts.black.time = 65_000 - loss
+  }
+
+  expect is_refused(forged) == (loss == 1)
+}
+
+test "nor can one in an earlier turn" {
+  var forged = saved_from(interrupted_game())
+  time = each(59_999, 60_000)
+  forged.past[0].before_gifts = Both<TimeLeft> { white: 60_000, black: 60_000 }
+  forged.past[0].accounts.white.time = time
+  expect is_refused(forged) == (time == 59_999)
+}
+
+test "a takeback can't lead to clocks from before a gift that break the rules" {
+  var forged = saved_from(generous_game())
+  if each(false, true) {
+    forged.past[0].before_gifts = Both<TimeLeft> { white: 60_001, black: 60_000 }
+  } else {
+    forged.current.before_gifts = Both<TimeLeft> { white: 73_000, black: 65_001 }
+  }
+
   expect is_refused(forged)
 }
 
@@ -117,7 +149,7 @@ test "contents that are cut short or added to are refused" {
 }
 
 test "contents with any byte changed are refused, or give a game that can go on" {
-  var original = interrupted_game()
+  var original = each(interrupted_game(), generous_game())
   _ = original.report(8000, :black, :ping(100))
   _ = queue(edit original, 8000, :white, 2)
   _ = queue(edit original, 8000, :black, 1)

@@ -1,11 +1,8 @@
-import /arbiter { Game }
-import /src/chess { Outcome, Side }
-import /src/messages { Charge, Update }
+import /src/chess { Outcome }
+import /src/messages { Charge }
 import /src/settings { max_millis }
-import ./helpers { allowances, clocks, play, queue, restartable, restarted, resume, start, turn }
-
-fn give(edit game: Game, now: Int, giver: Side, amount: Int = 15_000) -> Update {
-  game.report(now, giver, :give_time(amount))
+import ./helpers {
+  allowances, clocks, generous_game, give, play, queue, restartable, restarted, resume, start, turn,
 }
 
 test "a gift goes on a running clock, and the move is charged as it would have been" {
@@ -95,4 +92,22 @@ test "a gift is refused in a pause, and counts once play resumes" {
   _ = resume(edit game, 2000)
   expect give(edit game, 3000, :black).status.wake_at == 80_000
   expect clocks(game) == (74_000, 60_000)
+}
+
+test "a restart keeps gifts, and a takeback still finds the clocks from before them" {
+  var game = restarted(generous_game(), 0)
+  expect clocks(game) == (73_030, 63_200)
+  expect resume(edit game, 1000).status.wake_at == 67_200
+
+  _ = game.report(2000, :white, :offer_takeback(turn(game, 0)))
+  expect game.report(3000, :black, :accept(1)).effect == :took_back(1)
+  expect clocks(game) == (60_000, 60_000)
+}
+
+test "a turn that only a gift has kept going can be restored, and so can its end" {
+  var game = start(restartable)
+  _ = give(edit game, 62_000, :black)
+  _ = game.tick(each(70_000, 77_999, 78_000))
+  restored = restarted(game, 0)
+  expect clocks(restored) == clocks(game) and restored.status().outcome == game.status().outcome
 }

@@ -56,6 +56,10 @@ pub fn queue(edit game: Game, now: Int, player: Side, ply: Int, code: Int = 7) -
   game.report(now, player, :queue_move(QueuedMove { turn: turn(game, ply), code }))
 }
 
+pub fn give(edit game: Game, now: Int, giver: Side, amount: Int = 15_000) -> Update {
+  game.report(now, giver, :give_time(amount))
+}
+
 // Returns what White's and Black's clocks show.
 pub fn clocks(game: Game) -> (Int, Int) {
   players = game.status().players
@@ -68,6 +72,17 @@ pub fn interrupted_game() -> Game {
   _ = play(edit game, 3000, thinking_ms: 2000)
   _ = game.report(4000, :black, :offer_draw(turn(game, 1)))
   _ = game.tick(8000)
+  game
+}
+
+// Returns a game in which each player has given time in each of two turns. Black is to move.
+pub fn generous_game() -> Game {
+  var game = start(restartable)
+  _ = give(edit game, 1000, :black)
+  _ = give(edit game, 2000, :white, 5000)
+  _ = play(edit game, 3000)
+  _ = give(edit game, 4000, :white, 200)
+  _ = give(edit game, 5000, :black, 30)
   game
 }
 
