@@ -42,7 +42,7 @@ fn random_action(edit rng: Rng, model: Model) -> Action {
   // Otherwise few pauses would end in play.
   if model.is_paused and rng.below(2) == 0 { return :reconnect }
 
-  match rng.below(200) {
+  match rng.below(220) {
     0..=69 => {
       thinking_ms: Int? = if rng.below(4) == 0 { none } else { rng.below(12) - 1 }
       turn = random_turn(edit rng, model, 0, 1)
@@ -58,6 +58,7 @@ fn random_action(edit rng: Rng, model: Model) -> Action {
     178..=182 => :decline(model.offers_made - rng.below(2))
     183..=187 => :disconnect
     188..=198 => :reconnect
+    199..=218 => :give_time(rng.below(10) - 1)
     else => if rng.below(2) == 0 { :resign } else { :claim_draw }
   }
 }
@@ -149,5 +150,6 @@ test "the random games reach every ending, and both kinds of takeback" {
 
   expect endings.size == Ending.all.size
   expect effects.has(:took_back(1)) and effects.has(:took_back(2))
+  expect effects.has(:refused(:out_of_range))
   expect effects.has(:refused(:paused)) == has_restarts
 }
