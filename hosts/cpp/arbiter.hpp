@@ -129,6 +129,11 @@ class Game {
     return report(now, player, bare(arbiter_Action_claim_draw));
   }
 
+  // `giver` adds `amount_ms` to the opponent's clock.
+  [[nodiscard]] Update give_time(Millis now, Side giver, Millis amount_ms) {
+    return report(now, giver, {.kind = arbiter_Action_give_time, .give_time = amount_ms});
+  }
+
  private:
   // Makes an action of a kind that holds nothing.
   static arbiter_Action bare(std::uint8_t kind) {

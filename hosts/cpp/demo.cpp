@@ -169,6 +169,9 @@ int main() {
   table.move(3000, white, {4, 1}, "Bc4", 1210);
   table.handle("Black is back", game->reconnect(table.at(25'000), black));
 
+  // White presses the "give 15 seconds" button.
+  table.handle("White gives Black 15 seconds", game->give_time(table.at(26'000), white, 15'000));
+
   // White never moves again.
   table.handle("White resigns", game->resign(table.at(40'000), white));
 }

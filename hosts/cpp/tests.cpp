@@ -197,6 +197,14 @@ void a_report_is_made_for_its_own_player(Side player) {
   CHECK(ended(game.resign(7, player), win_for(opponent), arbiter_Ending_resignation));
 }
 
+void a_gift_goes_to_the_opponent(Side giver) {
+  Game game(bullet, 0);
+  const Update update = game.give_time(1000, giver, 15'000);
+  CHECK(update.effect.kind == arbiter_Effect_noted);
+  CHECK(update.status.players.white.clock_ms == (giver == black ? 74'000 : 59'000));
+  CHECK(update.status.players.black.clock_ms == (giver == white ? 75'000 : 60'000));
+}
+
 void wild_numbers_do_not_abort_the_server() {
   for (const std::int64_t wild : {INT64_MIN, std::int64_t{-1}, INT64_MAX}) {
     Game game(bullet, 0);
@@ -207,6 +215,7 @@ void wild_numbers_do_not_abort_the_server() {
     CHECK(is_refused(game.move(0, white, turn, arbiter_Verdict_legal, 0),
                      arbiter_Refusal_wrong_turn));
     CHECK(is_refused(game.ping(0, white, wild), arbiter_Refusal_out_of_range));
+    CHECK(is_refused(game.give_time(0, white, wild), arbiter_Refusal_out_of_range));
     CHECK(is_refused(game.accept(0, white, wild), arbiter_Refusal_no_such_offer));
     CHECK(play(game, 700, wild).effect.moved.charged_ms == 700);
 
@@ -327,6 +336,31 @@ void the_longest_game_is_restored_and_taken_back_to_the_start() {
   }
 }
 
+void the_longest_game_has_gifts_in_every_turn() {
+  Game game(bullet, 0);
+  std::vector<Status> history;
+  Millis now = 0;
+  for (int ply = 0; ply < 17'697; ply++) {
+    history.push_back(game.status());
+    for (const Side giver : {white, black}) {
+      CHECK(game.give_time(now += 5, giver, 15'000).effect.kind == arbiter_Effect_noted);
+    }
+    play(game, now += ply % 997);
+  }
+
+  Game restored(game.save(), 0, 120'000);
+  CHECK(restored.reconnect(0, white).status.is_paused);
+  const auto resumed = restored.reconnect(0, black).status.players;
+  CHECK(resumed.white.clock_ms == game.status().players.white.clock_ms);
+  CHECK(resumed.black.clock_ms == game.status().players.black.clock_ms);
+
+  for (; !history.empty(); history.pop_back()) {
+    const auto got = take_back(restored, 0).players;
+    CHECK(got.white.clock_ms == history.back().players.white.clock_ms);
+    CHECK(got.black.clock_ms == history.back().players.black.clock_ms);
+  }
+}
+
 // Two threads play in every game, and a third is its timer. Each then tries to end it.
 void racing_threads_get_one_result_a_game() {
   struct Table {
@@ -376,6 +410,7 @@ int main() {
   for (const Side player : {white, black}) {
     a_verdict_is_passed_on(player);
     a_report_is_made_for_its_own_player(player);
+    a_gift_goes_to_the_opponent(player);
   }
   wild_numbers_do_not_abort_the_server();
   a_game_is_saved_and_restored();
@@ -383,6 +418,7 @@ int main() {
   a_game_frees_its_memory();
   the_longest_game_is_taken_back_to_the_start();
   the_longest_game_is_restored_and_taken_back_to_the_start();
+  the_longest_game_has_gifts_in_every_turn();
   racing_threads_get_one_result_a_game();
 
   CHECK(live_blocks == 0);
