@@ -1,14 +1,15 @@
-// Saves that the first version wrote, in another process. Every later version has to read them, so
+// Saves that each version wrote, in another process. Every later version has to read them, so
 // never write them again. If the format changes, add new ones.
 
 import /arbiter { Game }
 import /src/chess { Outcome }
 import /src/messages { Charge, Turn }
-import ./helpers { allowances, clocks, interrupted_game, restarted }
+import ./helpers { allowances, clocks, generous_game, interrupted_game, restarted }
 
 const interrupted: [u8] = embed "samples/v1-interrupted.save"
 const queued: [u8] = embed "samples/v1-queued.save"
 const finished: [u8] = embed "samples/v1-finished.save"
+const gifts: [u8] = embed "samples/v2-gifts.save"
 
 test "version 1: a game in the middle of a turn" {
   expect Game.restore(interrupted, 0, 120_000) == restarted(interrupted_game(), 0)
@@ -32,4 +33,8 @@ test "version 1: a finished game" {
   expect status.outcome == Outcome { score: :draw, ending: :abandonment }
   expect status.players.white.due_back_at is none and status.players.black.due_back_at == 21_000
   expect clocks(game) == (48_000, 59_550)
+}
+
+test "version 2: a game with gifts in this turn and the last" {
+  expect Game.restore(gifts, 0, 120_000) == restarted(generous_game(), 0)
 }
