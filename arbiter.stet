@@ -15,9 +15,9 @@ import ./src/messages {
 }
 import ./src/offers { Offers }
 import ./src/promises {
-  awaits_players, awaits_verdict, credit_due, is_fair, is_heard, is_in_range, is_within_pings,
-  keeps_absences, keeps_history, keeps_offers, keeps_pings, keeps_queued, keeps_standing_rules,
-  keeps_time, only_lapses_offers, takes_what_is_valid,
+  awaits_players, awaits_verdict, credit_due, is_exact_gift, is_fair, is_heard, is_in_range,
+  is_within_pings, keeps_absences, keeps_history, keeps_offers, keeps_pings, keeps_queued,
+  keeps_standing_rules, keeps_time, only_lapses_offers, takes_what_is_valid,
 }
 import ./src/results {
   has_right_result, is_up_to_date, ran_out, records_verdict, result_by_time, result_of_move,
@@ -68,6 +68,7 @@ export fn Game.new(settings: Settings, now: Int) -> Game? {
       and game.clocks.past.is_empty()
       and game.clocks.takebacks == 0
       and game.clocks.current.cannot_mate is none
+      and game.clocks.current.before_gifts is none
       and every player: Side { game.pings.of(player).recent.is_empty() }
       and every player: Side { game.queued.of(player) is none }
       and every player: Side { game.absences.due_back.of(player) is none }
@@ -155,8 +156,14 @@ export fn Game.report(edit self, now: Int, player: Side, action: Action) -> Upda
 
   claim keeps_pings(result.effect, old self, self, player, action)
 
+  // **Gifts** and **Takeback.** Only a gift, a move or a takeback changes anyone's time.
+  claim if action is :give_time(amount) and result.effect is not :refused(_) {
+    result.effect is :noted and is_exact_gift(old @clocks, @clocks, player, amount)
+  } else {
+    keeps_history(result.effect, old self, @clocks)
+  }
+
   // **Takeback.** It needs both players' consent, and goes back to the turn of the one who asked.
-  claim keeps_history(result.effect, old self, @clocks)
   claim if result.effect is :took_back(_) {
     old @offers.get(player.opponent(), :takeback) is some(offer)
       and action == :accept(offer.id)
@@ -194,8 +201,8 @@ export fn Game.report(edit self, now: Int, player: Side, action: Action) -> Upda
     records_verdict(self, move.verdict)
   }
 
-  // A valid move, ping, disconnection or reconnection that comes in time is never refused, unless a
-  // pause bars it.
+  // A valid move, ping, gift, disconnection or reconnection that comes in time is never refused,
+  // unless a pause bars it.
   claim if is_heard(old self, now) and result_by_time(old self, now) is none {
     takes_what_is_valid(result.effect, old self, now, player, action)
   }

@@ -72,7 +72,7 @@ pub fn an_early_queued_move_is_free(
 
 // **Shown clocks.** Between two statuses of one turn, the mover's clock loses just the time that
 // passed, and the opponent's loses none, whatever either player reports. In a pause, neither loses
-// any.
+// any. Only the other player's gift adds to a clock, and any overrun comes out of that.
 pub fn only_the_movers_clock_runs(
   take game: Game,
   earlier: Millis,
@@ -84,18 +84,24 @@ pub fn only_the_movers_clock_runs(
 
   first = game.tick(earlier)
   if first.effect is :refused(_) or now < earlier { return true }
-  second = game.report(now, player, action).status
+  overrun = max(earlier - game.clocks.zero_at(), 0)
+  update = game.report(now, player, action)
+  second = update.status
   if second.turn != first.status.turn or second.outcome is not none { return true }
 
   mover = second.to_move
   had = first.status.players
   passed = if first.status.is_paused { 0 } else { now - earlier }
-  second.players.of(mover).clock_ms == max(had.of(mover).clock_ms - passed, 0)
-    and second.players.of(mover.opponent()).clock_ms == had.of(mover.opponent()).clock_ms
+  gift = if action is :give_time(amount) and update.effect is :noted { amount } else { 0 }
+  (to_mover, to_opponent) = if player == mover { (0, gift) } else { (gift, 0) }
+
+  second.players.of(mover).clock_ms == max(had.of(mover).clock_ms + to_mover - overrun - passed, 0)
+    and second.players.of(mover.opponent()).clock_ms
+      == had.of(mover.opponent()).clock_ms + to_opponent
 }
 
 // **Shown clocks.** A move leaves its player's clock as the turn began, less the charge and plus
-// the increment. The opponent's starts from what it showed.
+// the increment and any gifts. The opponent's starts from what it showed.
 pub fn a_move_shows_its_charge(take game: Game, now: Int, player: Side, move: Move) -> Bool {
   claim result
 
@@ -184,18 +190,21 @@ pub fn timely_acceptance_counts(take game: Game, now: Int, player: Side, kind: O
   if kind is :draw { return status.outcome?.score == :draw }
 
   ply = waited.status.turn.ply - if waited.status.to_move == player { 1 } else { 2 }
-  saved = silent.clocks.past[ply].accounts
+  saved = silent.clocks.past[ply]
   status.turn.ply == ply
     and status.outcome is none
-    and status.players.white.clock_ms == saved.white.time
-    and status.players.black.clock_ms == saved.black.time
+    and status.players.white.clock_ms == (saved.before_gifts?.white else saved.accounts.white.time)
+    and status.players.black.clock_ms == (saved.before_gifts?.black else saved.accounts.black.time)
 }
 
 // **Takeback.** After a move, a request, any report of the opponent's and a takeback, both players
-// see the very clocks and allowances that they saw as that move's turn began.
+// see the very clocks and allowances that they saw as that move's turn began. That's so even if
+// either gave time before the move.
 pub fn a_takeback_shows_the_old_clocks(
   take game: Game,
-  times: [Int; 4],
+  times: [Int; 5],
+  giver: Side,
+  gift: Int?,
   move: Move,
   reply: Action,
   id: Int,
@@ -204,12 +213,16 @@ pub fn a_takeback_shows_the_old_clocks(
 
   before = game.status()
   player = before.to_move
-  if game.clocks.now != game.clocks.turn_began { return true }
-  if game.report(times[0], player, :move(move)).effect is not :moved(_) { return true }
-  _ = game.report(times[1], player, :offer_takeback(before.turn))
-  if game.report(times[2], player.opponent(), reply).effect is :took_back(_) { return true }
+  is_start_of_turn =
+    game.clocks.now == game.clocks.turn_began and game.clocks.current.before_gifts is none
+  if not is_start_of_turn { return true }
 
-  update = game.report(times[3], player.opponent(), :accept(id))
+  if gift is some(amount) { _ = game.report(times[0], giver, :give_time(amount)) }
+  if game.report(times[1], player, :move(move)).effect is not :moved(_) { return true }
+  _ = game.report(times[2], player, :offer_takeback(before.turn))
+  if game.report(times[3], player.opponent(), reply).effect is :took_back(_) { return true }
+
+  update = game.report(times[4], player.opponent(), :accept(id))
   if update.effect is not :took_back(_) { return true }
 
   after = update.status

@@ -2,7 +2,7 @@
 
 import /arbiter { Game }
 import ./chess { Side }
-import ./clocks { Clocks }
+import ./clocks { Clocks, Position }
 import ./messages { Action, Charge, Effect, Offer, OfferKind, QueuedMove }
 import ./results { is_up_to_date }
 import ./settings { Settings, max_millis }
@@ -142,21 +142,52 @@ pub spec fn keeps_pings(
   }
 }
 
-// Only a move or a takeback changes the players' accounts. A move saves the position that its turn
-// began with, and a takeback starts a saved one again, with no time gone from either clock. A pause
-// adds nothing to the turn.
+// The time that a player had as a position's turn began.
+spec fn time_at_start(position: Position, player: Side) -> Int {
+  if position.before_gifts is some(times) { return times.of(player) }
+  position.accounts.of(player).time
+}
+
+// Two positions are of one turn, and differ at most by its gifts.
+spec fn began_alike(a: Position, b: Position) -> Bool {
+  a.cannot_mate == b.cannot_mate
+    and a.accounts.white.allowance == b.accounts.white.allowance
+    and a.accounts.black.allowance == b.accounts.black.allowance
+    and time_at_start(a, :white) == time_at_start(b, :white)
+    and time_at_start(a, :black) == time_at_start(b, :black)
+}
+
+// A gift adds its amount to the opponent's time. The giver's time, and the rest of the turn, stay.
+pub spec fn is_exact_gift(before: Clocks, after: Clocks, giver: Side, amount: Int) -> Bool {
+  had = before.current.accounts
+  has = after.current.accounts
+
+  amount >= 1
+    and has.of(giver.opponent()).time == had.of(giver.opponent()).time + amount
+    and has.of(giver).time == had.of(giver).time
+    and began_alike(after.current, before.current)
+    and after.past == before.past
+    and after.takebacks == before.takebacks
+    and after.turn_began == before.turn_began
+}
+
+// Apart from a gift, only a move or a takeback changes the players' accounts. A move saves its
+// turn's position, and a takeback starts a saved one again as it began, with no time gone from
+// either clock and none given. A pause adds nothing to the turn.
 pub spec fn keeps_history(effect: Effect, game: Game, after: Clocks) -> Bool {
   before = game.clocks
   paused_for = if awaits_players(game) { after.now - before.now } else { 0 }
 
   match effect {
-    :moved(_) =>
-      after.past == before.past + [before.current] and after.takebacks == before.takebacks
+    :moved(_) => after.past == before.past + [before.current]
+      and after.current.before_gifts is none
+      and after.takebacks == before.takebacks
     :took_back(undone) => {
       ply = before.past.size - undone
       1 <= undone <= 2
         and ply >= 0
-        and after.current == before.past[ply]
+        and began_alike(after.current, before.past[ply])
+        and after.current.before_gifts is none
         and after.past == before.past[..ply]
         and after.takebacks == before.takebacks + 1
         and after.turn_began == after.now
@@ -325,6 +356,14 @@ pub spec fn takes_what_is_valid(
     }
     :ping(round_trip) => (effect is :noted) == (0 <= round_trip <= max_millis)
     :disconnect | :reconnect => effect is :noted
+    :give_time(amount) => {
+      time = game.clocks.current.accounts.of(player.opponent()).time
+      if amount >= 1 and time + amount <= max_millis {
+        effect is :noted
+      } else {
+        effect == :refused(:out_of_range)
+      }
+    }
     else => true
   }
 }
