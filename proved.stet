@@ -115,6 +115,54 @@ pub fn a_move_shows_its_charge(take game: Game, now: Int, player: Side, move: Mo
     and shown.of(player.opponent()).clock_ms == opponent_had
 }
 
+// **No self-help.** Whatever its amount, a gift leaves the status as silence would, except that the
+// opponent's clock may show more and the timer may be later.
+pub fn a_gift_only_helps_the_opponent(take game: Game, now: Int, giver: Side, amount: Int) -> Bool {
+  claim result
+
+  var silent = copy game
+  var expected = silent.tick(now).status
+  status = game.report(now, giver, :give_time(amount)).status
+
+  // A gift leaves alone all else that a deadline depends on. Saying so keeps the proof short.
+  prove identical(game.pings, silent.pings) and game.absences == silent.absences
+  prove game.clocks.now == silent.clocks.now
+  prove game.outcome == silent.outcome
+  prove game.offers == silent.offers
+  prove game.queued == silent.queued
+
+  clock_ms = status.players.of(giver.opponent()).clock_ms
+  if clock_ms < expected.players.of(giver.opponent()).clock_ms { return false }
+  if expected.wake_at is some(due) and not (status.wake_at is some(at) and at >= due) {
+    return false
+  }
+
+  expected.players.of(giver.opponent()).clock_ms = clock_ms
+  expected.wake_at = status.wake_at
+  status == expected
+}
+
+// **Gifts.** A move that would have been played without a gift is played after one, with the same
+// charge and credit.
+pub fn a_gift_changes_no_charge(
+  take game: Game,
+  given_at: Int,
+  giver: Side,
+  amount: Int,
+  now: Int,
+  player: Side,
+  move: Move,
+) -> Bool {
+  claim result
+
+  var silent = copy game
+  _ = silent.tick(given_at)
+  _ = game.report(given_at, giver, :give_time(amount))
+
+  :moved(charge) = silent.report(now, player, :move(move)).effect else return true
+  game.report(now, player, :move(move)).effect == :moved(charge)
+}
+
 // Outside a pause, nobody can stall for longer than their clock and their allowance, whatever
 // they've claimed.
 pub fn stalling_ends_the_game(take game: Game, now: Millis) -> Bool {
