@@ -1,8 +1,9 @@
 # Arbiter
 Runs both clocks of an online chess game, as a library for a C++ server. It gives limited credit for
 network lag, so that nobody loses on time for living far away, and it settles queued moves, draw
-offers and takebacks that cross in transit. A game can be saved, and carried through a restart. The
-server keeps the connections and the board. The library reads no clock and starts no thread.
+offers and takebacks that cross in transit. A player can give the opponent time. A game can be saved,
+and carried through a restart. The server keeps the connections and the board. The library reads no
+clock and starts no thread.
 
 ## Build it and try it
     stet release arbiter.stet --lib c -o dist/c
@@ -46,15 +47,19 @@ that's how an overtaken message is recognized. Then, for every `Update`, even a 
 5. If there's a `status.try_move`, try that queued move on your board, and call `judge_queued` at
    once. Other calls are refused until you do. Its update goes through these steps too.
 
+For a "give 15 seconds" button, call `game.give_time(now, giver, 15'000)`. Choose the amount yourself,
+and report each press once, since a gift has no id and a repeat counts again.
+
 Any number from a client is safe to pass. A `Side` or a `Verdict` that isn't one of its constants
 aborts the process, as does running out of memory.
 
 ## Restarting the server
 `game.save()` gives the game as of its latest call, as bytes that later versions can read too. They
-take about 30 bytes a ply. `arbiter::Game(save, now, wait_ms)` restores them, where `now` is on the
-new server's clock, which may read 0, and the players have `wait_ms` to come back. It throws
-`std::invalid_argument` for bad numbers, and `arbiter::BadBytes` for bytes that are damaged or in an
-unknown format.
+take about 30 bytes a ply, or 45 for one with gifts. `arbiter::Game(save, now, wait_ms)` restores
+them, where `now` is on the new server's clock, which may read 0, and the players have `wait_ms` to
+come back. It throws `std::invalid_argument` for bad numbers, and `arbiter::BadBytes` for bytes that
+are damaged or in an unknown format. The version from before gifts can't read this one's saves, even
+of a game that has none.
 
 Only you can ensure these:
 - **Save after an update, and before telling anyone of it.** That's between steps 1 and 2 above, and
@@ -85,10 +90,16 @@ opponent can't give checkmate, which the server says in its verdict on each move
 That waits while the opponent is away too. If both stay away, it's no contest, unless a flag falls
 first.
 
+**Gifts.** A gift goes on the opponent's clock at once, whether or not it's running, and needs no
+acceptance. It names no turn, and counts even while a player is away. The turn doesn't start again,
+so if the clock shows 0 while the flag waits, the overrun comes out of the gift. Once the flag is due,
+it's too late. An amount is refused as `out_of_range` if it's below 1, or would take the clock past
+10^15 ms before anything is taken off for the turn.
+
 **Offers** last `offer_lifetime_ms`, and are accepted or declined by id. An offer of a draw also ends
 when the opponent moves. A request for a takeback is for the asker's latest move, and ends when they
 move again. A takeback puts both clocks and allowances back to the start of that move's turn, and
-drops all offers and any queued move.
+drops all offers and any queued move. So it undoes any gift since that turn began.
 
 | When these cross | What happens |
 |-|-|
@@ -117,7 +128,7 @@ laws about several calls are in proved.stet, which the C header doesn't list.
 
 **Clocks and lag**
 - Only the mover's clock runs, and it shows the time that's left, down to 0. A move leaves it as the
-  turn began, less the charge and plus the increment.
+  turn began, less the charge and plus the increment and any gifts.
 - A move's credit never exceeds the player's remaining allowance, and comes out of it.
 - No move is charged negative time. Its charge and credit add up to the length of its turn.
 - Credit is just as "Lag" says, for a true, false or missing claim. So once a player has answered a
@@ -127,6 +138,15 @@ laws about several calls are in proved.stet, which the C header doesn't list.
   the game is paused.
 - A turn can't outlast the player's clock and allowance: outside a pause, a `tick` after that ends
   the game.
+
+**Gifts**
+- A gift adds exactly its amount to the opponent's time, and leaves the giver's as it was.
+- One that's in range and in time is taken, unless the game is paused or awaits a verdict. Any other
+  is refused.
+- Whatever its amount, a gift leaves the status as silence would, except that the opponent's clock may
+  show more and `wake_at` may be later. So it can't give the giver time, or take any away.
+- A move that would have been played without a gift is played after it, with the same charge and
+  credit.
 
 **Moves**
 - A move, queued or not, is only played if the server calls it legal, for the player who sent it, in
@@ -140,7 +160,8 @@ laws about several calls are in proved.stet, which the C header doesn't list.
 **Offers**
 - A takeback or an agreed draw needs an unexpired offer that one player made, and the other's
   acceptance. For a draw, the other's own offer for the current turn counts as that.
-- A takeback restores both clocks and allowances to the exact millisecond.
+- A takeback restores both clocks and allowances to the exact millisecond, as they were before any
+  gift in the turn that's played again.
 - Accepting an expired or unknown offer leaves the game just as silence would, and accepting an open
   one in time works. An offer is never extended, and its id is never reused.
 - An offer stays open until it's answered, it expires, play overtakes it as "Offers" says, or the
@@ -190,16 +211,18 @@ laws about several calls are in proved.stet, which the C header doesn't list.
 A `Side`, a `Verdict` or an action's `kind` that isn't one of its constants aborts the process.
 
 Every restore checks the game that it has read (src/audit.stet). Each position has to follow from the
-one before, each queued move has to be for its player's next turn, the turn can't have outlasted its
-clock and allowance, and a result needs its cause. A game that fails is refused as bad bytes.
+one before, no gift can have taken time away, each queued move has to be for its player's next turn,
+the turn can't have outlasted its clock and allowance, and a result needs its cause. A game that fails
+is refused as bad bytes.
 
 ## What's only tested
 Examples and random games against a plain model test the rules again. They alone cover the reasons that
-most refusals give, and the table above as whole exchanges. The random games include restarts.
+most refusals give, and the table above as whole exchanges. The random games include gifts and
+restarts.
 
-tests/samples/ has saves from the first version, which every later one has to read. saved/ records the
+tests/samples/ has saves from each version, which every later one has to read. saved/ records the
 saved types, so `stet check` also refuses a change to them that would lose old saves.
 
 The C++ tests check that the wrapper passes on its arguments, and that destroying a game frees its
-memory. They include a game of 17,697 plies that's restored and taken back to its start, and threads
-that race to end 10,000 games.
+memory. They include games of 17,697 plies, with and without gifts, that are restored and taken back to
+their start, and threads that race to end 10,000 games.
