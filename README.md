@@ -224,5 +224,5 @@ tests/samples/ has saves from each version, which every later one has to read. s
 saved types, so `stet check` also refuses a change to them that would lose old saves.
 
 The C++ tests check that the wrapper passes on its arguments, and that destroying a game frees its
-memory. They include games of 17,697 plies, with and without gifts, that are restored and taken back to
-their start, and threads that race to end 10,000 games.
+memory. They include games of 17,697 plies, with and without gifts, that are restored and taken back
+to their start, and threads that race to end 10,000 games.
