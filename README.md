@@ -140,11 +140,12 @@ laws about several calls are in proved.stet, which the C header doesn't list.
   the game.
 
 **Gifts**
-- A gift adds exactly its amount to the opponent's time, and leaves the giver's as it was.
-- One that's in range and in time is taken, unless the game is paused or awaits a verdict. Any other
-  is refused.
-- Whatever its amount, a gift leaves the status as silence would, except that the opponent's clock may
-  show more and `wake_at` may be later. So it can't give the giver time, or take any away.
+- A gift adds exactly its amount to the opponent's time, and leaves the giver's as it was. A takeback
+  can undo it later.
+- A gift counts if it's in range and in time, unless the game is paused or awaits a verdict. Otherwise
+  it's refused.
+- A gift can't give the giver time, or take any away. All that it can do to the status is to add to
+  the opponent's clock, and to make `wake_at` later.
 - A move that would have been played without a gift is played after it, with the same charge and
   credit.
 
@@ -160,32 +161,35 @@ laws about several calls are in proved.stet, which the C header doesn't list.
 **Offers**
 - A takeback or an agreed draw needs an unexpired offer that one player made, and the other's
   acceptance. For a draw, the other's own offer for the current turn counts as that.
-- A takeback restores both clocks and allowances to the exact millisecond, as they were before any
-  gift in the turn that's played again.
-- Accepting an expired or unknown offer leaves the game just as silence would, and accepting an open
-  one in time works. An offer is never extended, and its id is never reused.
+- A takeback restores both clocks and allowances to the exact millisecond, as they were when the turn
+  that's played again began. That undoes every gift since then.
+- Accepting an expired or unknown offer does nothing, and accepting an open one in time works. An
+  offer is never extended, and its id is never reused.
 - An offer stays open until it's answered, it expires, play overtakes it as "Offers" says, or the
   game ends or is restored.
 
 **Results**
 - A game gets one result. One update announces it, and nothing changes afterward.
-- A game ends just when the rules above say, with the result that they give. Whoever loses was
-  checkmated, resigned, has a clock that shows 0, or stayed away while the winner was there.
+- A game ends just when the rules above say, with the result that they give. One deadline is only
+  tested: that of a player who comes back in a pause and drops again.
+- Whoever loses was checkmated, resigned, has a clock that shows 0, or was overdue at a moment when
+  the winner was connected.
 
 **Restarts**
-- The save of any game that the library's calls have made can be restored, at any time and wait that
-  are in range. A restore is refused for bad numbers just when they aren't.
-- It keeps the settings, the turn and its length, the clocks, allowances, pings, queued moves and
-  used ids, who can't checkmate, and every position that a takeback can bring back. A finished game
-  keeps its whole status.
-- Any other is paused until both players are back or it ends, and refuses just what "Restarts" says.
-  No tick or report in a pause changes a clock or an allowance, and nobody loses on time in one.
-- A game that was in play resumes just where it stopped, if both players come back within the wait.
-  A move then gets the charge or the flag that it would have if the game had never stopped, and so
-  does a queued move that awaited its verdict.
+- This version can restore any game that it has saved. A restore is refused for bad numbers only if
+  its time or its wait is out of range, and always then.
+- A restore keeps the settings, the turn and its length, the clocks, allowances, pings, queued moves
+  and used ids, who can't checkmate, and every position that a takeback can bring back. A finished
+  game keeps its whole status.
+- An unfinished game is paused until both players are back or it ends. A pause refuses just the
+  reports that "Restarts" says.
+- No tick or report in a pause changes a clock or an allowance, and no flag falls until it's over.
+- A game that was saved in play resumes as it was saved, if both players come back within the wait. A
+  move then gets the same charge or flag as in a game that never stopped, given the same pings and
+  length of turn. So does a queued move that awaited its verdict.
 - A save that's cut short, added to or changed in any one byte is refused.
-- All of these claims hold of a game that's restored from forged bytes too. It has no more allowance
-  than its settings give, even after a takeback.
+- A game from forged bytes keeps all of these rules from then on, because every restore checks it. It
+  has no more allowance than its settings give, even after a takeback.
 
 **Calls**
 - A report has the same effect whether or not a `tick` came before it.
@@ -199,6 +203,9 @@ laws about several calls are in proved.stet, which the C header doesn't list.
 ## Where the proofs stop
 - They take the server's word for its times, pings, verdicts and claims of a draw, and for who sent
   each message. Nothing checks those.
+- A restart can still cost a player time, or the game if their clock is nearly out. The interrupted
+  turn needs a second round trip, which has to fit in the same limits on lag. Pings in the pause count
+  too, so a fast one can make a waiting flag fall as soon as play resumes.
 - A save isn't signed. Someone who can write to your storage can put another lawful game in its
   place, with other settings, clocks or a result. A restore's memory is in proportion to its bytes.
 - Pings only hold back a client that answers them promptly. One that delays them, or never answers,
