@@ -66,6 +66,8 @@ pub fn clocks(game: Game) -> (Int, Int) {
   (players.white.clock_ms, players.black.clock_ms)
 }
 
+pub fn due_back(game: Game, player: Side) -> Int? { game.status().players.of(player).due_back_at }
+
 // Returns a game in which White has moved, and Black has offered a draw and thought for 5 seconds.
 pub fn interrupted_game() -> Game {
   var game = start(restartable)

@@ -3,10 +3,9 @@ import /src/chess { Outcome, Side }
 import /src/messages { Action, Charge, Move, OpenOffers, QueuedMove }
 import /src/settings { Settings, max_millis }
 import ./helpers {
-  allowances, clocks, interrupted_game, play, queue, restartable, restarted, resume, start, turn,
+  allowances, clocks, due_back, interrupted_game, play, queue, restartable, restarted, resume,
+  start, turn,
 }
-
-fn due_back(game: Game, player: Side) -> Int? { game.status().players.of(player).due_back_at }
 
 // Returns a game in which White's clock shows 0, and the flag has a second left to wait.
 fn nearly_flagged_game() -> Game {
@@ -43,6 +42,14 @@ test "the interrupted turn carries on once both are back, and can be taken back"
   expect asked.players.white.offers.takeback?.id == 2
   expect game.report(103_000, :black, :accept(2)).effect == :took_back(2)
   expect clocks(game) == (60_000, 60_000) and allowances(game) == (3000, 3000)
+}
+
+test "a ping can end a pause" {
+  var game = restarted(start(restartable), 0)
+  expect game.report(1000, :white, :reconnect).status.is_paused
+
+  resumed = game.report(2000, :black, :ping(100)).status
+  expect not resumed.is_paused and resumed.wake_at == 65_000
 }
 
 test "moves, offers and claims are refused in a pause" {
