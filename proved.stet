@@ -5,7 +5,7 @@ import ./arbiter { Game }
 import ./src/audit
 import ./src/chess { Side, Verdict }
 import ./src/envelope
-import ./src/messages { Action, Charge, Move, Offer, OfferKind, QueuedMove, Turn }
+import ./src/messages { Action, Charge, Move, Offer, OfferKind, QueuedMove, Status, Turn }
 import ./src/results { is_up_to_date }
 import ./src/saved { Saved }
 import ./src/settings { Millis, max_millis }
@@ -305,6 +305,41 @@ pub fn a_loss_is_earned(take game: Game, now: Int, player: Side, action: Action)
   }
 }
 
+// **Presence.** A player whose move is played, or whose ping is noted, is there. With the next law,
+// they can't forfeit until a new absence begins.
+pub fn a_player_who_plays_is_there(
+  take game: Game,
+  now: Int,
+  player: Side,
+  action: Action,
+) -> Bool {
+  claim result
+
+  update = game.report(now, player, action)
+  has_played = update.effect is :moved(_) or (action is :ping(_) and update.effect is :noted)
+  not has_played or is_there(update.status, player)
+}
+
+// **Presence.** They stay so through any verdict, tick or report but their own disconnection.
+pub fn only_a_disconnection_begins_an_absence(
+  take game: Game,
+  player: Side,
+  verdict: Verdict,
+  now: Int,
+  sender: Side,
+  action: Action,
+) -> Bool {
+  claim result
+
+  if not is_there(game.status(), player) { return true }
+
+  var judged = copy game, ticked = copy game
+  is_there(judged.judge_queued(verdict).status, player)
+    and is_there(ticked.tick(now).status, player)
+    and ((sender == player and action is :disconnect)
+      or is_there(game.report(now, sender, action).status, player))
+}
+
 // **Consent.** While my opponent has offered nothing, no report of mine agrees a draw, takes a move
 // back or makes an offer in their name.
 pub fn nobody_agrees_alone(take game: Game, now: Int, player: Side, action: Action) -> Bool {
@@ -578,6 +613,17 @@ fn is_same_play(a: Game, b: Game) -> Bool {
 fn has_both_players(game: Game) -> Bool {
   players = game.status().players
   players.white.due_back_at is none and players.black.due_back_at is none
+}
+
+// Returns true if a player isn't away, and any abandonment was the opponent's alone.
+fn is_there(status: Status, player: Side) -> Bool {
+  if status.players.of(player).due_back_at is not none { return false }
+  outcome = status.outcome else return true
+  if outcome.ending is not :abandonment { return true }
+
+  status.players.of(player.opponent()).due_back_at is not none
+    and (outcome.score is :draw
+      or outcome.score == if player is :white { :white_wins } else { :black_wins })
 }
 
 // What holds of every game that the library makes.

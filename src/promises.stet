@@ -266,7 +266,12 @@ pub spec fn keeps_offers(
   }
 }
 
-// A player is away from when they're first reported gone until they're reported back. In a pause
+// A report shows that its sender is connected.
+pub spec fn is_sign_of_life(effect: Effect, action: Action) -> Bool {
+  effect is :moved(_) or (effect is :noted and action is :ping(_) | :reconnect)
+}
+
+// A player is away from when they're first reported gone until their next sign of life. In a pause
 // they have until the wait ends, if that's longer than usual. A pause lasts until both are back.
 pub spec fn keeps_absences(
   effect: Effect,
@@ -286,7 +291,7 @@ pub spec fn keeps_absences(
   every side: Side {
     had = before.absences.due_back.of(side)
     has = after.absences.due_back.of(side)
-    if side == player and effect is :noted and action is :reconnect {
+    if side == player and is_sign_of_life(effect, action) {
       has is none
     } else if side == player and effect is :noted and action is :disconnect and had is none {
       has is some(due) and due == max(usual, wait_ends_at else 0)

@@ -4,7 +4,9 @@
 import /arbiter { Game }
 import ./chess { Ending, Outcome, Side, Verdict }
 import ./messages { Action, Effect }
-import ./promises { awaits_players, awaits_verdict, credit_due, is_barred, most_credit }
+import ./promises {
+  awaits_players, awaits_verdict, credit_due, is_barred, is_sign_of_life, most_credit,
+}
 
 spec fn lost_by(loser: Side, ending: Ending) -> Outcome {
   Outcome { score: if loser is :white { :black_wins } else { :white_wins }, ending }
@@ -110,8 +112,8 @@ pub spec fn has_right_result(
     return after.outcome == outcome
   }
 
-  after.outcome
-    == if action is :ping(_) | :disconnect | :reconnect { result_by_time(after, now) } else { none }
+  can_leave_overdue = is_sign_of_life(effect, action) or action is :disconnect
+  after.outcome == if can_leave_overdue { result_by_time(after, now) } else { none }
 }
 
 // A move that was played was legal, and the game records who can't give checkmate as its verdict

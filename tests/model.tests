@@ -137,6 +137,7 @@ pub fn Model.report(edit self, now: Int, side: Side, action: Action) -> Effect {
   }
 
   effect = @act(side, action)
+  if effect is :moved(_) or action is :ping(_) { _ = @due_back.swap_remove(side) }
   @look()
   effect
 }
