@@ -35,6 +35,7 @@ The owner has settled ten earlier questions, whose answers are at the end.
 17. **Forged saves.** No bytes can crash the server, or give a game in which a rule breaks.
 18. **Gifts.** A gift adds exactly its amount to the opponent's time, and costs the giver nothing.
 19. **No self-help.** Nobody can give time to themselves, or use a gift to take any away.
+20. **Presence.** I never forfeit for an absence if I've moved or answered a ping since it began.
 
 ## Other rules
 - White moves first, and White's clock starts when the game is created.
@@ -46,8 +47,8 @@ The owner has settled ten earlier questions, whose answers are at the end.
 - If a flag and a time to reconnect fall due together, the flag decides.
 - Each player has one queued move, and a second replaces it. Asking for a takeback drops it.
 - A player can have one open offer of each kind, and can't withdraw or renew it.
-- A disconnection drops no offer or queued move, and the player's messages still count. Only
-  `reconnect` ends it, and reporting it twice gives no more time.
+- A disconnection drops no offer or queued move, and the player's messages still count. Reporting it
+  twice gives no more time.
 - If a restore's numbers and bytes are both bad, it's refused for its numbers.
 - A finished game is restored with the very status that it ended with, so any `due_back_at` is still
   on the old server's clock.
@@ -63,7 +64,7 @@ The owner has settled ten earlier questions, whose answers are at the end.
 - The lag allowance refills by a set amount after each of the player's moves, up to its starting
   size. A refill of 0 makes it one budget for the whole game.
 - A client that never answers a ping is limited only by its allowance, so a liar gains most by not
-  answering, or by answering late. The server should treat a silent client as disconnected.
+  answering, or by answering late. The server should close a silent client's connection.
 - An offer expires after a set time, or sooner if play overtakes it. What counts is when the
   acceptance reaches the server. Lag credit doesn't extend an offer.
 - A disconnection leaves the clock running, and a player who stays away for a set time forfeits.

@@ -47,6 +47,11 @@ that's how an overtaken message is recognized. Then, for every `Update`, even a 
 5. If there's a `status.try_move`, try that queued move on your board, and call `judge_queued` at
    once. Other calls are refused until you do. Its update goes through these steps too.
 
+The library can't know which connection closed. So report a `disconnect` only for a player's last
+connection, and only after that connection's last message. Otherwise a player who's there can be
+marked away, or one who has left can be marked back. Close the connection of a client that answers no
+pings, and report that as usual.
+
 For a "give 15 seconds" button, call `game.give_time(now, giver, 15'000)`. Choose the amount yourself,
 and report each press once, since a gift has no id and a repeat counts again.
 
@@ -88,7 +93,9 @@ opponent can't give checkmate, which the server says in its verdict on each move
 
 **Disconnections.** The clock keeps running, and a player who's away for `reconnect_ms` forfeits.
 That waits while the opponent is away too. If both stay away, it's no contest, unless a flag falls
-first.
+first. An absence ends when its player reconnects, or their move is played, or their ping is noted.
+An overdue opponent forfeits in that same update, unless the move itself ends the game or a flag is
+due. A refused report, the playing of a queued move and every other report end no absence.
 
 **Gifts.** A gift goes on the opponent's clock at once, whether or not it's running, and needs no
 acceptance. It names no turn, and counts even while a player is away. The turn doesn't start again,
@@ -119,8 +126,8 @@ and with all but its open offers, whose ids aren't used again.
   has until then or for `reconnect_ms`, whichever is later. Forfeits and no contests are as usual.
 - No clock runs and no flag falls. Ticks, pings, disconnections, reconnections and resignations
   count, and any other report is refused as `paused`. A `try_move` still has to be judged first.
-- Play resumes once both players are connected. The turn's length is its time before the save plus
-  the time since then. Later disconnections don't pause the game.
+- Play resumes once both players are connected, which a ping shows too. The turn's length is its time
+  before the save plus the time since then. Later disconnections don't pause the game.
 
 ## What's proved
 These hold for every game and every input. The claims are on the exports in arbiter.stet, and the
@@ -174,6 +181,8 @@ laws about several calls are in proved.stet, which the C header doesn't list.
   tested: that of a player who comes back in a pause and drops again.
 - Whoever loses was checkmated, resigned, has a clock that shows 0, or was overdue at a moment when
   the winner was connected.
+- Once a player's move is played or their ping is noted, they aren't away and can't forfeit for it,
+  until their next disconnection or a restart. A queued move doesn't count for this.
 
 **Restarts**
 - This version can restore any game that it has saved. A restore is refused for bad numbers only if

@@ -472,11 +472,18 @@ fn Game.act(edit self, player: Side, action: Action) -> Effect fails Refusal {
   if @is_over() { fail :game_over }
   if @is_paused() and not action.counts_in_a_pause() { fail :paused }
 
+  var effect = Effect.noted
   match action {
-    :move(move) => return @play(player, move)
+    :move(move) => {
+      effect = @play(player, move)
+      @absences.end(player)
+    }
     :queue_move(move) => @queue(player, move)
     :cancel_queued => if @queued.of(player).take() is none { fail :nothing_queued }
-    :ping(round_trip) => @pings.of(player).record(Millis.of(round_trip) else fail :out_of_range)
+    :ping(round_trip) => {
+      @pings.of(player).record(Millis.of(round_trip) else fail :out_of_range)
+      @absences.end(player)
+    }
     :offer_draw(turn) => @offer_draw(player, turn)
     :offer_takeback(turn) => @offer_takeback(player, turn)
     :accept(id) => return @accept(player, id)
@@ -490,7 +497,7 @@ fn Game.act(edit self, player: Side, action: Action) -> Effect fails Refusal {
 
   // A fast ping can make the flag due, and a player who comes back can find the other overdue.
   if not @is_over() { @run_to(@clocks.now) }
-  :noted
+  effect
 }
 
 fn Game.play(edit self, player: Side, move: Move) -> Effect fails Refusal {

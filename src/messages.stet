@@ -33,11 +33,13 @@ pub data QueuedMove {
 
 // Something that a player did.
 pub type Action =
+  // If it's played, it also ends the player's absence.
   | move(Move)
   // This replaces any move that the player has queued.
   | queue_move(QueuedMove)
   | cancel_queued
   // The player answered a ping. This holds the round trip in milliseconds, as the server timed it.
+  // If it's noted, it also ends the player's absence.
   | ping(Int)
   // This holds the turn that the player's board shows, counting any move that they've just sent.
   // If that's the current turn and the opponent's own offer is open, the two make a draw.
@@ -49,6 +51,7 @@ pub type Action =
   | accept(Int)
   // This holds the id of the opponent's offer.
   | decline(Int)
+  // The player's last connection has closed, and all of its messages have been reported.
   | disconnect
   | reconnect
   | resign

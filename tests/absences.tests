@@ -99,7 +99,7 @@ test "moves that were sent before a disconnection still count" {
   for player in Side.all { _ = game.report(20, player, :disconnect) }
   expect play(edit game, 30).status.try_move == 7
   expect game.judge_queued(:legal).effect is :moved(_)
-  expect game.status().players.white.due_back_at == 20_020
+  expect due_back(game, :white) is none and due_back(game, :black) == 20_020
 }
 
 test "a move ends its player's absence" {

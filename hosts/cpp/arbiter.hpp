@@ -113,6 +113,7 @@ class Game {
     return report(now, player, {.kind = arbiter_Action_decline, .decline = offer_id});
   }
 
+  // Call this only for a player's last connection, and after its last message.
   [[nodiscard]] Update disconnect(Millis now, Side player) {
     return report(now, player, bare(arbiter_Action_disconnect));
   }
