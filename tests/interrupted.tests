@@ -1,0 +1,85 @@
+// Credit and flags in the turn that a restart interrupts.
+
+import /arbiter { Game }
+import /src/chess { Outcome }
+import /src/messages { Charge }
+import ./helpers {
+  allowances, clocks, give, play, queue, restartable, restarted, resume, start, turn,
+}
+
+// Returns a game that resumed at 2,000, with Black 60,400 into a turn and a ping of 600.
+fn resumed_game() -> Game {
+  var game = start(restartable)
+  _ = game.report(0, :black, :ping(600))
+  _ = play(edit game, 0, thinking_ms: 0)
+  _ = game.tick(60_400)
+  game = restarted(game, 0)
+  _ = resume(edit game, 2000)
+  game
+}
+
+test "the flag waits for the whole allowance" {
+  var game = resumed_game()
+  expect game.status().wake_at == 4600
+  expect not game.tick(4599).just_ended
+  expect game.tick(4600).status.outcome == Outcome { score: :white_wins, ending: :timeout }
+}
+
+test "a move that's sent again counts, and pings limit the turns after it" {
+  var game = resumed_game()
+  expect play(edit game, 2600, thinking_ms: 59_900).effect
+    == :moved(Charge { player: :black, charged_ms: 59_900, credit_ms: 1100 })
+  expect clocks(game).1 == 1100 and allowances(game).1 == 2300
+  expect play(edit game, 3000, thinking_ms: 400).status.wake_at == 5000
+}
+
+test "a fast ping doesn't bring the flag forward, in the pause or after it" {
+  var game = start(restartable)
+  _ = game.tick(61_000)
+  game = restarted(game, 0)
+  _ = game.report(1000, :white, :reconnect)
+  _ = game.report(1100, :white, :ping(100))
+
+  resumed = game.report(2000, :black, :reconnect).status
+  expect resumed.outcome is none and resumed.wake_at == 4000
+  expect game.report(2050, :white, :ping(100)).status.wake_at == 4000
+  expect play(edit game, 2100, thinking_ms: 59_000).effect
+    == :moved(Charge { player: :white, charged_ms: 59_000, credit_ms: 2100 })
+  expect clocks(game).0 == 2000 and allowances(game).0 == 1300
+
+  // The pings were recorded, and limit White's next turn.
+  expect play(edit game, 2100).status.wake_at == 2100 + 2000 + 400
+}
+
+test "a move with no claim still takes its lag from the fastest ping" {
+  var game = resumed_game()
+  _ = game.report(2000, :black, :ping(2500))
+  expect play(edit game, 2100).effect
+    == :moved(Charge { player: :black, charged_ms: 59_900, credit_ms: 600 })
+}
+
+test "a gift or an illegal move doesn't end the turn" {
+  var game = resumed_game()
+  _ = play(edit game, 2000, :illegal)
+  _ = queue(edit game, 2000, :black, 1)
+  expect game.judge_queued(:illegal).status.wake_at == 4600
+  expect give(edit game, 2000, :white, 1000).status.wake_at == 5600
+}
+
+test "a takeback ends it" {
+  var game = resumed_game()
+  _ = game.report(2000, :white, :ping(100))
+  _ = game.report(2000, :white, :offer_takeback(turn(game, 0)))
+  expect game.report(2000, :black, :accept(1)).status.wake_at == 2000 + 60_000 + 400
+}
+
+test "a late queued move can be saved before its verdict, and only its own turn is interrupted" {
+  var game = resumed_game()
+  _ = game.report(2000, :white, :ping(100))
+  expect queue(edit game, 4599, :black, 1).status.try_move == 7
+
+  game = restarted(game, 0)
+  expect game.judge_queued(:legal).effect
+    == :moved(Charge { player: :black, charged_ms: 59_999, credit_ms: 3000 })
+  expect resume(edit game, 1000).status.wake_at == 1000 + 61_000 + 400
+}
