@@ -541,6 +541,34 @@ pub fn a_resumed_turn_is_charged_the_same(
     and is_same_play(resumed, unstopped)
 }
 
+// **Restart.** Whatever pings were saved, and whichever end the pause, a player who then moves in
+// time pays only for thinking, so long as the rest of the turn fits in their allowance.
+pub fn an_interrupted_turn_has_the_whole_allowance(
+  save: [u8],
+  times: [Int; 3],
+  wait: Int,
+  pings: [Int; 2],
+  thinking: Millis,
+  lag: Millis,
+) -> Bool {
+  claim result
+
+  var game = Game.restore(save, times[0], wait) catch _ { return true }
+  _ = game.report(times[1], :white, :ping(pings[0]))
+  status = game.report(times[2], :black, :ping(pings[1])).status
+  if status.outcome is not none or status.is_paused { return true }
+
+  player = status.to_move
+  account = game.clocks.current.accounts.of(player)
+  arrival = game.clocks.turn_began + thinking + lag
+  if not game.clocks.now <= arrival <= max_millis { return true }
+  if thinking >= account.time or lag > account.allowance { return true }
+
+  move = Move { turn: status.turn, verdict: :legal, thinking_ms: thinking }
+  game.report(arrival, player, :move(move)).effect
+    == :moved(Charge { player, charged_ms: thinking, credit_ms: lag })
+}
+
 // **Pause.** No tick or report in a pause changes a clock or an allowance, and no flag falls until
 // both players are back.
 pub fn a_pause_costs_nothing(take game: Game, now: Int, player: Side, report: Action?) -> Bool {
@@ -557,6 +585,21 @@ pub fn a_pause_costs_nothing(take game: Game, now: Int, player: Side, report: Ac
       after.players.of(side).clock_ms == before.players.of(side).clock_ms
         and after.players.of(side).allowance_ms == before.players.of(side).allowance_ms
     })
+}
+
+// **Pause.** Nor is a sound game lost on time in the update that resumes play.
+pub fn resuming_never_loses_on_time(
+  take game: Game,
+  now: Int,
+  player: Side,
+  action: Action,
+) -> ProofOnly<Bool> {
+  claim result
+
+  spec was_sound = is_sound(game)
+  was_paused = game.status().is_paused
+  status = game.report(now, player, action).status
+  proof_only(not (was_sound and was_paused and status.outcome?.ending == :timeout))
 }
 
 // **Pause.** Nor does a verdict lose a sound game on time.

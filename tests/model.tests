@@ -23,6 +23,8 @@ pub data Model {
   due_back: Map<Side, Int> = Map(),
   is_paused: Bool = false,
   wait_ends_at: Int = 0,
+  // The turn in which the game was last saved. A move or a takeback leads to another.
+  interrupted: Turn? = none,
   outcome: Outcome? = none,
 }
 
@@ -69,12 +71,13 @@ fn Model.credit(self, thinking: Int?) -> Int {
   all_pings = @pings.filter(ping => ping.0 == @mover()).map(ping => ping.1)
   pings = all_pings.last_items(8)
   wanted = if thinking is some(ms) and ms >= 0 { @elapsed - ms } else { pings.min() else 0 }
+  ignores_pings = pings.is_empty() or @interrupted == @turn()
 
   var credit = 0
   while credit < wanted
       and credit < @elapsed
       and credit < @allowance(@mover())
-      and (pings.is_empty() or pings.any(ping => credit < ping + @settings.lag_jitter_ms)) {
+      and (ignores_pings or pings.any(ping => credit < ping + @settings.lag_jitter_ms)) {
     credit += 1
   }
 
@@ -119,6 +122,7 @@ pub fn Model.wait_until(edit self, now: Int) {
 pub fn Model.restart(edit self, now: Int, wait: Int) {
   @now = now
   @is_paused = true
+  @interrupted = @turn()
   @wait_ends_at = now + wait
   for side in Side.all { @due_back[side] = @wait_ends_at }
   @proposals.clear()
