@@ -24,14 +24,16 @@ The owner has settled ten earlier questions, whose answers are at the end.
 10. **Shown clocks.** My clock loses only the time that passes in my own turns, and the clock that I
     see is the one that I'm charged on.
 11. **Pings.** Once a player has answered a ping, no claim gets them more credit than the slowest of
-    their last 8 and the jitter.
+    their last 8 and the jitter, except in a turn that a restart interrupted.
 12. **Consent.** A takeback or an agreed draw needs one player's open offer and the other's answer.
 13. **Right result.** A game ends only for a real cause, and as soon as there is one. I only lose by
     checkmate, by resigning, by running out of time or by staying away.
 14. **Timer.** Nothing falls due before `wake_at`, whatever the verdict on a queued move.
 15. **Restart.** A restart neither costs nor gives anyone time or allowance. Once play resumes,
-    clocks, charges, flags and takebacks are as if the game had never stopped, to the millisecond.
-16. **Pause.** Nobody loses on time while the game is paused.
+    clocks, charges, flags and takebacks are as if the game had never stopped, to the millisecond,
+    except that only the allowance limits the interrupted turn's credit and flag. So given the same
+    pings, claim and length of turn, a restart never brings my flag forward or raises my charge.
+16. **Pause.** Nobody loses on time while the game is paused, or in the update that resumes play.
 17. **Forged saves.** No bytes can crash the server, or give a game in which a rule breaks.
 18. **Gifts.** A gift adds exactly its amount to the opponent's time, and costs the giver nothing.
 19. **No self-help.** Nobody can give time to themselves, or use a gift to take any away.
@@ -53,8 +55,8 @@ The owner has settled ten earlier questions, whose answers are at the end.
 - A finished game is restored with the very status that it ended with, so any `due_back_at` is still
   on the old server's clock.
 - A report is only refused as paused if its time is good, no verdict is awaited and the game is on.
-- A fast ping in a pause can use up the time that a flag was waiting for. The flag then falls at the
-  moment that play resumes, unless a slower ping has come since.
+- A queued move that's played in a pause ends the interrupted turn. Pings limit the next one as usual,
+  unless the game is saved and restored in that one too.
 - A gift in a pause is refused as paused, even if its amount is out of range too.
 - A gift belongs to the turn in which it's reported, even in that turn's first millisecond.
 

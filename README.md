@@ -84,7 +84,7 @@ it, or the mover's time since the latest call isn't counted.
 **Lag.** A move is charged the length of its turn, less credit. The credit is the smallest of:
 - the turn's length less the claimed thinking time, or with no claim, the fastest of the player's
   last 8 pings (0 with no pings), and never more than the turn
-- the slowest of those pings plus `lag_jitter_ms`, if there are any
+- the slowest of those pings plus `lag_jitter_ms`, if there are any and no restart interrupted the turn
 - the player's allowance, which regains `lag_refill_ms` after each move, up to `lag_allowance_ms`
 
 **Flags.** A move that's charged all of a player's time loses. With no move, the flag falls once even
@@ -128,6 +128,11 @@ and with all but its open offers, whose ids aren't used again.
   count, and any other report is refused as `paused`. A `try_move` still has to be judged first.
 - Play resumes once both players are connected, which a ping shows too. The turn's length is its time
   before the save plus the time since then. Later disconnections don't pause the game.
+- The turn in which the game was saved is *interrupted* until a move or a takeback, even if a queued
+  move awaited its verdict. Only the allowance limits its credit and its flag. Pings are still
+  recorded, and a move with no claim still takes its lag from the fastest.
+- The interrupted turn needs a second round trip, and that comes out of the allowance. So it leaves
+  less for later turns, and a player without enough pays the rest from their clock, or loses on time.
 
 ## What's proved
 These hold for every game and every input. The claims are on the exports in arbiter.stet, and the
@@ -139,10 +144,11 @@ laws about several calls are in proved.stet, which the C header doesn't list.
 - A move's credit never exceeds the player's remaining allowance, and comes out of it.
 - No move is charged negative time. Its charge and credit add up to the length of its turn.
 - Credit is just as "Lag" says, for a true, false or missing claim. So once a player has answered a
-  ping, it's never more than the slowest of their own last 8 and the jitter.
+  ping, it's never more than the slowest of their own last 8 and the jitter, unless a restart
+  interrupted the turn.
 - A player who moves in time, truthfully, with lag that's within their allowance and recorded pings,
   is charged exactly their thinking time. That's unless either player's time to reconnect is up, or
-  the game is paused.
+  the game is paused. In an interrupted turn, the lag only has to be within their allowance.
 - A turn can't outlast the player's clock and allowance: outside a pause, a `tick` after that ends
   the game.
 
@@ -192,10 +198,14 @@ laws about several calls are in proved.stet, which the C header doesn't list.
   game keeps its whole status.
 - An unfinished game is paused until both players are back or it ends. A pause refuses just the
   reports that "Restarts" says.
-- No tick or report in a pause changes a clock or an allowance, and no flag falls until it's over.
-- A game that was saved in play resumes as it was saved, if both players come back within the wait. A
-  move then gets the same charge or flag as in a game that never stopped, given the same pings and
-  length of turn. So does a queued move that awaited its verdict.
+- No tick or report in a pause changes a clock or an allowance. No flag falls in a pause, or in the
+  update that ends it.
+- A game resumes as it was saved, if both players come back within the wait. Its turn is interrupted
+  until a move or a takeback, and no other turn is.
+- Given the same pings, claim and length of turn, a restart never brings that turn's flag forward or
+  raises its charge, even for a queued move that awaited its verdict. If the mover has no pings, the
+  charge is just as in a game that never stopped. So is a later turn's, from the same clocks and
+  allowances.
 - A save that's cut short, added to or changed in any one byte is refused.
 - A game from forged bytes keeps all of these rules from then on, because every restore checks it. It
   has no more allowance than its settings give, even after a takeback.
@@ -212,13 +222,12 @@ laws about several calls are in proved.stet, which the C header doesn't list.
 ## Where the proofs stop
 - They take the server's word for its times, pings, verdicts and claims of a draw, and for who sent
   each message. Nothing checks those.
-- A restart can still cost a player time, or the game if their clock is nearly out. The interrupted
-  turn needs a second round trip, which has to fit in the same limits on lag. Pings in the pause count
-  too, so a fast one can make a waiting flag fall as soon as play resumes.
+- They compare turns of the same length. A restart makes a turn longer by its second round trip, which
+  can still cost a player time, or the game, if their allowance can't cover it.
 - A save isn't signed. Someone who can write to your storage can put another lawful game in its
   place, with other settings, clocks or a result. A restore's memory is in proportion to its bytes.
 - Pings only hold back a client that answers them promptly. One that delays them, or never answers,
-  is limited by its allowance alone.
+  is limited by its allowance alone, as any client is in an interrupted turn.
 - Time stops at 10^15 ms. A clock grows no further, and a later call is refused. So is an offer or a
   takeback after 2^56 of them.
 - They're about the Stet source, and not the generated C or arbiter.hpp.

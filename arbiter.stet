@@ -67,6 +67,7 @@ export fn Game.new(settings: Settings, now: Int) -> Game? {
       and not awaits_players(game)
       and game.clocks.past.is_empty()
       and game.clocks.takebacks == 0
+      and not game.clocks.is_interrupted
       and game.clocks.current.cannot_mate is none
       and game.clocks.current.before_gifts is none
       and every player: Side { game.pings.of(player).recent.is_empty() }
@@ -105,6 +106,9 @@ export fn Game.restore(bytes: [u8], now: Int, wait_ms: Int) -> Game fails Restor
       and awaits_players(result) == (result.outcome is none)
       and every maker: Side, kind: OfferKind { result.offers.get(maker, kind) is none }
   }
+
+  // **Restart.** The turn in which the game was saved is the interrupted one.
+  claim if succeeds { result.clocks.is_interrupted }
 
   claim if succeeds and result.outcome is none {
     every player: Side {
@@ -147,7 +151,8 @@ export fn Game.report(edit self, now: Int, player: Side, action: Action) -> Upda
   // **Credit** and **Charge.**
   claim if result.effect is :moved(charge) { is_fair(charge, old @clocks, @clocks, @settings, now) }
 
-  // **Pings.** Whatever a client claims, its credit is limited by its own latest pings.
+  // **Pings.** Whatever a client claims, its credit is limited by its own latest pings, unless a
+  // restart interrupted the turn.
   claim if result.effect is :moved(charge) {
     is_within_pings(charge, old self)
       and action is :move(move)
@@ -422,6 +427,9 @@ fn Game.allowance(self, player: Side) -> Millis { @clocks.current.accounts.of(pl
 // Returns the most credit that the next move can get.
 fn Game.credit_limit(self) -> Millis {
   player = @clocks.to_move()
+
+  // A restart costs the turn a second round trip, which no ping accounts for.
+  if @clocks.is_interrupted { return @allowance(player) }
   @pings.of(player).credit_limit(@allowance(player), @settings.lag_jitter_ms)
 }
 
@@ -456,7 +464,6 @@ fn Game.deadline(self) -> Int {
 }
 
 fn Game.outcome_at_deadline(self) -> Outcome {
-  // A fast ping can make the flag due in a pause, but it has to wait for play to resume.
   if not @is_paused() and @flag_falls_at() <= @clocks.now {
     return @loss_for(@clocks.to_move(), :timeout)
   }

@@ -5,7 +5,7 @@ import ./arbiter { Game }
 import ./src/audit
 import ./src/chess { Side, Verdict }
 import ./src/envelope
-import ./src/messages { Action, Charge, Move, Offer, OfferKind, QueuedMove, Status, Turn }
+import ./src/messages { Action, Charge, Effect, Move, Offer, OfferKind, QueuedMove, Status, Turn }
 import ./src/results { is_up_to_date }
 import ./src/saved { Saved }
 import ./src/settings { Millis, max_millis }
@@ -470,8 +470,8 @@ pub fn a_restart_loses_nothing(game: Game, now: Int, wait: Int) -> Bool {
   is_same_play(restored, game) and (game.outcome is none or restored.status() == game.status())
 }
 
-// **Restart.** However long the players take within the wait, play resumes where it stopped. If
-// that was in an earlier pause, a ping may have left a flag to fall.
+// **Restart.** However long the players take within the wait, play resumes where it stopped, even
+// if that was in an earlier pause.
 pub fn play_resumes_where_it_stopped(
   game: Game,
   now: Millis,
@@ -483,8 +483,8 @@ pub fn play_resumes_where_it_stopped(
   claim result
 
   status = game.status()
-  is_in_play = status.outcome is none and status.try_move is none and not status.is_paused
-  if not (is_in_play and now <= first_at <= second_at < now + wait) { return proof_only(true) }
+  can_resume = status.outcome is none and status.try_move is none
+  if not (can_resume and now <= first_at <= second_at < now + wait) { return proof_only(true) }
 
   var restored = Game.restore(game.save(), now, wait) catch _ {
     return proof_only(not is_sound(game))
@@ -503,27 +503,32 @@ pub fn play_resumes_where_it_stopped(
   prove has_both_players(restored)
   prove identical(restored.pings, game.pings)
   prove if is_up_to_date(game) { restored.outcome is none }
-  proof_only(not is_sound(game) or (is_same_play(restored, game) and not resumed.is_paused))
+  has_resumed = not resumed.is_paused and restored.clocks.is_interrupted
+  proof_only(not is_sound(game) or (is_same_play(restored, game) and has_resumed))
 }
 
-// **Restart.** A queued move that awaited its verdict is charged as it would have been.
-pub fn a_restored_queued_move_is_charged_the_same(
+// **Restart.** A queued move that awaited its verdict is charged as it would have been, or less.
+pub fn a_restored_queued_move_is_charged_no_more(
   take restored: Game,
   take unstopped: Game,
   verdict: Verdict,
 ) -> Bool {
   claim result
 
-  // By `a_restart_loses_nothing`, this covers every restored game.
-  if not is_same_play(restored, unstopped) { return true }
+  // By `a_restart_loses_nothing` and the claims on `restore`, this covers every restored game.
+  if not is_restart_of(restored, unstopped) { return true }
 
-  restored.judge_queued(verdict).effect == unstopped.judge_queued(verdict).effect
-    and is_same_play(restored, unstopped)
+  is_exact = has_same_limit(restored, unstopped)
+  effect = restored.judge_queued(verdict).effect
+  usual = unstopped.judge_queued(verdict).effect
+  if effect == usual { return is_same_play(restored, unstopped) }
+  not is_exact and is_kinder(effect, usual)
 }
 
 // **Restart.** Play doesn't depend on what the server's clock reads. So a resumed game, and one
-// that never stopped, give the same charge or flag for a move that comes after the same delay.
-pub fn a_resumed_turn_is_charged_the_same(
+// that never stopped, give the same charge or flag for a move that comes after the same delay. They
+// only differ where pings would have limited the interrupted turn, and then in the mover's favor.
+pub fn a_resumed_turn_is_charged_no_more(
   take resumed: Game,
   take unstopped: Game,
   delay: Millis,
@@ -532,13 +537,32 @@ pub fn a_resumed_turn_is_charged_the_same(
 ) -> Bool {
   claim result
 
-  if not is_same_play(resumed, unstopped) { return true }
+  if not is_restart_of(resumed, unstopped) { return true }
   if not has_both_players(resumed) or not has_both_players(unstopped) { return true }
   if max(resumed.clocks.now, unstopped.clocks.now) + delay > max_millis { return true }
 
-  resumed.report(resumed.clocks.now + delay, player, :move(move)).effect
-      == unstopped.report(unstopped.clocks.now + delay, player, :move(move)).effect
-    and is_same_play(resumed, unstopped)
+  is_exact = has_same_limit(resumed, unstopped)
+  effect = resumed.report(resumed.clocks.now + delay, player, :move(move)).effect
+  usual = unstopped.report(unstopped.clocks.now + delay, player, :move(move)).effect
+  if is_exact { return effect == usual and is_same_play(resumed, unstopped) }
+  if usual is :moved(_) and effect == usual { return is_same_play(resumed, unstopped) }
+  effect == usual or is_kinder(effect, usual)
+}
+
+// **Restart.** With no move, the flag never falls sooner than in a game that never stopped.
+pub fn a_restart_never_brings_a_flag_forward(
+  take resumed: Game,
+  take unstopped: Game,
+  delay: Millis,
+) -> Bool {
+  claim result
+
+  if not is_restart_of(resumed, unstopped) { return true }
+  if not has_both_players(resumed) or not has_both_players(unstopped) { return true }
+  if max(resumed.clocks.now, unstopped.clocks.now) + delay > max_millis { return true }
+
+  outcome = resumed.tick(resumed.clocks.now + delay).status.outcome
+  outcome is none or outcome == unstopped.tick(unstopped.clocks.now + delay).status.outcome
 }
 
 // **Restart.** Whatever pings were saved, and whichever end the pause, a player who then moves in
@@ -640,7 +664,8 @@ fn can_restore(bytes: [u8], now: Int, wait: Int) -> Bool {
   true
 }
 
-// Returns true if two games differ only in the server's clock, their open offers and who's away.
+// Returns true if two games differ only in the server's clock, their open offers, who's away and
+// whether the turn was interrupted.
 fn is_same_play(a: Game, b: Game) -> Bool {
   a.settings == b.settings
     and a.clocks.current == b.clocks.current
@@ -651,6 +676,23 @@ fn is_same_play(a: Game, b: Game) -> Bool {
     and a.queued == b.queued
     and a.offers.made == b.offers.made
     and a.outcome == b.outcome
+}
+
+// Returns true if `a` has come to the same play as `b`, perhaps with a restart in this turn.
+fn is_restart_of(a: Game, b: Game) -> Bool {
+  is_same_play(a, b) and (a.clocks.is_interrupted or not b.clocks.is_interrupted)
+}
+
+// Returns true if a turn is interrupted in both games or neither, or its player has no pings.
+fn has_same_limit(a: Game, b: Game) -> Bool {
+  a.clocks.is_interrupted == b.clocks.is_interrupted
+    or a.pings.of(a.clocks.to_move()).recent.is_empty()
+}
+
+// Returns true if a move was charged less than usual, or the game would usually have been over.
+fn is_kinder(effect: Effect, usual: Effect) -> Bool {
+  :moved(usual_charge) = usual else return usual == :refused(:game_over)
+  effect is :moved(charge) and charge.charged_ms < usual_charge.charged_ms
 }
 
 fn has_both_players(game: Game) -> Bool {
@@ -685,7 +727,9 @@ fn is_timely(game: Game, thinking: Millis, lag: Millis) -> Bool {
   is_abandoned =
     Side.all.any(side => status.players.of(side).due_back_at is some(due) and due <= arrival)
   is_within_limits = lag <= account.allowance
-    and (pings.is_empty() or pings.any(ping => lag <= ping + game.settings.lag_jitter_ms))
+    and (game.clocks.is_interrupted
+      or pings.is_empty()
+      or pings.any(ping => lag <= ping + game.settings.lag_jitter_ms))
 
   is_playable and is_in_range and not is_abandoned and thinking < account.time and is_within_limits
 }

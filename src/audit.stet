@@ -59,17 +59,8 @@ fn can_play_on(game: Game) -> Bool {
     }
   }
 
-  // A ping in a pause can leave the flag overdue, so in general only the allowance limits a turn.
-  // But a queued move that's due came in time. If it hadn't, it would lose on time in the pause.
-  mover = clocks.to_move()
-  allowance = clocks.current.accounts.of(mover).allowance
-  most_credit = if game.queued.of(mover) is none {
-    allowance
-  } else {
-    game.pings.of(mover).credit_limit(allowance, game.settings.lag_jitter_ms)
-  }
-
-  clocks.now < clocks.zero_at() + most_credit
+  // A restored turn is an interrupted one, which only the allowance limits.
+  clocks.now < clocks.zero_at() + clocks.current.accounts.of(clocks.to_move()).allowance
 }
 
 fn has_cause(game: Game, outcome: Outcome) -> Bool {

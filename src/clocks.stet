@@ -44,6 +44,8 @@ pub type Clocks {
   // When this turn would have begun on the server's clock, had there been no outage or pause.
   pub readonly turn_began: TurnStart,
   pub readonly now: Millis,
+  // The game was saved and restored in this turn. Every restore sets it, so a save doesn't hold it.
+  pub readonly is_interrupted: Bool = false,
 } where turn_began <= now
 
 pub fn Clocks.new(settings: ValidSettings, now: Millis) -> Clocks {
@@ -53,7 +55,14 @@ pub fn Clocks.new(settings: ValidSettings, now: Millis) -> Clocks {
 // Returns none if the saved turn is longer than any can be.
 pub fn Clocks.after_restart(saved: Saved, now: Millis) -> Clocks? {
   turn_began = try TurnStart.of(now - saved.elapsed)
-  Clocks { current: saved.current, past: saved.past, takebacks: saved.takebacks, turn_began, now }
+  Clocks {
+    current: saved.current,
+    past: saved.past,
+    takebacks: saved.takebacks,
+    turn_began,
+    now,
+    is_interrupted: true,
+  }
 }
 
 pub fn Clocks.turn(self) -> Turn { Turn { ply: @past.size, takebacks: @takebacks } }
@@ -121,7 +130,7 @@ pub fn Clocks.press(
   @current.accounts.of(player) = Account { time, allowance }
   @current.cannot_mate = cannot_mate
   @current.before_gifts = none
-  @turn_began = @now
+  @begin_turn()
   Charge { player, charged_ms: charged, credit_ms: credit }
 }
 
@@ -145,6 +154,11 @@ pub fn Clocks.take_back(edit self, player: Side) -> Int fails Refusal {
   undone = @past.size - ply
   @current = @past[ply].without_gifts()
   @past.truncate(ply)
-  @turn_began = @now
+  @begin_turn()
   undone
+}
+
+fn Clocks.begin_turn(edit self) {
+  @turn_began = @now
+  @is_interrupted = false
 }

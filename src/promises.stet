@@ -92,17 +92,21 @@ pub spec fn is_fair(
     and after.turn_began == now
 }
 
-// A player who has answered a ping is never credited more than one of them, and the jitter.
+// A player who has answered a ping is never credited more than one of them, and the jitter, unless
+// a restart interrupted the turn.
 pub spec fn is_within_pings(charge: Charge, game: Game) -> Bool {
   opaque
   pings = game.pings.of(charge.player).recent
-  pings.is_empty() or any ping in pings { charge.credit_ms <= ping + game.settings.lag_jitter_ms }
+  game.clocks.is_interrupted
+    or pings.is_empty()
+    or any ping in pings { charge.credit_ms <= ping + game.settings.lag_jitter_ms }
 }
 
 // The most credit that the player to move could get.
 pub spec fn most_credit(game: Game) -> Int {
   mover = game.clocks.to_move()
   allowance = game.clocks.current.accounts.of(mover).allowance
+  if game.clocks.is_interrupted { return allowance }
   slowest = game.pings.of(mover).recent.max() else return allowance
   min(allowance, slowest + game.settings.lag_jitter_ms)
 }
@@ -169,14 +173,18 @@ pub spec fn is_exact_gift(before: Clocks, after: Clocks, giver: Side, amount: In
     and after.past == before.past
     and after.takebacks == before.takebacks
     and after.turn_began == before.turn_began
+    and after.is_interrupted == before.is_interrupted
 }
 
 // Apart from a gift, only a move or a takeback changes the players' accounts. A move saves its
 // turn's position, and a takeback starts a saved one again as it began, with no time gone from
-// either clock and none given. A pause adds nothing to the turn.
+// either clock and none given. A pause adds nothing to the turn. An interrupted turn stays so until
+// a move or a takeback, and only a restore interrupts one.
 pub spec fn keeps_history(effect: Effect, game: Game, after: Clocks) -> Bool {
   before = game.clocks
   paused_for = if awaits_players(game) { after.now - before.now } else { 0 }
+  is_same_turn = effect is :noted | :refused(_)
+  if after.is_interrupted != (before.is_interrupted and is_same_turn) { return false }
 
   match effect {
     :moved(_) => after.past == before.past + [before.current]

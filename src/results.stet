@@ -4,9 +4,7 @@
 import /arbiter { Game }
 import ./chess { Ending, Outcome, Side, Verdict }
 import ./messages { Action, Effect }
-import ./promises {
-  awaits_players, awaits_verdict, credit_due, is_barred, is_sign_of_life, most_credit,
-}
+import ./promises { awaits_players, credit_due, is_barred, is_sign_of_life, most_credit }
 
 spec fn lost_by(loser: Side, ending: Ending) -> Outcome {
   Outcome { score: if loser is :white { :black_wins } else { :white_wins }, ending }
@@ -44,12 +42,14 @@ pub spec fn result_by_time(game: Game, now: Int) -> Outcome? {
   }
 }
 
-// A game that's still on has no flag or absence overdue. A flag can wait out a pause, but not
-// while a queued move could run into it.
+// A game that's still on has no flag or absence overdue, even in a pause. No ping can change that
+// there, since a paused turn is either interrupted or has only just begun.
 pub spec fn is_up_to_date(game: Game) -> Bool {
   if game.outcome is not none { return true }
-  if awaits_verdict(game) and is_out_of_time(game, game.clocks.now) { return false }
-  result_by_time(game, game.clocks.now) is none
+  clocks = game.clocks
+  (not awaits_players(game) or clocks.is_interrupted or clocks.turn_began == clocks.now)
+    and not is_out_of_time(game, clocks.now)
+    and result_by_time(game, clocks.now) is none
 }
 
 // Time ended the game at the first moment that it could, with the result that was due then.

@@ -110,8 +110,8 @@ test "a queued move can't be waiting to lose on time in the pause" {
   var game = interrupted_game()
   _ = game.report(8000, :black, :ping(100))
   _ = queue(edit game, 8000, :black, 1)
-  elapsed = each(60_399, 60_400)
-  expect is_refused(Saved { ..saved_from(game), elapsed }) == (elapsed == 60_400)
+  elapsed = each(60_399, 60_400, 62_999, 63_000)
+  expect is_refused(Saved { ..saved_from(game), elapsed }) == (elapsed == 63_000)
 }
 
 test "a finished game can't ask for a verdict" {

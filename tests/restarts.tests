@@ -123,7 +123,7 @@ test "a flag that was waiting waits for just the rest of its time" {
   expect clocks(game).0 == 1500 and allowances(game).0 == 500
 }
 
-test "a flag that a fast ping makes due in a pause only falls if play resumes" {
+test "a fast ping in a pause leaves the flag the rest of its time" {
   var game = restarted(nearly_flagged_game(), 0)
   pinged = game.report(10, :white, :ping(20))
   expect pinged.effect == :noted and pinged.status.is_paused and pinged.status.wake_at == 120_000
@@ -133,7 +133,7 @@ test "a flag that a fast ping makes due in a pause only falls if play resumes" {
   _ = deserted.report(20, :white, :reconnect)
   expect deserted.tick(120_000).status.outcome
     == Outcome { score: :white_wins, ending: :abandonment }
-  expect resume(edit game, 20).status.outcome == Outcome { score: :black_wins, ending: :timeout }
+  expect resume(edit game, 20).status.wake_at == 1020
 }
 
 test "a queued move that awaited its verdict still does" {

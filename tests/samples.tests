@@ -23,7 +23,7 @@ test "version 1: a game with a takeback, pings, two queued moves and a player wh
   expect game.clocks.current.cannot_mate == :white and game.offers.made == 2
 
   update = game.judge_queued(:legal)
-  expect update.effect == :moved(Charge { player: :white, charged_ms: 300, credit_ms: 400 })
+  expect update.effect == :moved(Charge { player: :white, charged_ms: 0, credit_ms: 700 })
   expect update.status.try_move == -8
 }
 

@@ -23,6 +23,6 @@ The server restarts, with a new clock.
  3.000  12.130   0.050  White plays Bc4: refused, the game is paused [paused]
 25.000  12.130   0.050  Black is back
 26.000  11.130  15.050  White gives Black 15 seconds
-37.350   0.000  15.050  (timer)
+39.130   0.000  15.050  (timer)
 Result: e4 e5 Qh5 Nc6 0-1 on time
 40.000   0.000  15.050  White resigns: refused, the game is over
