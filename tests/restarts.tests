@@ -70,6 +70,22 @@ test "moves, offers and claims are refused in a pause" {
   expect update.effect == :refused(:paused) and update.status == before
 }
 
+test "a queued move can be canceled in a pause, but not replaced" {
+  var game = start(restartable)
+  _ = queue(edit game, 500, :black, 1)
+  game = restarted(game, 0)
+  _ = game.report(1000, :black, :reconnect)
+  expect queue(edit game, 1050, :black, 1, code: 8).effect == :refused(:paused)
+
+  canceled = game.report(1100, :black, :cancel_queued)
+  expect canceled.effect == :noted and canceled.status.is_paused
+  expect game.report(1200, :black, :cancel_queued).effect == :refused(:nothing_queued)
+
+  _ = game.report(119_000, :white, :reconnect)
+  status = play(edit game, 119_001, thinking_ms: 501).status
+  expect status.try_move is none and status.wake_at == 182_001
+}
+
 test "if nobody comes back, it's no contest" {
   var game = restarted(interrupted_game(), 500_000)
   expect not game.tick(619_999).just_ended
