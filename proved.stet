@@ -70,6 +70,20 @@ pub fn an_early_queued_move_is_free(
     and game.judge_queued(verdict).effect == :moved(Charge { player, charged_ms: 0, credit_ms: 0 })
 }
 
+// **Canceling.** Paused or not, a player can withdraw a queued move whose turn hasn't come. It's
+// gone afterward, and only the end of the game can get in first.
+pub fn a_queued_move_can_be_canceled(take game: Game, now: Millis, player: Side) -> Bool {
+  claim result
+
+  status = game.status()
+  if status.outcome is not none or status.try_move is not none { return true }
+  if game.queued.of(player) is none or now < game.clocks.now { return true }
+
+  update = game.report(now, player, :cancel_queued)
+  game.queued.of(player) is none
+    and update.effect == if update.just_ended { :refused(:game_over) } else { :noted }
+}
+
 // **Shown clocks.** Between two statuses of one turn, the mover's clock loses just the time that
 // passed, and the opponent's loses none, whatever either player reports. In a pause, neither loses
 // any. Only the other player's gift adds to a clock, and any overrun comes out of that.

@@ -55,7 +55,8 @@ pub spec fn awaits_players(game: Game) -> Bool { game.absences.wait_ends_at is n
 
 // An action is one of those that a pause refuses.
 pub spec fn is_barred(game: Game, action: Action) -> Bool {
-  awaits_players(game) and action is not :ping(_) | :disconnect | :reconnect | :resign
+  awaits_players(game)
+    and action is not :ping(_) | :disconnect | :reconnect | :resign | :cancel_queued
 }
 
 // A call at `now` gets as far as running the clocks.
@@ -331,7 +332,7 @@ pub spec fn keeps_queued(
     has = after.queued.of(side)
     if after.outcome is not none or effect is :took_back(_) {
       has is none
-    } else if side != player or awaits_players(before) {
+    } else if side != player or is_barred(before, action) {
       has == before.queued.of(side)
     } else {
       match action {

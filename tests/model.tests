@@ -136,7 +136,7 @@ pub fn Model.judge(edit self, verdict: Verdict) -> Effect {
 pub fn Model.report(edit self, now: Int, side: Side, action: Action) -> Effect {
   @wait_until(now)
   if @outcome is not none { return :refused(:game_over) }
-  if @is_paused and action is not :ping(_) | :disconnect | :reconnect | :resign {
+  if @is_paused and action is not :ping(_) | :disconnect | :reconnect | :resign | :cancel_queued {
     return :refused(:paused)
   }
 
