@@ -38,6 +38,7 @@ The owner has settled ten earlier questions, whose answers are at the end.
 18. **Gifts.** A gift adds exactly its amount to the opponent's time, and costs the giver nothing.
 19. **No self-help.** Nobody can give time to themselves, or use a gift to take any away.
 20. **Presence.** I never forfeit for an absence if I've moved or answered a ping since it began.
+21. **Canceling.** While the game is on, a pause never stops me from canceling my queued move.
 
 ## Other rules
 - White moves first, and White's clock starts when the game is created.

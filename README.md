@@ -124,8 +124,9 @@ drops all offers and any queued move. So it undoes any gift since that turn bega
 and with all but its open offers, whose ids aren't used again.
 - Both players start away, and are due back when the wait ends. One who comes back and drops again
   has until then or for `reconnect_ms`, whichever is later. Forfeits and no contests are as usual.
-- No clock runs and no flag falls. Ticks, pings, disconnections, reconnections and resignations
-  count, and any other report is refused as `paused`. A `try_move` still has to be judged first.
+- No clock runs and no flag falls. Ticks, pings, disconnections, reconnections, resignations and
+  canceling a queued move count. Any other report, such as queuing one, is refused as `paused`. A
+  `try_move` still has to be judged first.
 - Play resumes once both players are connected, which a ping shows too. The turn's length is its time
   before the save plus the time since then. Later disconnections don't pause the game.
 - The turn in which the game was saved is *interrupted* until a move or a takeback, even if a queued
@@ -168,6 +169,8 @@ laws about several calls are in proved.stet, which the C header doesn't list.
   pause.
 - A queued move is kept until its turn, unless its own player replaces it, cancels it or asks for a
   takeback, or there's a takeback, or the game ends.
+- While the game is on and no verdict is awaited, a player can cancel their queued move, even in a
+  pause.
 - A queued move that came first costs no time and no allowance. One that crossed the opponent's move
   costs no time if its lag is within the same limits as any other's.
 

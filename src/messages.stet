@@ -61,10 +61,10 @@ pub type Action =
   | give_time(Int)
 
 pub table Action.counts_in_a_pause(self) -> Bool {
-  :ping(_) or :disconnect or :reconnect or :resign      => true
-  :move(_) or :queue_move(_) or :cancel_queued          => false
-  :offer_draw(_) or :offer_takeback(_) or :give_time(_) => false
-  :accept(_) or :decline(_) or :claim_draw              => false
+  :ping(_) or :disconnect or :reconnect or :resign or :cancel_queued => true
+  :move(_) or :queue_move(_)                                         => false
+  :offer_draw(_) or :offer_takeback(_) or :give_time(_)              => false
+  :accept(_) or :decline(_) or :claim_draw                           => false
 }
 
 // Why a report wasn't acted on.
@@ -85,7 +85,8 @@ pub type Refusal =
   | already_offered
   // The opponent has no open offer with this id. It may have expired.
   | no_such_offer
-  // Only pings, disconnections, reconnections and resignations count until play resumes.
+  // Only pings, disconnections, reconnections, resignations and canceling a queued move count until
+  // play resumes.
   | paused
 
 // Why a save wasn't restored.

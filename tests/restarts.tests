@@ -58,7 +58,6 @@ test "moves, offers and claims are refused in a pause" {
   action: Action = each(
     :move(Move { turn: before.turn, verdict: :checkmate, thinking_ms: 0 }),
     :queue_move(QueuedMove { turn: before.turn, code: 7 }),
-    :cancel_queued,
     :offer_draw(before.turn),
     :offer_takeback(turn(game, 0)),
     :accept(1),
