@@ -186,8 +186,7 @@ laws about several calls are in proved.stet, which the C header doesn't list.
 
 **Results**
 - A game gets one result. One update announces it, and nothing changes afterward.
-- A game ends just when the rules above say, with the result that they give. One deadline is only
-  tested: that of a player who comes back in a pause and drops again.
+- A game ends just when the rules above say, with the result that they give.
 - Whoever loses was checkmated, resigned, has a clock that shows 0, or was overdue at a moment when
   the winner was connected.
 - Once a player's move is played or their ping is noted, they aren't away and can't forfeit for it,
@@ -201,6 +200,8 @@ laws about several calls are in proved.stet, which the C header doesn't list.
   game keeps its whole status.
 - An unfinished game is paused until both players are back or it ends. A pause refuses just the
   reports that "Restarts" says.
+- A player who comes back in a pause and drops again has until the wait ends, or `reconnect_ms` if
+  that's later.
 - No tick or report in a pause changes a clock or an allowance. No flag falls in a pause, or in the
   update that ends it.
 - A game resumes as it was saved, if both players come back within the wait. Its turn is interrupted

@@ -107,14 +107,15 @@ export fn Game.restore(bytes: [u8], now: Int, wait_ms: Int) -> Game fails Restor
       and every maker: Side, kind: OfferKind { result.offers.get(maker, kind) is none }
   }
 
-  // **Restart.** The turn in which the game was saved is the interrupted one.
-  claim if succeeds { result.clocks.is_interrupted }
-
+  // Both are due back when the wait ends, and the game remembers that time for one who drops again.
   claim if succeeds and result.outcome is none {
-    every player: Side {
+    result.absences.wait_ends_at is some(end) and end == now + wait_ms and every player: Side {
       result.absences.due_back.of(player) is some(due) and due == now + wait_ms
     }
   }
+
+  // **Restart.** The turn in which the game was saved is the interrupted one.
+  claim if succeeds { result.clocks.is_interrupted }
 
   if not (0 <= now <= max_millis and 1 <= wait_ms <= max_millis) { fail :bad_numbers }
   saved = Saved.from_bytes(bytes) else fail :bad_bytes

@@ -607,6 +607,29 @@ pub fn an_interrupted_turn_has_the_whole_allowance(
     == :moved(Charge { player, charged_ms: thinking, credit_ms: lag })
 }
 
+// **Pause.** A player who comes back and drops again has until the wait ends, or their usual time
+// if that's longer. So coming back early never costs them any.
+pub fn a_second_drop_keeps_the_wait(
+  save: [u8],
+  now: Millis,
+  wait: Millis,
+  player: Side,
+  back_at: Int,
+  greeting: Action,
+  dropped_at: Millis,
+) -> Bool {
+  claim result
+
+  var game = Game.restore(save, now, wait) catch _ { return true }
+  back = game.report(back_at, player, greeting).status
+  if back.players.of(player).due_back_at is not none { return true }
+
+  update = game.report(dropped_at, player, :disconnect)
+  update.effect is :refused(_)
+    or update.status.players.of(player).due_back_at
+      == max(now + wait, dropped_at + game.settings.reconnect_ms)
+}
+
 // **Pause.** No tick or report in a pause changes a clock or an allowance, and no flag falls until
 // both players are back.
 pub fn a_pause_costs_nothing(take game: Game, now: Int, player: Side, report: Action?) -> Bool {

@@ -102,7 +102,7 @@ test "if one player comes back, they win" {
 }
 
 test "a player who drops again has the later of the wait and their usual time" {
-  var game = restarted(interrupted_game(), 500_000)
+  var game = restarted(each(start(restartable), interrupted_game()), 500_000)
   _ = game.report(501_000, :white, :reconnect)
   _ = game.report(502_000, :white, :disconnect)
   expect due_back(game, :white) == 620_000
