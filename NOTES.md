@@ -1,13 +1,7 @@
 # Notes
 
 ## Open questions about the spec
-**Should a gift of time outlive a takeback?** A giver can't withdraw a gift, but a takeback restores
-both clocks exactly (rule 4), and the two clash when a gift came in a turn that's taken back. For now
-rule 4 wins: a takeback undoes every gift since the start of the turn that's played again, and keeps
-earlier ones. So a player who gives time, and then accepts a request that was already open, undoes
-their own gift.
-
-The owner has settled ten earlier questions, whose answers are at the end.
+None. The owner's answers to earlier ones are at the end.
 
 ## Rules that must always hold
 1. **Credit.** Nobody gets more lag credit than they have allowance left.
@@ -48,7 +42,7 @@ The owner has settled ten earlier questions, whose answers are at the end.
 - A negative thinking time counts as no claim. One that's longer than the turn gets no credit.
 - A clock can show 0 while the flag waits for a lagging move. The game is still on until it falls.
 - If a flag and a time to reconnect fall due together, the flag decides.
-- Each player has one queued move, and a second replaces it. Asking for a takeback drops it.
+- Each player has one queued move, and a second replaces it.
 - A player can have one open offer of each kind, and can't withdraw or renew it.
 - A disconnection drops no offer or queued move, and the player's messages still count. Reporting it
   twice gives no more time.
@@ -81,3 +75,14 @@ The owner has settled ten earlier questions, whose answers are at the end.
   back the move before is refused, and so is their acceptance of a draw.
 - A player may offer again as soon as the last offer is declined, so the server has to stop a player
   who pesters.
+- A gift doesn't outlive a takeback, which undoes every gift since the start of the turn that's played
+  again. So a player who gives time, and then accepts a request that was open, undoes their own gift.
+- Only a request for a takeback that's noted drops its player's queued move. A refused one, such as a
+  second request, leaves it.
+- The player who was away for longer can win, if they come back before the opponent's time is up.
+- The library can't tell a repeat or a forgery. A gift that's reported twice counts twice, and any
+  lawful save opens, however old. A crash gives the mover back the time since the latest save.
+- Outside an interrupted turn, a flag only waits as long as the player's pings allow. So a sudden
+  stall can lose the game with allowance unspent.
+- The server's times are trusted. A move that's stamped before the previous call is refused, and a time
+  that's far ahead ends the game.

@@ -37,8 +37,9 @@ int main() {
 ## What the server does
 When you create a game, set a timer to its `status().wake_at`, since White may never send anything.
 Report each message with its time on a monotonic clock, in milliseconds, one call at a time for each
-game, and in the order that its player sent it. Pass on the `Turn` that the *client* sent, since
-that's how an overtaken message is recognized. Then, for every `Update`, even a refusal:
+game, and in the order that its player sent it. Read the time after taking the game's lock, since a
+call is refused if its time is earlier than the previous one's. Pass on the `Turn` that the *client*
+sent, since that's how an overtaken message is recognized. Then, for every `Update`, even a refusal:
 
 1. If `effect` is `moved`, play the move on your board. If it's `took_back`, undo that many.
 2. Send the players the clocks, the turn and the offers in `status`.
@@ -167,8 +168,8 @@ laws about several calls are in proved.stet, which the C header doesn't list.
 - A move, queued or not, is only played if the server calls it legal, for the player who sent it, in
   the turn that it named. One that's all of those, and in time, is played, unless it's sent in a
   pause.
-- A queued move is kept until its turn, unless its own player replaces it, cancels it or asks for a
-  takeback, or there's a takeback, or the game ends.
+- A queued move is kept until its turn, unless its own player replaces it, cancels it or has a request
+  for a takeback noted, or there's a takeback, or the game ends.
 - While the game is on and no verdict is awaited, a player can cancel their queued move, even in a
   pause.
 - A queued move that came first costs no time and no allowance. One that crossed the opponent's move

@@ -1,4 +1,7 @@
 # Reviews
+The owner has settled all ten cases below. The rules have changed for 2, 3, 6 and 7, and README.md
+gives the new ones. The others keep their answers, which are at the end of NOTES.md. The deadline that
+the first review found unproved is now proved.
 
 ## 2027-01-09, at 1f1a70e: no bug found
 

@@ -104,6 +104,16 @@ test "asking drops the player's own queued move" {
   expect game.report(3300, :white, :accept(id)).effect == :took_back(2)
 }
 
+test "a request that's refused doesn't" {
+  var game = start()
+  _ = play(edit game, 100)
+  _ = game.report(200, :white, :offer_takeback(turn(game, 0)))
+  _ = queue(edit game, 300, :white, 2)
+  expect game.report(400, :white, :offer_takeback(turn(game, 0))).effect
+    == :refused(:already_offered)
+  expect play(edit game, 500).status.try_move == 7
+}
+
 test "a request is too late once the reply has set off the asker's queued move" {
   var game = opened()
   _ = queue(edit game, 3000, :black, 3)
