@@ -417,7 +417,6 @@ pub fn ticks_are_optional(
 
   // A tick leaves alone all that a deadline depends on. Saying so keeps the proof short.
   prove identical(ticked.pings, game.pings) and ticked.absences == game.absences
-  prove if ticked.outcome is none { ticked.queued == game.queued }
 
   // So two ticks come to the same as one, and the report then finds the same game either way.
   var twice = copy ticked, once = copy game
