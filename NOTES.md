@@ -1,7 +1,11 @@
 # Notes
 
 ## Open questions about the spec
-None. The owner's answers to earlier ones are at the end.
+**Does "a restart never raises my charge" cover later turns too?** For now it's about the interrupted
+turn (rule 15), since that turn's extra credit comes out of the allowance. A player who spends it there
+keeps that time on their clock, but has less credit for the next move, which can then be charged more.
+
+The owner's answers to earlier questions are at the end.
 
 ## Rules that must always hold
 1. **Credit.** Nobody gets more lag credit than they have allowance left.
@@ -26,12 +30,13 @@ None. The owner's answers to earlier ones are at the end.
 15. **Restart.** A restart neither costs nor gives anyone time or allowance. Once play resumes,
     clocks, charges, flags and takebacks are as if the game had never stopped, to the millisecond,
     except that only the allowance limits the interrupted turn's credit and flag. So given the same
-    pings, claim and length of turn, a restart never brings my flag forward or raises my charge.
+    pings, claim and length of turn, a restart never brings my flag forward or raises my charge in it.
 16. **Pause.** Nobody loses on time while the game is paused, or in the update that resumes play.
 17. **Forged saves.** No bytes can crash the server, or give a game in which a rule breaks.
 18. **Gifts.** A gift adds exactly its amount to the opponent's time, and costs the giver nothing.
 19. **No self-help.** Nobody can give time to themselves, or use a gift to take any away.
 20. **Presence.** I never forfeit for an absence if I've moved or answered a ping since it began.
+    A refused report or a queued move doesn't count.
 21. **Canceling.** While the game is on, a pause never stops me from canceling my queued move.
 
 ## Other rules
@@ -79,7 +84,8 @@ None. The owner's answers to earlier ones are at the end.
   again. So a player who gives time, and then accepts a request that was open, undoes their own gift.
 - Only a request for a takeback that's noted drops its player's queued move. A refused one, such as a
   second request, leaves it.
-- The player who was away for longer can win, if they come back before the opponent's time is up.
+- The player who was away for longer can win by abandonment, if they come back while the opponent is
+  away and not yet overdue.
 - The library can't tell a repeat or a forgery. A gift that's reported twice counts twice, and any
   lawful save opens, however old. A crash gives the mover back the time since the latest save.
 - Outside an interrupted turn, a flag only waits as long as the player's pings allow. So a sudden

@@ -65,7 +65,8 @@ take about 30 bytes a ply, or 45 for one with gifts. `arbiter::Game(save, now, w
 them, where `now` is on the new server's clock, which may read 0, and the players have `wait_ms` to
 come back. It throws `std::invalid_argument` for bad numbers, and `arbiter::BadBytes` for bytes that
 are damaged or in an unknown format. The version from before gifts can't read this one's saves, even
-of a game that has none.
+of a game that has none. The version in which pings limited an interrupted turn reads them, unless a
+queued move awaits its verdict after that version's flag would have fallen.
 
 Only you can ensure these:
 - **Save after an update, and before telling anyone of it.** That's between steps 1 and 2 above, and
@@ -85,7 +86,7 @@ it, or the mover's time since the latest call isn't counted.
 **Lag.** A move is charged the length of its turn, less credit. The credit is the smallest of:
 - the turn's length less the claimed thinking time, or with no claim, the fastest of the player's
   last 8 pings (0 with no pings), and never more than the turn
-- the slowest of those pings plus `lag_jitter_ms`, if there are any and no restart interrupted the turn
+- the slowest of those pings plus `lag_jitter_ms`, if there are any and the turn isn't interrupted
 - the player's allowance, which regains `lag_refill_ms` after each move, up to `lag_allowance_ms`
 
 **Flags.** A move that's charged all of a player's time loses. With no move, the flag falls once even

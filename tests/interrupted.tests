@@ -51,6 +51,22 @@ test "a fast ping doesn't bring the flag forward, in the pause or after it" {
   expect play(edit game, 2100).status.wake_at == 2100 + 2000 + 400
 }
 
+test "the extra credit comes out of the allowance, which leaves less for the next move" {
+  is_restarted = each(false, true)
+  var game = start(restartable)
+  _ = game.report(0, :white, :ping(600))
+  if is_restarted {
+    game = restarted(game, 0)
+    _ = resume(edit game, 0)
+  }
+
+  _ = play(edit game, 3000, thinking_ms: 0)
+  _ = play(edit game, 3000)
+  expect play(edit game, 3600, thinking_ms: 0).effect is :moved(charge)
+    and (charge.charged_ms, clocks(game).0)
+      == if is_restarted { (200, 61_800) } else { (0, 59_900) }
+}
+
 test "a move with no claim still takes its lag from the fastest ping" {
   var game = resumed_game()
   _ = game.report(2000, :black, :ping(2500))
