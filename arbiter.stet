@@ -100,7 +100,7 @@ export fn Game.restore(bytes: [u8], now: Int, wait_ms: Int) -> Game fails Restor
     }
   }
 
-  // **Pause.** A game that's still on waits for both players, and no game has an open offer.
+  // A game that's still on waits for both players, and no game has an open offer.
   claim if succeeds {
     result.clocks.now == now
       and awaits_players(result) == (result.outcome is none)
@@ -141,8 +141,7 @@ export fn Game.restore(bytes: [u8], now: Int, wait_ms: Int) -> Game fails Restor
 // Reports something that reached the server at `now`. Whatever was due by then happens first, so
 // a late `tick` changes no result.
 export fn Game.report(edit self, now: Int, player: Side, action: Action) -> Update {
-  // **One result** and **Expired offers.** A finished game never changes, and an offer is never
-  // extended.
+  // **One result** and **Consent.** A finished game never changes, and an offer is never extended.
   claim keeps_standing_rules(old self, self)
 
   // **Shown clocks.** The game's time is the server's, and a call that can't be heard changes
@@ -152,7 +151,7 @@ export fn Game.report(edit self, now: Int, player: Side, action: Action) -> Upda
   // **Credit** and **Charge.**
   claim if result.effect is :moved(charge) { is_fair(charge, old @clocks, @clocks, @settings, now) }
 
-  // **Pings.** Whatever a client claims, its credit is limited by its own latest pings, unless a
+  // **Credit.** Whatever a client claims, its credit is limited by its own latest pings, unless a
   // restart interrupted the turn.
   claim if result.effect is :moved(charge) {
     is_within_pings(charge, old self)
@@ -176,9 +175,11 @@ export fn Game.report(edit self, now: Int, player: Side, action: Action) -> Upda
       and @clocks.to_move() == player.opponent()
   }
 
-  // **Consent.** Only a player can open their own offer, or begin or end their own absence.
+  // **Consent.** Only a player can open their own offer.
   claim if is_heard(old self, now) { keeps_offers(result.effect, old self, self, player, action) }
   claim action is :offer_draw(_) | :offer_takeback(_) or @offers.made == old @offers.made
+
+  // **Presence.** Only a player can begin or end their own absence.
   claim keeps_absences(result.effect, old self, self, player, action)
 
   // **Right position.** A move is played or queued only as its own player sent it.
@@ -233,15 +234,14 @@ export fn Game.report(edit self, now: Int, player: Side, action: Action) -> Upda
 export fn Game.judge_queued(edit self, verdict: Verdict) -> Update {
   spec mover = old @clocks.to_move()
 
-  // **One result** and **Expired offers.** A finished game never changes, and an offer is never
-  // extended.
+  // **One result** and **Consent.** A finished game never changes, and an offer is never extended.
   claim keeps_standing_rules(old self, self)
 
   claim if result.effect is :moved(charge) {
     is_fair(charge, old @clocks, @clocks, @settings, old @clocks.now)
   }
 
-  // **Pings.** A queued move counts as one that took no thinking, and has the same limits.
+  // **Credit.** A queued move counts as one that took no thinking, and has the same limits.
   claim if result.effect is :moved(charge) {
     is_within_pings(charge, old self)
       and charge.credit_ms == credit_due(old self, old @clocks.now, 0)
@@ -293,8 +293,7 @@ export fn Game.judge_queued(edit self, verdict: Verdict) -> Update {
 
 // Lets time pass. Call it when the status's `wake_at` comes, though any time will do.
 export fn Game.tick(edit self, now: Int) -> Update {
-  // **One result** and **Expired offers.** A finished game never changes, and an offer is never
-  // extended.
+  // **One result** and **Consent.** A finished game never changes, and an offer is never extended.
   claim keeps_standing_rules(old self, self)
 
   // **Shown clocks.** The game's time is the server's, and a call that can't be heard changes

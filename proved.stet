@@ -70,7 +70,7 @@ pub fn an_early_queued_move_is_free(
     and game.judge_queued(verdict).effect == :moved(Charge { player, charged_ms: 0, credit_ms: 0 })
 }
 
-// **Canceling.** Paused or not, a player can withdraw a queued move whose turn hasn't come. It's
+// **Queued moves.** Paused or not, a player can withdraw a queued move whose turn hasn't come. It's
 // gone afterward, and only the end of the game can get in first.
 pub fn a_queued_move_can_be_canceled(take game: Game, now: Millis, player: Side) -> Bool {
   claim result
@@ -129,7 +129,7 @@ pub fn a_move_shows_its_charge(take game: Game, now: Int, player: Side, move: Mo
     and shown.of(player.opponent()).clock_ms == opponent_had
 }
 
-// **No self-help.** Whatever its amount, a gift leaves the status as silence would, except that the
+// **Gifts.** Whatever its amount, a gift leaves the status as silence would, except that the
 // opponent's clock may show more and the timer may be later.
 pub fn a_gift_only_helps_the_opponent(take game: Game, now: Int, giver: Side, amount: Int) -> Bool {
   claim result
@@ -189,7 +189,7 @@ pub fn stalling_ends_the_game(take game: Game, now: Millis) -> Bool {
   game.tick(now).status.outcome is not none
 }
 
-// **Expired offers.** Accepting anything but an open offer is refused, and leaves the game just as
+// **Consent.** Accepting anything but an open offer is refused, and leaves the game just as
 // it would have been if the player had said nothing.
 pub fn late_acceptance_does_nothing(take game: Game, now: Int, player: Side, id: Int) -> Bool {
   claim result
@@ -606,7 +606,7 @@ pub fn an_interrupted_turn_has_the_whole_allowance(
     == :moved(Charge { player, charged_ms: thinking, credit_ms: lag })
 }
 
-// **Pause.** A player who comes back and drops again has until the wait ends, or their usual time
+// A player who comes back in a pause and drops again has until the wait ends, or their usual time
 // if that's longer. So coming back early never costs them any.
 pub fn a_second_drop_keeps_the_wait(
   save: [u8],
