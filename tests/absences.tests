@@ -1,10 +1,10 @@
 import /arbiter { Game }
 import /src/chess { Outcome, Side, Verdict }
-import ./helpers { clocks, due_back, give, play, queue, restartable, start, turn, worldwide }
+import ./helpers { clocks, due_back, give, play, queue, standard, start, turn, worldwide }
 
 // Returns a game in which White's new connection was reported before the old one's close.
 fn game_after_a_change_of_networks() -> Game {
-  var game = start(restartable)
+  var game = start(standard)
   _ = game.report(1000, :white, :reconnect)
   _ = game.report(1200, :white, :disconnect)
   game
@@ -12,7 +12,7 @@ fn game_after_a_change_of_networks() -> Game {
 
 // Returns a game in which Black is due back at 10,000, and White at 19,000.
 fn deserted_game() -> Game {
-  var game = start(restartable)
+  var game = start(standard)
   _ = game.report(0, :black, :disconnect)
   _ = game.report(9000, :white, :disconnect)
   game
@@ -133,7 +133,7 @@ test "a refused move or ping, another report or the opponent's ping ends no abse
 }
 
 test "nor does the playing of a queued move" {
-  var game = start(restartable)
+  var game = start(standard)
   _ = queue(edit game, 500, :black, 1)
   _ = game.report(1000, :black, :disconnect)
   expect play(edit game, 2000, thinking_ms: 2000).status.try_move == 7
@@ -166,7 +166,7 @@ test "a ping that finds the opponent overdue wins" {
 }
 
 test "but not if it makes its own player's flag due" {
-  var game = start(restartable)
+  var game = start(standard)
   _ = game.report(50_000, :black, :disconnect)
   _ = game.report(59_000, :white, :disconnect)
   expect game.report(61_000, :white, :ping(50)).status.outcome

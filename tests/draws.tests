@@ -1,25 +1,18 @@
-import /arbiter { Game }
-import /src/chess { Outcome, Side }
-import ./helpers { play, start }
+import /src/chess { Outcome }
+import ./helpers { offer, play, start }
 
 const agreed = Outcome { score: :draw, ending: :agreement }
 
-// Offers a draw in the current turn, and returns the offer's id.
-fn offer(edit game: Game, now: Int, player: Side) -> Int {
-  update = game.report(now, player, :offer_draw(game.status().turn))
-  update.status.players.of(player).offers.draw?.id else panic("the offer was refused")
-}
-
 test "an offer can be accepted until its last millisecond" {
   var game = start()
-  id = offer(edit game, 500, :white)
+  id = offer(edit game, 500, :white, :draw, 0)
   expect game.status().wake_at == 10_500
   expect game.report(10_499, :black, :accept(id)).status.outcome == agreed
 }
 
 test "accepting an expired offer does nothing" {
   var game = start()
-  id = offer(edit game, 500, :white)
+  id = offer(edit game, 500, :white, :draw, 0)
   update = game.report(10_500, :black, :accept(id))
   expect update.effect == :refused(:no_such_offer) and update.status.outcome is none
   expect update.status.players.white.offers.draw is none and update.status.wake_at == 60_000
@@ -27,8 +20,8 @@ test "accepting an expired offer does nothing" {
 
 test "an answer to an old offer isn't taken for an answer to a new one" {
   var game = start()
-  first = offer(edit game, 0, :white)
-  second = offer(edit game, 10_000, :white)
+  first = offer(edit game, 0, :white, :draw, 0)
+  second = offer(edit game, 10_000, :white, :draw, 0)
   expect game.report(10_100, :black, :accept(first)).effect == :refused(:no_such_offer)
   expect game.report(10_100, :black, :decline(first)).effect == :refused(:no_such_offer)
   expect game.report(10_200, :black, :accept(second)).status.outcome == agreed
@@ -36,7 +29,7 @@ test "an answer to an old offer isn't taken for an answer to a new one" {
 
 test "a player can't accept, withdraw or extend their own offer" {
   var game = start()
-  id = offer(edit game, 0, :white)
+  id = offer(edit game, 0, :white, :draw, 0)
   expect game.report(1, :white, :accept(id)).effect == :refused(:no_such_offer)
   expect game.report(2, :white, :decline(id)).effect == :refused(:no_such_offer)
   expect game.report(3, :white, :offer_draw(game.status().turn)).effect
@@ -46,14 +39,14 @@ test "a player can't accept, withdraw or extend their own offer" {
 
 test "a declined offer can't be accepted" {
   var game = start()
-  id = offer(edit game, 0, :white)
+  id = offer(edit game, 0, :white, :draw, 0)
   expect game.report(1, :black, :decline(id)).effect == :noted
   expect game.report(2, :black, :accept(id)).effect == :refused(:no_such_offer)
 }
 
 test "an offer outlasts its maker's move, but not the opponent's" {
   var game = start()
-  id = offer(edit game, 0, :white)
+  id = offer(edit game, 0, :white, :draw, 0)
   expect play(edit game, 10).status.players.white.offers.draw?.id == id
   _ = play(edit game, 20)
   expect game.report(30, :black, :accept(id)).effect == :refused(:no_such_offer)
@@ -61,7 +54,7 @@ test "an offer outlasts its maker's move, but not the opponent's" {
 
 test "two offers that cross make a draw, unless the first has expired" {
   var game = start()
-  _ = offer(edit game, 0, :white)
+  _ = offer(edit game, 0, :white, :draw, 0)
   var late = copy game
   turn = game.status().turn
   expect game.report(50, :black, :offer_draw(turn)).status.outcome == agreed
@@ -71,7 +64,7 @@ test "two offers that cross make a draw, unless the first has expired" {
 test "two offers make no draw if one crosses the other player's move, but it can still be agreed" {
   var game = start()
   seen = game.status().turn
-  id = offer(edit game, 0, :white)
+  id = offer(edit game, 0, :white, :draw, 0)
   _ = play(edit game, 10)
 
   update = game.report(20, :black, :offer_draw(seen))
@@ -88,7 +81,7 @@ test "an offer that crosses the opponent's move is refused" {
 
 test "an acceptance doesn't undo a flag or a checkmate that it crossed" {
   var game = start()
-  id = offer(edit game, 55_000, :white)
+  id = offer(edit game, 55_000, :white, :draw, 0)
   var mated = copy game
   expect game.report(60_000, :black, :accept(id)).status.outcome?.ending == :timeout
 

@@ -7,11 +7,8 @@ import /src/envelope
 import /src/messages { QueuedMove, Turn }
 import /src/saved { Finish, Saved }
 import ./helpers {
-  allowances, generous_game, interrupted_game, play, queue, restartable, restarted, resume, start,
-}
-
-fn saved_from(game: Game) -> Saved {
-  Saved.from_bytes(game.save()) else panic("a save can be read")
+  allowances, generous_game, mid_turn_game, play, queue, restarted, resume, saved_from, standard,
+  start,
 }
 
 fn is_refused(forged: Saved) -> Bool {
@@ -28,7 +25,7 @@ fn finish(outcome: Outcome, white_due_back: Int? = none) -> Finish {
 }
 
 test "a move can't have left more time or allowance than the rules allow, or less" {
-  var forged = saved_from(interrupted_game())
+  var forged = saved_from(mid_turn_game())
   time = each(1000, 1001, 61_000, 61_001)
   allowance = each(399, 400, 3000, 3001)
   forged.current.accounts.white.time = time
@@ -37,13 +34,13 @@ test "a move can't have left more time or allowance than the rules allow, or les
 }
 
 test "a move can't have changed the opponent's clock" {
-  var forged = saved_from(interrupted_game())
+  var forged = saved_from(mid_turn_game())
   forged.current.accounts.black.time -= 1
   expect is_refused(forged)
 }
 
 test "a takeback can't lead to a position that breaks the rules" {
-  var game = start(restartable)
+  var game = start(standard)
   for ply in 0..4 { _ = play(edit game, ply) }
 
   var forged = saved_from(game)
@@ -70,7 +67,7 @@ test "a gift can't have taken time away" {
 }
 
 test "nor can one in an earlier turn" {
-  var forged = saved_from(interrupted_game())
+  var forged = saved_from(mid_turn_game())
   time = each(59_999, 60_000)
   forged.past[0].before_gifts = Both<TimeLeft> { white: 60_000, black: 60_000 }
   forged.past[0].accounts.white.time = time
@@ -90,24 +87,24 @@ test "a takeback can't lead to clocks from before a gift that break the rules" {
 
 test "a turn can't have outlasted its clock and allowance" {
   elapsed = each(62_999, 63_000, 1 << 56)
-  expect is_refused(Saved { ..saved_from(interrupted_game()), elapsed }) == (elapsed != 62_999)
+  expect is_refused(Saved { ..saved_from(mid_turn_game()), elapsed }) == (elapsed != 62_999)
 }
 
 test "nor can the last turn of a finished game" {
-  var game = interrupted_game()
+  var game = mid_turn_game()
   _ = game.tick(99_000)
   elapsed = each(63_000, 63_001)
   expect is_refused(Saved { ..saved_from(game), elapsed }) == (elapsed == 63_001)
 }
 
 test "a queued move has to be for its player's next turn" {
-  var forged = saved_from(interrupted_game())
+  var forged = saved_from(mid_turn_game())
   forged.queued.white = each(queued_for(0), queued_for(4), queued_for(2, takebacks: 1))
   expect is_refused(forged)
 }
 
 test "a queued move can't be waiting to lose on time in the pause" {
-  var game = interrupted_game()
+  var game = mid_turn_game()
   _ = game.report(8000, :black, :ping(100))
   _ = queue(edit game, 8000, :black, 1)
   elapsed = each(60_399, 60_400, 62_999, 63_000)
@@ -115,7 +112,7 @@ test "a queued move can't be waiting to lose on time in the pause" {
 }
 
 test "a finished game can't ask for a verdict" {
-  var game = interrupted_game()
+  var game = mid_turn_game()
   _ = game.report(8000, :white, :resign)
 
   var forged = saved_from(game)
@@ -124,7 +121,7 @@ test "a finished game can't ask for a verdict" {
 }
 
 test "a result needs its cause" {
-  var forged = saved_from(each(start(), interrupted_game()))
+  var forged = saved_from(each(start(), mid_turn_game()))
   forged.finish = each(
     finish(Outcome { score: :black_wins, ending: :checkmate }),
     finish(Outcome { score: :white_wins, ending: :agreement }),
@@ -140,7 +137,7 @@ test "a result needs its cause" {
 }
 
 test "contents that are cut short or added to are refused" {
-  save = interrupted_game().save()
+  save = mid_turn_game().save()
   contents = envelope.unwrap(save) else panic("a save opens")
   expect Game.restore(envelope.wrap(contents + [0]), 0, 1) fails :bad_bytes
   for size in 0..contents.size {
@@ -149,7 +146,7 @@ test "contents that are cut short or added to are refused" {
 }
 
 test "contents with any byte changed are refused, or give a game that can go on" {
-  var original = each(interrupted_game(), generous_game())
+  var original = each(mid_turn_game(), generous_game())
   _ = original.report(8000, :black, :ping(100))
   _ = queue(edit original, 8000, :white, 2)
   _ = queue(edit original, 8000, :black, 1)

@@ -1,6 +1,7 @@
 import /arbiter { Game }
 import /src/chess { Side, Verdict }
-import /src/messages { Move, QueuedMove, Turn, Update }
+import /src/messages { Action, Move, OfferKind, QueuedMove, Turn, Update }
+import /src/saved { Saved }
 import /src/settings { Settings }
 
 // One minute each and a second a move, with no credit for lag.
@@ -22,8 +23,8 @@ pub const worldwide = Settings {
   lag_jitter_ms: 100,
 }
 
-// The terms of the games that are saved and restored.
-pub const restartable = Settings {
+// The terms that the owner's cases use. They have more credit, longer offers and shorter absences.
+pub const standard = Settings {
   ..bullet,
   lag_allowance_ms: 3000,
   lag_refill_ms: 400,
@@ -56,6 +57,17 @@ pub fn queue(edit game: Game, now: Int, player: Side, ply: Int, code: Int = 7) -
   game.report(now, player, :queue_move(QueuedMove { turn: turn(game, ply), code }))
 }
 
+// Offers a draw in the turn at `ply`, or asks for the move at `ply` back. Returns the offer's id.
+pub fn offer(edit game: Game, now: Int, player: Side, kind: OfferKind, ply: Int) -> Int {
+  action: Action = match kind {
+    :draw => :offer_draw(turn(game, ply))
+    :takeback => :offer_takeback(turn(game, ply))
+  }
+
+  update = game.report(now, player, action)
+  update.status.players.of(player).offers.of(kind)?.id else panic("the offer was refused")
+}
+
 pub fn give(edit game: Game, now: Int, giver: Side, amount: Int = 15_000) -> Update {
   game.report(now, giver, :give_time(amount))
 }
@@ -66,11 +78,16 @@ pub fn clocks(game: Game) -> (Int, Int) {
   (players.white.clock_ms, players.black.clock_ms)
 }
 
+pub fn allowances(game: Game) -> (Int, Int) {
+  players = game.status().players
+  (players.white.allowance_ms, players.black.allowance_ms)
+}
+
 pub fn due_back(game: Game, player: Side) -> Int? { game.status().players.of(player).due_back_at }
 
 // Returns a game in which White has moved, and Black has offered a draw and thought for 5 seconds.
-pub fn interrupted_game() -> Game {
-  var game = start(restartable)
+pub fn mid_turn_game() -> Game {
+  var game = start(standard)
   _ = play(edit game, 3000, thinking_ms: 2000)
   _ = game.report(4000, :black, :offer_draw(turn(game, 1)))
   _ = game.tick(8000)
@@ -79,13 +96,18 @@ pub fn interrupted_game() -> Game {
 
 // Returns a game in which each player has given time in each of two turns. Black is to move.
 pub fn generous_game() -> Game {
-  var game = start(restartable)
+  var game = start(standard)
   _ = give(edit game, 1000, :black)
   _ = give(edit game, 2000, :white, 5000)
   _ = play(edit game, 3000)
   _ = give(edit game, 4000, :white, 200)
   _ = give(edit game, 5000, :black, 30)
   game
+}
+
+// Returns what a game's save holds.
+pub fn saved_from(game: Game) -> Saved {
+  Saved.from_bytes(game.save()) else panic("a save can be read")
 }
 
 // Saves a game, and restores it at `now`.
@@ -97,9 +119,4 @@ pub fn restarted(game: Game, now: Int, wait_ms: Int = 120_000) -> Game {
 pub fn resume(edit game: Game, now: Int) -> Update {
   _ = game.report(now, :white, :reconnect)
   game.report(now, :black, :reconnect)
-}
-
-pub fn allowances(game: Game) -> (Int, Int) {
-  players = game.status().players
-  (players.white.allowance_ms, players.black.allowance_ms)
 }

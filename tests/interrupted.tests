@@ -3,13 +3,11 @@
 import /arbiter { Game }
 import /src/chess { Outcome }
 import /src/messages { Charge }
-import ./helpers {
-  allowances, clocks, give, play, queue, restartable, restarted, resume, start, turn,
-}
+import ./helpers { allowances, clocks, give, play, queue, restarted, resume, standard, start, turn }
 
 // Returns a game that resumed at 2,000, with Black 60,400 into a turn and a ping of 600.
 fn resumed_game() -> Game {
-  var game = start(restartable)
+  var game = start(standard)
   _ = game.report(0, :black, :ping(600))
   _ = play(edit game, 0, thinking_ms: 0)
   _ = game.tick(60_400)
@@ -34,7 +32,7 @@ test "a move that's sent again counts, and pings limit the turns after it" {
 }
 
 test "a fast ping doesn't bring the flag forward, in the pause or after it" {
-  var game = start(restartable)
+  var game = start(standard)
   _ = game.tick(61_000)
   game = restarted(game, 0)
   _ = game.report(1000, :white, :reconnect)
@@ -53,7 +51,7 @@ test "a fast ping doesn't bring the flag forward, in the pause or after it" {
 
 test "the extra credit comes out of the allowance, which leaves less for the next move" {
   is_restarted = each(false, true)
-  var game = start(restartable)
+  var game = start(standard)
   _ = game.report(0, :white, :ping(600))
   if is_restarted {
     game = restarted(game, 0)

@@ -3,19 +3,19 @@ import /src/chess { Outcome, Side }
 import /src/messages { Action, Charge, Move, OpenOffers, QueuedMove }
 import /src/settings { Settings, max_millis }
 import ./helpers {
-  allowances, clocks, due_back, interrupted_game, play, queue, restartable, restarted, resume,
-  start, turn,
+  allowances, clocks, due_back, mid_turn_game, play, queue, restarted, resume, standard, start,
+  turn,
 }
 
 // Returns a game in which White's clock shows 0, and the flag has a second left to wait.
 fn nearly_flagged_game() -> Game {
-  var game = start(restartable)
+  var game = start(standard)
   _ = game.tick(62_000)
   game
 }
 
 test "a restored game is paused, with both players away and no offers" {
-  game = restarted(interrupted_game(), 0)
+  game = restarted(mid_turn_game(), 0)
   status = game.status()
   expect status.is_paused and status.turn.ply == 1 and status.wake_at == 120_000
   expect clocks(game) == (59_000, 55_000) and allowances(game) == (2400, 3000)
@@ -26,7 +26,7 @@ test "a restored game is paused, with both players away and no offers" {
 }
 
 test "the interrupted turn carries on once both are back, and can be taken back" {
-  var game = restarted(interrupted_game(), 0)
+  var game = restarted(mid_turn_game(), 0)
   expect game.report(1000, :black, :reconnect).status.is_paused
   expect play(edit game, 80_000).effect == :refused(:paused)
   expect clocks(game) == (59_000, 55_000)
@@ -45,7 +45,7 @@ test "the interrupted turn carries on once both are back, and can be taken back"
 }
 
 test "a ping can end a pause" {
-  var game = restarted(start(restartable), 0)
+  var game = restarted(start(standard), 0)
   expect game.report(1000, :white, :reconnect).status.is_paused
 
   resumed = game.report(2000, :black, :ping(100)).status
@@ -53,7 +53,7 @@ test "a ping can end a pause" {
 }
 
 test "moves, offers and claims are refused in a pause" {
-  var game = restarted(interrupted_game(), 0)
+  var game = restarted(mid_turn_game(), 0)
   before = game.status()
   action: Action = each(
     :move(Move { turn: before.turn, verdict: :checkmate, thinking_ms: 0 }),
@@ -70,7 +70,7 @@ test "moves, offers and claims are refused in a pause" {
 }
 
 test "a queued move can be canceled in a pause, but not replaced" {
-  var game = start(restartable)
+  var game = start(standard)
   _ = queue(edit game, 500, :black, 1)
   game = restarted(game, 0)
   _ = game.report(1000, :black, :reconnect)
@@ -86,7 +86,7 @@ test "a queued move can be canceled in a pause, but not replaced" {
 }
 
 test "if nobody comes back, it's no contest" {
-  var game = restarted(interrupted_game(), 500_000)
+  var game = restarted(mid_turn_game(), 500_000)
   expect not game.tick(619_999).just_ended
 
   status = game.tick(620_000).status
@@ -95,14 +95,14 @@ test "if nobody comes back, it's no contest" {
 }
 
 test "if one player comes back, they win" {
-  var game = restarted(interrupted_game(), 500_000)
+  var game = restarted(mid_turn_game(), 500_000)
   _ = game.report(501_000, :white, :reconnect)
   expect not game.tick(619_999).just_ended
   expect game.tick(620_000).status.outcome == Outcome { score: :white_wins, ending: :abandonment }
 }
 
 test "a player who drops again has the later of the wait and their usual time" {
-  var game = restarted(each(start(restartable), interrupted_game()), 500_000)
+  var game = restarted(each(start(standard), mid_turn_game()), 500_000)
   _ = game.report(501_000, :white, :reconnect)
   _ = game.report(502_000, :white, :disconnect)
   expect due_back(game, :white) == 620_000
@@ -118,7 +118,7 @@ test "a player who drops again has the later of the wait and their usual time" {
 }
 
 test "a disconnection after play has resumed doesn't pause it, or get the wait" {
-  var game = restarted(interrupted_game(), 0)
+  var game = restarted(mid_turn_game(), 0)
   _ = resume(edit game, 1000)
   expect not game.report(2000, :black, :disconnect).status.is_paused
   _ = game.tick(3000)
@@ -152,7 +152,7 @@ test "a fast ping in a pause leaves the flag the rest of its time" {
 }
 
 test "a queued move that awaited its verdict still does" {
-  var game = start(restartable)
+  var game = start(standard)
   _ = queue(edit game, 500, :black, 1)
   _ = play(edit game, 3000, thinking_ms: 2000)
   game = restarted(game, 40)
@@ -166,7 +166,7 @@ test "a queued move that awaited its verdict still does" {
 }
 
 test "a paused game can be restored again, and a finished one comes back as it ended" {
-  var game = restarted(interrupted_game(), 0)
+  var game = restarted(mid_turn_game(), 0)
   _ = game.report(1000, :white, :reconnect)
   _ = game.tick(90_000)
   game = restarted(game, 10)
@@ -184,7 +184,7 @@ test "a paused game can be restored again, and a finished one comes back as it e
 }
 
 test "restarts can make a turn longer than any one server's clock can run" {
-  var game = start(Settings { ..restartable, initial_ms: max_millis, lag_allowance_ms: max_millis })
+  var game = start(Settings { ..standard, initial_ms: max_millis, lag_allowance_ms: max_millis })
   for until in [max_millis, max_millis - 1] {
     expect not game.tick(until).just_ended
     game = restarted(game, 0)

@@ -4,15 +4,15 @@
 import /arbiter { Game }
 import /src/chess { Outcome }
 import /src/messages { Charge, Turn }
-import ./helpers { allowances, clocks, generous_game, interrupted_game, restarted }
+import ./helpers { allowances, clocks, generous_game, mid_turn_game, restarted }
 
-const interrupted: [u8] = embed "samples/v1-interrupted.save"
+const mid_turn: [u8] = embed "samples/v1-interrupted.save"
 const queued: [u8] = embed "samples/v1-queued.save"
 const finished: [u8] = embed "samples/v1-finished.save"
 const gifts: [u8] = embed "samples/v2-gifts.save"
 
 test "version 1: a game in the middle of a turn" {
-  expect Game.restore(interrupted, 0, 120_000) == restarted(interrupted_game(), 0)
+  expect Game.restore(mid_turn, 0, 120_000) == restarted(mid_turn_game(), 0)
 }
 
 test "version 1: a game with a takeback, pings, two queued moves and a player who can't mate" {

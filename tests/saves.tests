@@ -1,29 +1,29 @@
 import /arbiter { Game }
 import /src/chess { Both, Outcome }
 import /src/clocks { Account }
-import /src/saved { Finish, Saved }
+import /src/saved { Finish }
 import /src/settings { max_millis }
-import ./helpers { interrupted_game }
+import ./helpers { mid_turn_game, saved_from }
 
 test "a save holds the game as of its latest call" {
-  saved = Saved.from_bytes(interrupted_game().save()) else panic("a save can be read")
+  saved = saved_from(mid_turn_game())
   expect saved.current.accounts.white == Account { time: 59_000, allowance: 2400 }
   expect saved.past.size == 1 and saved.elapsed == 5000 and saved.offers_made == 1
   expect saved.finish is none
 }
 
 test "a finished game's save holds its result, and who was away" {
-  var game = interrupted_game()
+  var game = mid_turn_game()
   _ = game.report(9000, :black, :disconnect)
   _ = game.tick(50_000)
-  expect Saved.from_bytes(game.save())?.finish == Finish {
+  expect saved_from(game).finish == Finish {
     outcome: Outcome { score: :white_wins, ending: :abandonment },
     due_back: Both { white: none, black: 19_000 },
   }
 }
 
 test "a save that's cut short, added to or changed in any byte is refused" {
-  save = interrupted_game().save()
+  save = mid_turn_game().save()
   for size in 0..save.size {
     expect Game.restore(save[..size], 0, 120_000) fails :bad_bytes
   }
@@ -40,7 +40,7 @@ test "a save that's cut short, added to or changed in any byte is refused" {
 }
 
 test "a time or a wait that's out of range is refused, whatever the bytes" {
-  save = each(interrupted_game().save(), [])
+  save = each(mid_turn_game().save(), [])
   for bad in [Int.min_value(), -1, max_millis + 1, Int.max_value()] {
     expect Game.restore(save, bad, 120_000) fails :bad_numbers
     expect Game.restore(save, 0, bad) fails :bad_numbers
@@ -52,5 +52,5 @@ test "a time or a wait that's out of range is refused, whatever the bytes" {
 test "the ends of those ranges are taken" {
   now = each(0, max_millis)
   wait = each(1, max_millis)
-  expect Game.restore(interrupted_game().save(), now, wait).status().wake_at == now + wait
+  expect Game.restore(mid_turn_game().save(), now, wait).status().wake_at == now + wait
 }

@@ -1,7 +1,7 @@
 import /arbiter { Game }
 import /src/chess { Side }
 import /src/messages { Action, Move, QueuedMove }
-import ./helpers { clocks, play, queue, start, turn, worldwide }
+import ./helpers { clocks, give, offer, play, queue, start, turn, worldwide }
 
 // Returns a game at time 3000, with White to move at ply 2 and clocks of 59,877 and 59,123.
 fn opened() -> Game {
@@ -11,17 +11,11 @@ fn opened() -> Game {
   game
 }
 
-// Asks to take back the move at `ply`, and returns the offer's id.
-fn ask(edit game: Game, now: Int, player: Side, ply: Int) -> Int {
-  update = game.report(now, player, :offer_takeback(turn(game, ply)))
-  update.status.players.of(player).offers.takeback?.id else panic("the offer was refused")
-}
-
 test "a takeback restores both clocks and both allowances" {
   var game = opened()
   before = game.status().players
   _ = play(edit game, 7777, :legal, 3000)
-  id = ask(edit game, 8000, :white, 2)
+  id = offer(edit game, 8000, :white, :takeback, 2)
 
   update = game.report(9001, :black, :accept(id))
   expect update.effect == :took_back(1) and update.status.players == before
@@ -35,7 +29,7 @@ test "if the request crosses the reply, both moves are undone, whichever came fi
 
   request_is_first = each(true, false)
   if not request_is_first { _ = play(edit game, 4500) }
-  id = ask(edit game, 4500, :white, 2)
+  id = offer(edit game, 4500, :white, :takeback, 2)
   if request_is_first { _ = play(edit game, 4500) }
 
   expect game.report(5000, :black, :accept(id)).effect == :took_back(2)
@@ -44,8 +38,10 @@ test "if the request crosses the reply, both moves are undone, whichever came fi
 
 test "takebacks can go back to the start, and no further" {
   var game = opened()
-  expect game.report(3000, :white, :accept(ask(edit game, 3000, :black, 1))).effect == :took_back(1)
-  expect game.report(3500, :black, :accept(ask(edit game, 3200, :white, 0))).effect == :took_back(1)
+  blacks = offer(edit game, 3000, :black, :takeback, 1)
+  expect game.report(3000, :white, :accept(blacks)).effect == :took_back(1)
+  whites = offer(edit game, 3200, :white, :takeback, 0)
+  expect game.report(3500, :black, :accept(whites)).effect == :took_back(1)
   expect clocks(game) == (60_000, 60_000)
   expect game.report(3600, each(Side.all), :offer_takeback(turn(game, each(-2, -1, 0)))).effect
     == :refused(:wrong_turn)
@@ -53,7 +49,7 @@ test "takebacks can go back to the start, and no further" {
 
 test "a request ends when it expires, or when its maker moves again" {
   var game = opened()
-  id = ask(edit game, 3000, :white, 0)
+  id = offer(edit game, 3000, :white, :takeback, 0)
   var moved_on = copy game
   expect game.status().wake_at == 13_000
   expect game.report(13_000, :black, :accept(id)).effect == :refused(:no_such_offer)
@@ -67,7 +63,7 @@ test "a request ends when it expires, or when its maker moves again" {
 test "a message that crosses a takeback isn't applied to the new line" {
   var game = opened()
   old_turn = game.status().turn
-  _ = game.report(3100, :white, :accept(ask(edit game, 3000, :black, 1)))
+  _ = game.report(3100, :white, :accept(offer(edit game, 3000, :black, :takeback, 1)))
   stale = each<Action>(
     :move(Move { turn: old_turn, verdict: :legal, thinking_ms: none }),
     :queue_move(QueuedMove { turn: old_turn, code: 7 }),
@@ -81,15 +77,15 @@ test "a message that crosses a takeback isn't applied to the new line" {
 
 test "when two requests cross, only the first acceptance counts" {
   var game = opened()
-  whites = ask(edit game, 3000, :white, 0)
-  blacks = ask(edit game, 3010, :black, 1)
+  whites = offer(edit game, 3000, :white, :takeback, 0)
+  blacks = offer(edit game, 3010, :black, :takeback, 1)
   expect game.report(3500, :white, :accept(blacks)).effect == :took_back(1)
   expect game.report(3510, :black, :accept(whites)).effect == :refused(:no_such_offer)
 }
 
 test "a takeback drops a queued move and an offer of a draw" {
   var game = opened()
-  id = ask(edit game, 3000, :white, 0)
+  id = offer(edit game, 3000, :white, :takeback, 0)
   _ = queue(edit game, 3100, :black, 3)
   _ = game.report(3100, :white, :offer_draw(turn(game, 2)))
   expect game.report(3200, :black, :accept(id)).status.players.white.offers.draw is none
@@ -99,7 +95,7 @@ test "a takeback drops a queued move and an offer of a draw" {
 test "asking drops the player's own queued move" {
   var game = opened()
   _ = queue(edit game, 3000, :black, 3)
-  id = ask(edit game, 3100, :black, 1)
+  id = offer(edit game, 3100, :black, :takeback, 1)
   expect play(edit game, 3200).status.try_move is none
   expect game.report(3300, :white, :accept(id)).effect == :took_back(2)
 }
@@ -125,12 +121,12 @@ test "a request is too late once the reply has set off the asker's queued move" 
 test "a takeback undoes the gifts since its turn began, to either player" {
   var game = opened()
   before = game.status().players
-  for now in [3000, 3500] { _ = game.report(now, each(Side.all), :give_time(15_000)) }
+  for now in [3000, 3500] { _ = give(edit game, now, each(Side.all)) }
   _ = play(edit game, 4000)
-  id = ask(edit game, 4100, :white, 2)
-  _ = game.report(4200, each(Side.all), :give_time(700))
+  id = offer(edit game, 4100, :white, :takeback, 2)
+  _ = give(edit game, 4200, each(Side.all), 700)
   if each(false, true) { _ = play(edit game, 4300) }
-  expect game.report(4400, each(Side.all), :give_time(9)).effect == :noted
+  expect give(edit game, 4400, each(Side.all), 9).effect == :noted
 
   expect game.report(5000, :black, :accept(id)).status.players == before
   expect clocks(game) == (59_877, 59_123)
@@ -138,26 +134,26 @@ test "a takeback undoes the gifts since its turn began, to either player" {
 
 test "it keeps a gift from an earlier turn, until that turn is taken back too" {
   var game = opened()
-  _ = game.report(3000, :white, :give_time(15_000))
+  _ = give(edit game, 3000, :white)
   _ = play(edit game, 4000)
   _ = play(edit game, 5000)
-  _ = game.report(5100, :white, :accept(ask(edit game, 5000, :black, 3)))
+  _ = game.report(5100, :white, :accept(offer(edit game, 5000, :black, :takeback, 3)))
   expect clocks(game) == (59_877, 74_123)
 
-  _ = game.report(5300, :black, :accept(ask(edit game, 5200, :white, 2)))
+  _ = game.report(5300, :black, :accept(offer(edit game, 5200, :white, :takeback, 2)))
   expect clocks(game) == (59_877, 59_123)
 }
 
 test "taking back a capture gives back the chance to win on time" {
   var game = opened()
   _ = play(edit game, 4000, :black_cannot_mate)
-  _ = game.report(4200, :black, :accept(ask(edit game, 4100, :white, 2)))
+  _ = game.report(4200, :black, :accept(offer(edit game, 4100, :white, :takeback, 2)))
   expect game.tick(99_000).status.outcome?.score == :black_wins
 }
 
 test "a takeback can't undo a flag" {
   var game = opened()
-  id = ask(edit game, 60_000, :white, 0)
+  id = offer(edit game, 60_000, :white, :takeback, 0)
   update = game.report(65_000, :black, :accept(id))
   expect update.effect == :refused(:game_over) and update.status.outcome?.ending == :timeout
 }
