@@ -42,13 +42,13 @@ test "a second report of a disconnection gives no more time" {
   expect game.report(15_000, :white, :disconnect).status.players.white.due_back_at == 21_000
 }
 
-test "a flag that falls first, or at the same moment, decides the game" {
+test "a flag that falls before a forfeit, or at the same moment, decides the game" {
   var game = start()
   _ = game.report(each(40_000, 50_000), :black, :disconnect)
   expect game.tick(500_000).status.outcome == Outcome { score: :black_wins, ending: :timeout }
 }
 
-test "if both stay away, nobody wins" {
+test "if both players stay away, nobody wins" {
   var game = start()
   _ = game.report(1000, :white, :disconnect)
   expect game.report(9000, :black, :disconnect).status.wake_at == 29_000
@@ -132,7 +132,7 @@ test "a refused move or ping, another report or the opponent's ping ends no abse
   expect game.tick(11_200).status.outcome == Outcome { score: :black_wins, ending: :abandonment }
 }
 
-test "nor does the playing of a queued move" {
+test "the playing of a queued move ends no absence" {
   var game = start(standard)
   _ = queue(edit game, 500, :black, 1)
   _ = game.report(1000, :black, :disconnect)
@@ -165,7 +165,7 @@ test "a ping that finds the opponent overdue wins" {
   expect update.status.outcome == Outcome { score: :white_wins, ending: :abandonment }
 }
 
-test "but not if it makes its own player's flag due" {
+test "a ping that makes its own player's flag due loses, even if the opponent is overdue" {
   var game = start(standard)
   _ = game.report(50_000, :black, :disconnect)
   _ = game.report(59_000, :white, :disconnect)

@@ -44,7 +44,7 @@ test "a declined offer can't be accepted" {
   expect game.report(2, :black, :accept(id)).effect == :refused(:no_such_offer)
 }
 
-test "an offer outlasts its maker's move, but not the opponent's" {
+test "an offer of a draw outlasts its maker's move, but not the opponent's" {
   var game = start()
   id = offer(edit game, 0, :white, :draw, 0)
   expect play(edit game, 10).status.players.white.offers.draw?.id == id
@@ -72,7 +72,7 @@ test "two offers make no draw if one crosses the other player's move, but it can
   expect game.report(400, :black, :accept(id)).status.outcome == agreed
 }
 
-test "an offer that crosses the opponent's move is refused" {
+test "an offer of a draw that crosses the opponent's move is refused" {
   var game = start()
   seen = game.status().turn
   _ = play(edit game, 100)

@@ -10,7 +10,10 @@ test "an envelope gives back its contents" (contents: List<u8>) {
   expect unwrap(wrapped) == contents[..]
 }
 
-test "one that's cut short, added to or changed doesn't open" (contents: List<u8>, byte: u8) {
+test "an envelope that's cut short, added to or changed doesn't open" (
+  contents: List<u8>,
+  byte: u8,
+) {
   wrapped = wrap(contents)
   expect unwrap(wrapped + [byte]) is none
 

@@ -66,7 +66,7 @@ test "a gift can't have taken time away" {
   expect is_refused(forged) == (loss == 1)
 }
 
-test "nor can one in an earlier turn" {
+test "a gift in an earlier turn can't have taken time away" {
   var forged = saved_from(mid_turn_game())
   time = each(59_999, 60_000)
   forged.past[0].before_gifts = Both<TimeLeft> { white: 60_000, black: 60_000 }
@@ -90,7 +90,7 @@ test "a turn can't have outlasted its clock and allowance" {
   expect is_refused(Saved { ..saved_from(mid_turn_game()), elapsed }) == (elapsed != 62_999)
 }
 
-test "nor can the last turn of a finished game" {
+test "a finished game's last turn can't have outlasted its clock and allowance" {
   var game = mid_turn_game()
   _ = game.tick(99_000)
   elapsed = each(63_000, 63_001)
@@ -136,7 +136,7 @@ test "a result needs its cause" {
   expect is_refused(forged)
 }
 
-test "contents that are cut short or added to are refused" {
+test "a save's contents are refused if they're cut short or added to" {
   save = mid_turn_game().save()
   contents = envelope.unwrap(save) else panic("a save opens")
   expect Game.restore(envelope.wrap(contents + [0]), 0, 1) fails :bad_bytes
@@ -145,7 +145,7 @@ test "contents that are cut short or added to are refused" {
   }
 }
 
-test "contents with any byte changed are refused, or give a game that can go on" {
+test "a save's contents with any byte changed are refused, or give a game that can go on" {
   var original = each(mid_turn_game(), generous_game())
   _ = original.report(8000, :black, :ping(100))
   _ = queue(edit original, 8000, :white, 2)

@@ -16,14 +16,47 @@ fn resumed_game() -> Game {
   game
 }
 
-test "the flag waits for the whole allowance" {
+// Returns a game in which White's clock shows 0, and the flag has a second left to wait.
+fn nearly_flagged_game() -> Game {
+  var game = start(standard)
+  _ = game.tick(62_000)
+  game
+}
+
+test "an interrupted turn's flag waits for the whole allowance" {
   var game = resumed_game()
   expect game.status().wake_at == 4600
   expect not game.tick(4599).just_ended
   expect game.tick(4600).status.outcome == Outcome { score: :white_wins, ending: :timeout }
 }
 
-test "a move that's sent again counts, and pings limit the turns after it" {
+test "a flag that was waiting at a restart waits for just the rest of its time" {
+  var game = restarted(nearly_flagged_game(), 7)
+  _ = resume(edit game, 50_000)
+
+  var idle = copy game
+  expect not idle.tick(50_999).just_ended
+  expect idle.tick(51_000).status.outcome == Outcome { score: :black_wins, ending: :timeout }
+
+  expect play(edit game, 50_400, thinking_ms: 59_500).effect
+    == :moved(Charge { player: :white, charged_ms: 59_500, credit_ms: 2900 })
+  expect clocks(game).0 == 1500 and allowances(game).0 == 500
+}
+
+test "a fast ping in a pause leaves the flag the rest of its time" {
+  var game = restarted(nearly_flagged_game(), 0)
+  pinged = game.report(10, :white, :ping(20))
+  expect pinged.effect == :noted and pinged.status.is_paused and pinged.status.wake_at == 120_000
+  if each(false, true) { game = restarted(game, 0) }
+
+  var deserted = copy game
+  _ = deserted.report(20, :white, :reconnect)
+  expect deserted.tick(120_000).status.outcome
+    == Outcome { score: :white_wins, ending: :abandonment }
+  expect resume(edit game, 20).status.wake_at == 1020
+}
+
+test "a move that's sent again after a restart counts, and pings limit the turns after it" {
   var game = resumed_game()
   expect play(edit game, 2600, thinking_ms: 59_900).effect
     == :moved(Charge { player: :black, charged_ms: 59_900, credit_ms: 1100 })
@@ -31,7 +64,7 @@ test "a move that's sent again counts, and pings limit the turns after it" {
   expect play(edit game, 3000, thinking_ms: 400).status.wake_at == 5000
 }
 
-test "a fast ping doesn't bring the flag forward, in the pause or after it" {
+test "a fast ping doesn't bring an interrupted turn's flag forward, in the pause or after it" {
   var game = start(standard)
   _ = game.tick(61_000)
   game = restarted(game, 0)
@@ -49,7 +82,7 @@ test "a fast ping doesn't bring the flag forward, in the pause or after it" {
   expect play(edit game, 2100).status.wake_at == 2100 + 2000 + 400
 }
 
-test "the extra credit comes out of the allowance, which leaves less for the next move" {
+test "an interrupted turn's extra credit leaves less allowance for the next move" {
   is_restarted = each(false, true)
   var game = start(standard)
   _ = game.report(0, :white, :ping(600))
@@ -65,14 +98,14 @@ test "the extra credit comes out of the allowance, which leaves less for the nex
       == if is_restarted { (200, 61_800) } else { (0, 59_900) }
 }
 
-test "a move with no claim still takes its lag from the fastest ping" {
+test "in an interrupted turn, a move with no claim still takes its lag from the fastest ping" {
   var game = resumed_game()
   _ = game.report(2000, :black, :ping(2500))
   expect play(edit game, 2100).effect
     == :moved(Charge { player: :black, charged_ms: 59_900, credit_ms: 600 })
 }
 
-test "a gift or an illegal move doesn't end the turn" {
+test "a gift or an illegal move doesn't end an interrupted turn" {
   var game = resumed_game()
   _ = play(edit game, 2000, :illegal)
   _ = queue(edit game, 2000, :black, 1)
@@ -80,7 +113,7 @@ test "a gift or an illegal move doesn't end the turn" {
   expect give(edit game, 2000, :white, 1000).status.wake_at == 5600
 }
 
-test "a takeback ends it" {
+test "a takeback ends an interrupted turn" {
   var game = resumed_game()
   _ = game.report(2000, :white, :ping(100))
   _ = game.report(2000, :white, :offer_takeback(turn(game, 0)))

@@ -29,7 +29,7 @@ test "a claim is believed up to the slowest ping and the jitter" {
   expect first_bill([20, 60, 30], 0) == (4840, 160)
 }
 
-test "without pings, or with very slow ones, the allowance is the limit" {
+test "without pings, or with very slow ones, the allowance is the limit on credit" {
   expect first_bill([], 0) == (3000, 2000)
   expect first_bill([30_000], 0) == (3000, 2000)
 }
@@ -82,14 +82,14 @@ test "a flag waits for a move that could still be in time" {
   expect clocks(game) == (1001, 60_000)
 }
 
-test "the wait doesn't save a move that was really made too late" {
+test "a flag's wait doesn't save a move that was really made too late" {
   var game = pinged([400])
   update = play(edit game, 60_300, :legal, 60_000)
   expect update.effect == :refused(:game_over) and update.just_ended
   expect update.status.outcome == Outcome { score: :black_wins, ending: :timeout }
 }
 
-test "a ping can end the wait, but can't undo a flag" {
+test "a ping can end a flag's wait, but can't undo its fall" {
   var fast = pinged([]), slow = pinged([400])
   expect fast.report(61_000, :white, :ping(10)).just_ended
   expect slow.report(60_500, :white, :ping(1500)).effect == :refused(:game_over)

@@ -14,7 +14,7 @@ test "a queued move is tried when its turn comes, and costs nothing" {
   expect clocks(game) == (57_000, 61_000)
 }
 
-test "an illegal one is dropped, and the clock runs on" {
+test "an illegal queued move is dropped, and the clock runs on" {
   var game = start()
   _ = queue(edit game, 100, :black, 1)
   _ = play(edit game, 4000)
@@ -24,7 +24,7 @@ test "an illegal one is dropped, and the clock runs on" {
     == :moved(Charge { player: :black, charged_ms: 500, credit_ms: 0 })
 }
 
-test "one that crosses the opponent's move is tried at once, and its delay is lag" {
+test "a queued move that crosses the opponent's move is tried at once, and its delay is lag" {
   var game = start(worldwide)
   _ = game.report(0, :black, :ping(200))
   _ = play(edit game, 4000)
@@ -33,21 +33,21 @@ test "one that crosses the opponent's move is tried at once, and its delay is la
     == :moved(Charge { player: :black, charged_ms: 150, credit_ms: 300 })
 }
 
-test "one that's for a turn which is over, far off or the opponent's is refused" {
+test "a queued move for a turn that's over, far off or the opponent's is refused" {
   var game = start()
   _ = play(edit game, 10)
   _ = play(edit game, 20)
   expect queue(edit game, 30, :black, each(-1, 1, 2, 4, 5)).effect == :refused(:wrong_turn)
 }
 
-test "a second one replaces the first" {
+test "a second queued move replaces the first" {
   var game = start()
   _ = queue(edit game, 100, :black, 1, 7)
   _ = queue(edit game, 200, :black, 1, 8)
   expect play(edit game, 300).status.try_move == 8
 }
 
-test "only its own player can cancel it, and only until it's played" {
+test "only its own player can cancel a queued move, and only until it's played" {
   var game = start()
   _ = queue(edit game, 100, :black, 1)
   expect game.report(150, :white, :cancel_queued).effect == :refused(:nothing_queued)
@@ -61,7 +61,7 @@ test "only its own player can cancel it, and only until it's played" {
   expect late.report(310, :black, :cancel_queued).effect == :refused(:nothing_queued)
 }
 
-test "nothing else happens until the server has judged it" {
+test "nothing else happens until the server has judged a queued move that's due" {
   var game = start()
   _ = queue(edit game, 100, :black, 1)
   _ = play(edit game, 200)
@@ -73,14 +73,14 @@ test "nothing else happens until the server has judged it" {
   expect update.status.outcome == Outcome { score: :black_wins, ending: :checkmate }
 }
 
-test "it isn't tried after a move that ends the game" {
+test "a queued move isn't tried after a move that ends the game" {
   var game = start()
   _ = queue(edit game, 100, :black, 1)
   expect play(edit game, 200, :checkmate).status.try_move is none
   expect game.judge_queued(:legal).effect == :refused(:game_over)
 }
 
-test "one that crosses a move doesn't displace the opponent's next queued move" {
+test "a queued move that crosses a move doesn't displace the opponent's next queued move" {
   var game = start()
   _ = play(edit game, 100)
   _ = queue(edit game, 110, :white, 2, 8)

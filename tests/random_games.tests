@@ -137,7 +137,9 @@ fn play_random_game(seed: Int, has_restarts: Bool = false) -> (List<Effect>, End
 
 test "the library agrees with the model" (seed: Int) { _ = play_random_game(seed) }
 
-test "it agrees through restarts too" (seed: Int) { _ = play_random_game(seed, has_restarts: true) }
+test "the library agrees with the model through restarts" (seed: Int) {
+  _ = play_random_game(seed, has_restarts: true)
+}
 
 test "the random games reach every ending, and both kinds of takeback" {
   has_restarts = each(false, true)

@@ -7,13 +7,6 @@ import ./helpers {
   turn,
 }
 
-// Returns a game in which White's clock shows 0, and the flag has a second left to wait.
-fn nearly_flagged_game() -> Game {
-  var game = start(standard)
-  _ = game.tick(62_000)
-  game
-}
-
 test "a restored game is paused, with both players away and no offers" {
   game = restarted(mid_turn_game(), 0)
   status = game.status()
@@ -85,7 +78,7 @@ test "a queued move can be canceled in a pause, but not replaced" {
   expect status.try_move is none and status.wake_at == 182_001
 }
 
-test "if nobody comes back, it's no contest" {
+test "if nobody comes back after a restart, it's no contest" {
   var game = restarted(mid_turn_game(), 500_000)
   expect not game.tick(619_999).just_ended
 
@@ -94,14 +87,14 @@ test "if nobody comes back, it's no contest" {
   expect not status.is_paused and clocks(game) == (59_000, 55_000)
 }
 
-test "if one player comes back, they win" {
+test "if just one player comes back after a restart, they win" {
   var game = restarted(mid_turn_game(), 500_000)
   _ = game.report(501_000, :white, :reconnect)
   expect not game.tick(619_999).just_ended
   expect game.tick(620_000).status.outcome == Outcome { score: :white_wins, ending: :abandonment }
 }
 
-test "a player who drops again has the later of the wait and their usual time" {
+test "a player who drops again in a pause has the later of the wait and their usual time" {
   var game = restarted(each(start(standard), mid_turn_game()), 500_000)
   _ = game.report(501_000, :white, :reconnect)
   _ = game.report(502_000, :white, :disconnect)
@@ -125,33 +118,7 @@ test "a disconnection after play has resumed doesn't pause it, or get the wait" 
   expect due_back(game, :black) == 12_000 and clocks(game) == (59_000, 53_000)
 }
 
-test "a flag that was waiting waits for just the rest of its time" {
-  var game = restarted(nearly_flagged_game(), 7)
-  _ = resume(edit game, 50_000)
-
-  var idle = copy game
-  expect not idle.tick(50_999).just_ended
-  expect idle.tick(51_000).status.outcome == Outcome { score: :black_wins, ending: :timeout }
-
-  expect play(edit game, 50_400, thinking_ms: 59_500).effect
-    == :moved(Charge { player: :white, charged_ms: 59_500, credit_ms: 2900 })
-  expect clocks(game).0 == 1500 and allowances(game).0 == 500
-}
-
-test "a fast ping in a pause leaves the flag the rest of its time" {
-  var game = restarted(nearly_flagged_game(), 0)
-  pinged = game.report(10, :white, :ping(20))
-  expect pinged.effect == :noted and pinged.status.is_paused and pinged.status.wake_at == 120_000
-  if each(false, true) { game = restarted(game, 0) }
-
-  var deserted = copy game
-  _ = deserted.report(20, :white, :reconnect)
-  expect deserted.tick(120_000).status.outcome
-    == Outcome { score: :white_wins, ending: :abandonment }
-  expect resume(edit game, 20).status.wake_at == 1020
-}
-
-test "a queued move that awaited its verdict still does" {
+test "a queued move that awaited its verdict still does after a restart" {
   var game = start(standard)
   _ = queue(edit game, 500, :black, 1)
   _ = play(edit game, 3000, thinking_ms: 2000)

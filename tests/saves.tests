@@ -39,7 +39,7 @@ test "a save that's cut short, added to or changed in any byte is refused" {
   }
 }
 
-test "a time or a wait that's out of range is refused, whatever the bytes" {
+test "a restore's time or wait is refused if it's out of range, whatever the bytes" {
   save = each(mid_turn_game().save(), [])
   for bad in [Int.min_value(), -1, max_millis + 1, Int.max_value()] {
     expect Game.restore(save, bad, 120_000) fails :bad_numbers
@@ -49,7 +49,7 @@ test "a time or a wait that's out of range is refused, whatever the bytes" {
   expect Game.restore(save, 0, 0) fails :bad_numbers
 }
 
-test "the ends of those ranges are taken" {
+test "a restore takes the smallest and the largest time and wait" {
   now = each(0, max_millis)
   wait = each(1, max_millis)
   expect Game.restore(mid_turn_game().save(), now, wait).status().wake_at == now + wait

@@ -23,7 +23,7 @@ test "a takeback restores both clocks and both allowances" {
   expect game.tick(9002).status.players.white.clock_ms == 59_876
 }
 
-test "if the request crosses the reply, both moves are undone, whichever came first" {
+test "if a takeback request crosses the reply, both moves are undone, whichever came first" {
   var game = opened()
   _ = play(edit game, 4000)
 
@@ -47,7 +47,7 @@ test "takebacks can go back to the start, and no further" {
     == :refused(:wrong_turn)
 }
 
-test "a request ends when it expires, or when its maker moves again" {
+test "a takeback request ends when it expires, or when its maker moves again" {
   var game = opened()
   id = offer(edit game, 3000, :white, :takeback, 0)
   var moved_on = copy game
@@ -75,7 +75,7 @@ test "a message that crosses a takeback isn't applied to the new line" {
   expect game.report(3300, :white, stale).effect == :refused(:wrong_turn)
 }
 
-test "when two requests cross, only the first acceptance counts" {
+test "when two takeback requests cross, only the first acceptance counts" {
   var game = opened()
   whites = offer(edit game, 3000, :white, :takeback, 0)
   blacks = offer(edit game, 3010, :black, :takeback, 1)
@@ -92,7 +92,7 @@ test "a takeback drops a queued move and an offer of a draw" {
   expect game.report(3300, :black, :cancel_queued).effect == :refused(:nothing_queued)
 }
 
-test "asking drops the player's own queued move" {
+test "asking for a takeback drops the player's own queued move" {
   var game = opened()
   _ = queue(edit game, 3000, :black, 3)
   id = offer(edit game, 3100, :black, :takeback, 1)
@@ -100,7 +100,7 @@ test "asking drops the player's own queued move" {
   expect game.report(3300, :white, :accept(id)).effect == :took_back(2)
 }
 
-test "a request that's refused doesn't" {
+test "a takeback request that's refused leaves the player's queued move" {
   var game = start()
   _ = play(edit game, 100)
   _ = game.report(200, :white, :offer_takeback(turn(game, 0)))
@@ -110,7 +110,7 @@ test "a request that's refused doesn't" {
   expect play(edit game, 500).status.try_move == 7
 }
 
-test "a request is too late once the reply has set off the asker's queued move" {
+test "a takeback request is too late once the reply has set off the asker's queued move" {
   var game = opened()
   _ = queue(edit game, 3000, :black, 3)
   _ = play(edit game, 3100)
@@ -132,7 +132,7 @@ test "a takeback undoes the gifts since its turn began, to either player" {
   expect clocks(game) == (59_877, 59_123)
 }
 
-test "it keeps a gift from an earlier turn, until that turn is taken back too" {
+test "a takeback keeps a gift from an earlier turn, until that turn is taken back too" {
   var game = opened()
   _ = give(edit game, 3000, :white)
   _ = play(edit game, 4000)
