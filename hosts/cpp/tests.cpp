@@ -281,84 +281,63 @@ void a_game_frees_its_memory() {
   CHECK(live_blocks == before);
 }
 
+bool show_the_same_time(const Status &a, const Status &b) {
+  const auto is_same = [&](Side player) {
+    return part_of(a, player).clock_ms == part_of(b, player).clock_ms &&
+           part_of(a, player).allowance_ms == part_of(b, player).allowance_ms;
+  };
+  return is_same(white) && is_same(black);
+}
+
+// Takes back every move, and checks that each turn starts again as `history` says it first did.
+void take_back_to_the_start(Game &game, Millis now, const std::vector<Status> &history) {
+  for (std::int64_t ply = std::ssize(history) - 1; ply >= 0; ply--) {
+    const Status &expected = history[ply];
+    const Side asker = expected.to_move;
+    const Turn turn{ply, game.status().turn.takebacks};
+
+    // The delays vary, and some are 0.
+    const Status asked = game.offer_takeback(now += ply % 8, asker, turn).status;
+    const std::int64_t id = part_of(asked, asker).offers.takeback.value.id;
+    const Status got = game.accept(now += ply % 11, opponent_of(asker), id).status;
+    CHECK(got.turn.ply == ply && show_the_same_time(got, expected));
+  }
+}
+
+// Each of these plays one turn of a long game, and moves `now` on to the end of it.
+Update play_with_steady_lag(Game &game, Millis &now, int ply) {
+  return play(game, now += 200 + ply % 997, ply % 997);
+}
+
+Update play_with_varied_lag(Game &game, Millis &now, int ply) {
+  return play(game, now += ply % 997 + ply % 613, ply % 997);
+}
+
+Update play_with_gifts(Game &game, Millis &now, int ply) {
+  for (const Side giver : {white, black}) {
+    CHECK(game.give_time(now += 5, giver, 15'000).effect.kind == arbiter_Effect_noted);
+  }
+  return play(game, now += ply % 997);
+}
+
 // The 75-move rule ends every game by ply 17,697.
-void the_longest_game_is_taken_back_to_the_start() {
+void the_longest_game_is_taken_back_with_or_without_a_restart(
+    Update (*play_turn)(Game &, Millis &, int)) {
   Game game(bullet, 0);
   std::vector<Status> history;
   Millis now = 0;
   for (int ply = 0; ply < 17'697; ply++) {
     history.push_back(game.status());
-    now += 200 + ply % 997;
-    CHECK(play(game, now, ply % 997).effect.kind == arbiter_Effect_moved);
-  }
-
-  for (; !history.empty(); history.pop_back()) {
-    const Status &saved = history.back();
-    const Turn turn{saved.turn.ply, game.status().turn.takebacks};
-    const Status asked = game.offer_takeback(now += 7, saved.to_move, turn).status;
-    const auto offer = part_of(asked, saved.to_move).offers.takeback;
-    const Side opponent = opponent_of(saved.to_move);
-    const auto restored = game.accept(now += 7, opponent, offer.value.id).status.players;
-    CHECK(restored.white.clock_ms == saved.players.white.clock_ms);
-    CHECK(restored.black.clock_ms == saved.players.black.clock_ms);
-  }
-}
-
-// Takes back the latest move, and returns the status after that.
-Status take_back(Game &game, Millis now) {
-  const Status status = game.status();
-  const Side asker = opponent_of(status.to_move);
-  const Turn turn{status.turn.ply - 1, status.turn.takebacks};
-  const auto offer = part_of(game.offer_takeback(now, asker, turn).status, asker).offers.takeback;
-  return game.accept(now, status.to_move, offer.value.id).status;
-}
-
-void the_longest_game_is_restored_and_taken_back_to_the_start() {
-  Game unsaved(bullet, 0), saved(bullet, 0);
-  Millis now = 0;
-  for (int ply = 0; ply < 17'697; ply++) {
-    now += ply % 997 + ply % 613;
-    for (Game *game : {&unsaved, &saved}) play(*game, now, ply % 997);
-  }
-
-  Game restored(saved.save(), 0, 120'000);
-  CHECK(restored.reconnect(1, white).status.is_paused);
-  CHECK(!restored.reconnect(2, black).status.is_paused);
-
-  Millis new_now = 2;
-  for (int ply = 17'696; ply >= 0; ply--) {
-    const Status expected = take_back(unsaved, now += 7), got = take_back(restored, new_now += 3);
-    CHECK(got.turn.ply == ply);
-    for (const Side player : {white, black}) {
-      CHECK(part_of(got, player).clock_ms == part_of(expected, player).clock_ms);
-      CHECK(part_of(got, player).allowance_ms == part_of(expected, player).allowance_ms);
-    }
-  }
-}
-
-void the_longest_game_has_gifts_in_every_turn() {
-  Game game(bullet, 0);
-  std::vector<Status> history;
-  Millis now = 0;
-  for (int ply = 0; ply < 17'697; ply++) {
-    history.push_back(game.status());
-    for (const Side giver : {white, black}) {
-      CHECK(game.give_time(now += 5, giver, 15'000).effect.kind == arbiter_Effect_noted);
-    }
-    play(game, now += ply % 997);
+    CHECK(play_turn(game, now, ply).effect.kind == arbiter_Effect_moved);
   }
 
   Game restored(game.save(), 0, 120'000);
-  CHECK(restored.reconnect(0, white).status.is_paused);
-  const auto resumed = restored.reconnect(0, black).status.players;
-  CHECK(resumed.white.clock_ms == game.status().players.white.clock_ms);
-  CHECK(resumed.black.clock_ms == game.status().players.black.clock_ms);
+  CHECK(restored.reconnect(1, white).status.is_paused);
+  const Status resumed = restored.reconnect(2, black).status;
+  CHECK(!resumed.is_paused && show_the_same_time(resumed, game.status()));
 
-  for (; !history.empty(); history.pop_back()) {
-    const auto got = take_back(restored, 0).players;
-    CHECK(got.white.clock_ms == history.back().players.white.clock_ms);
-    CHECK(got.black.clock_ms == history.back().players.black.clock_ms);
-  }
+  take_back_to_the_start(game, now, history);
+  take_back_to_the_start(restored, 2, history);
 }
 
 // Two threads play in every game, and a third is its timer. Each then tries to end it.
@@ -416,9 +395,9 @@ int main() {
   a_game_is_saved_and_restored();
   bad_numbers_are_told_from_bad_bytes();
   a_game_frees_its_memory();
-  the_longest_game_is_taken_back_to_the_start();
-  the_longest_game_is_restored_and_taken_back_to_the_start();
-  the_longest_game_has_gifts_in_every_turn();
+  for (const auto play_turn : {play_with_steady_lag, play_with_varied_lag, play_with_gifts}) {
+    the_longest_game_is_taken_back_with_or_without_a_restart(play_turn);
+  }
   racing_threads_get_one_result_a_game();
 
   CHECK(live_blocks == 0);
