@@ -4,6 +4,17 @@
 // A panic would abort the server, and every game on it.
 must not panic
 
+import ./spec/absence_terms { awaits_players, keeps_absences }
+import ./spec/call_terms {
+  is_heard, is_in_range, keeps_standing_rules, keeps_time, takes_what_is_valid,
+}
+import ./spec/clock_terms { is_exact_gift, is_fair, keeps_history }
+import ./spec/lag_terms { credit_due, is_within_pings, keeps_pings }
+import ./spec/offer_terms { keeps_offers, only_lapses_offers }
+import ./spec/queue_terms { awaits_verdict, keeps_queued }
+import ./spec/result_terms {
+  has_right_result, is_up_to_date, ran_out, records_verdict, result_by_time, result_of_move,
+}
 import ./src/absences { Absences }
 import ./src/audit
 import ./src/chess { Both, Ending, Outcome, Side, Verdict, forfeit_by, win_for }
@@ -14,14 +25,6 @@ import ./src/messages {
   Update,
 }
 import ./src/offers { Offers }
-import ./src/promises {
-  awaits_players, awaits_verdict, credit_due, is_exact_gift, is_fair, is_heard, is_in_range,
-  is_within_pings, keeps_absences, keeps_history, keeps_offers, keeps_pings, keeps_queued,
-  keeps_standing_rules, keeps_time, only_lapses_offers, takes_what_is_valid,
-}
-import ./src/results {
-  has_right_result, is_up_to_date, ran_out, records_verdict, result_by_time, result_of_move,
-}
 import ./src/saved { Finish, Saved }
 import ./src/settings { Millis, Settings, ValidSettings, max_millis }
 

@@ -2,11 +2,11 @@
 // proved to return true for every game and every argument.
 
 import ./arbiter { Game }
+import ./spec/result_terms { is_up_to_date }
 import ./src/audit
 import ./src/chess { Side, Verdict }
 import ./src/envelope
 import ./src/messages { Action, Charge, Effect, Move, Offer, OfferKind, QueuedMove, Status, Turn }
-import ./src/results { is_up_to_date }
 import ./src/saved { Saved }
 import ./src/settings { Millis, max_millis }
 

@@ -1,10 +1,11 @@
-// When a game ends and who wins, for the claims in arbiter.stet. None of this runs. It's written
-// from the rules, and mustn't call the code that decides results, or one slip would change both.
+// Terms for claims about when a game ends and who wins. They're written from the rules, and mustn't
+// call the code that decides results, or one slip would change both.
 
 import /arbiter { Game }
-import ./chess { Ending, Outcome, Side, Verdict }
-import ./messages { Action, Effect }
-import ./promises { awaits_players, credit_due, is_barred, is_sign_of_life, most_credit }
+import /src/chess { Ending, Outcome, Side, Verdict }
+import /src/messages { Action, Effect }
+import ./absence_terms { awaits_players, is_barred, is_sign_of_life }
+import ./lag_terms { credit_due, most_credit }
 
 spec fn lost_by(loser: Side, ending: Ending) -> Outcome {
   Outcome { score: if loser is :white { :black_wins } else { :white_wins }, ending }
