@@ -139,7 +139,7 @@ and with all but its open offers, whose ids aren't used again.
 
 ## What's proved
 These hold for every game and every input. The claims are on the exports in arbiter.stet, and the
-laws about several calls are in proved.stet, which the C header doesn't list.
+laws about several calls are in laws/, which the C header doesn't list.
 
 **Clocks and lag**
 - Only the mover's clock runs, and it shows the time that's left, down to 0. A move leaves it as the

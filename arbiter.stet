@@ -6,7 +6,7 @@ must not panic
 
 import ./spec/absence_terms { awaits_players, keeps_absences }
 import ./spec/call_terms {
-  is_heard, is_in_range, keeps_standing_rules, keeps_time, takes_what_is_valid,
+  is_heard, is_in_range, is_sound, keeps_standing_rules, keeps_time, takes_what_is_valid,
 }
 import ./spec/clock_terms { is_exact_gift, is_fair, keeps_history }
 import ./spec/lag_terms { credit_due, is_within_pings, keeps_pings }
@@ -63,7 +63,7 @@ pub type Game {
 export fn Game.new(settings: Settings, now: Int) -> Game? {
   claim (result is not none) == (is_in_range(settings) and 0 <= now <= max_millis)
   claim if result is some(game) { game.clocks.turn_began == now and game.clocks.now == now }
-  claim if result is some(game) { is_up_to_date(game) and audit.passes(game) }
+  claim if result is some(game) { is_sound(game) }
   claim if result is some(game) {
     game.settings == settings
       and game.outcome is none
@@ -93,7 +93,7 @@ export fn Game.restore(bytes: [u8], now: Int, wait_ms: Int) -> Game fails Restor
   claim (fails :bad_numbers) == (now < 0 or now > max_millis or wait_ms < 1 or wait_ms > max_millis)
 
   // **Forged saves.** Whatever the bytes, the game is one that the other claims can rely on.
-  claim if succeeds { is_up_to_date(result) and audit.passes(result) }
+  claim if succeeds { is_sound(result) }
 
   // No forger can give a player more allowance than the settings do, even by way of a takeback.
   claim if succeeds {

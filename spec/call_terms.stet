@@ -1,6 +1,7 @@
 // Terms for claims about any call: what it always keeps, and when it's heard or refused.
 
 import /arbiter { Game }
+import /src/audit
 import /src/chess { Side }
 import /src/messages { Action, Effect }
 import /src/settings { Settings, max_millis }
@@ -19,6 +20,9 @@ pub spec fn keeps_standing_rules(before: Game, after: Game) -> Bool {
     and renews_no_offer(before, after)
     and (is_up_to_date(after) or not is_up_to_date(before))
 }
+
+// What holds of every game that the library makes.
+pub spec fn is_sound(game: Game) -> Bool { is_up_to_date(game) and audit.passes(game) }
 
 pub spec fn is_in_range(settings: Settings) -> Bool {
   times = [

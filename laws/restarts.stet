@@ -1,0 +1,171 @@
+// Laws that compare a restored game with one that never stopped.
+
+import /arbiter { Game }
+import /spec/call_terms { is_sound }
+import /spec/result_terms { is_up_to_date }
+import /src/chess { Side, Verdict }
+import /src/messages { Charge, Effect, Move }
+import /src/settings { Millis, max_millis }
+import ./pauses { has_both_players }
+
+// Returns true if two games differ only in the server's clock, their open offers, who's away and
+// whether the turn was interrupted.
+fn is_same_play(a: Game, b: Game) -> Bool {
+  a.settings == b.settings
+    and a.clocks.current == b.clocks.current
+    and a.clocks.past == b.clocks.past
+    and a.clocks.takebacks == b.clocks.takebacks
+    and a.clocks.now - a.clocks.turn_began == b.clocks.now - b.clocks.turn_began
+    and a.pings == b.pings
+    and a.queued == b.queued
+    and a.offers.made == b.offers.made
+    and a.outcome == b.outcome
+}
+
+// **Restart.** It keeps all that play depends on, and a finished game keeps its whole status.
+pub fn a_restart_loses_nothing(game: Game, now: Int, wait: Int) -> Bool {
+  claim result
+
+  restored = Game.restore(game.save(), now, wait) catch _ { return true }
+  is_same_play(restored, game) and (game.outcome is none or restored.status() == game.status())
+}
+
+// **Restart.** However long the players take within the wait, play resumes where it stopped, even
+// if that was in an earlier pause.
+pub fn play_resumes_where_it_stopped(
+  game: Game,
+  now: Millis,
+  wait: Millis,
+  first: Side,
+  first_at: Millis,
+  second_at: Millis,
+) -> ProofOnly<Bool> {
+  claim result
+
+  status = game.status()
+  can_resume = status.outcome is none and status.try_move is none
+  if not (can_resume and now <= first_at <= second_at < now + wait) { return proof_only(true) }
+
+  var restored = Game.restore(game.save(), now, wait) catch _ {
+    return proof_only(not is_sound(game))
+  }
+
+  prove is_same_play(restored, game)
+  _ = restored.report(first_at, first, :reconnect)
+
+  // The wait leaves each part of the game alone. Saying so keeps the proof short.
+  prove restored.outcome is none
+  prove identical(restored.pings, game.pings)
+  prove restored.queued == game.queued
+  prove restored.offers.made == game.offers.made
+  prove is_same_play(restored, game)
+  resumed = restored.report(second_at, first.opponent(), :reconnect).status
+  prove has_both_players(restored)
+  prove identical(restored.pings, game.pings)
+  prove if is_up_to_date(game) { restored.outcome is none }
+  has_resumed = not resumed.is_paused and restored.clocks.is_interrupted
+  proof_only(not is_sound(game) or (is_same_play(restored, game) and has_resumed))
+}
+
+// Returns true if `a` has come to the same play as `b`, perhaps with a restart in this turn.
+fn is_restart_of(a: Game, b: Game) -> Bool {
+  is_same_play(a, b) and (a.clocks.is_interrupted or not b.clocks.is_interrupted)
+}
+
+// Returns true if a turn is interrupted in both games or neither, or its player has no pings.
+fn has_same_limit(a: Game, b: Game) -> Bool {
+  a.clocks.is_interrupted == b.clocks.is_interrupted
+    or a.pings.of(a.clocks.to_move()).recent.is_empty()
+}
+
+// Returns true if a move was charged less than usual, or the game would usually have been over.
+fn is_kinder(effect: Effect, usual: Effect) -> Bool {
+  :moved(usual_charge) = usual else return usual == :refused(:game_over)
+  effect is :moved(charge) and charge.charged_ms < usual_charge.charged_ms
+}
+
+// **Restart.** A queued move that awaited its verdict is charged as it would have been, or less.
+pub fn a_restored_queued_move_is_charged_no_more(
+  take restored: Game,
+  take unstopped: Game,
+  verdict: Verdict,
+) -> Bool {
+  claim result
+
+  // By `a_restart_loses_nothing` and the claims on `restore`, this covers every restored game.
+  if not is_restart_of(restored, unstopped) { return true }
+
+  is_exact = has_same_limit(restored, unstopped)
+  effect = restored.judge_queued(verdict).effect
+  usual = unstopped.judge_queued(verdict).effect
+  if effect == usual { return is_same_play(restored, unstopped) }
+  not is_exact and is_kinder(effect, usual)
+}
+
+// **Restart.** Play doesn't depend on what the server's clock reads. So a resumed game, and one
+// that never stopped, give the same charge or flag for a move that comes after the same delay. They
+// only differ where pings would have limited the interrupted turn, and then in the mover's favor.
+pub fn a_resumed_turn_is_charged_no_more(
+  take resumed: Game,
+  take unstopped: Game,
+  delay: Millis,
+  player: Side,
+  move: Move,
+) -> Bool {
+  claim result
+
+  if not is_restart_of(resumed, unstopped) { return true }
+  if not has_both_players(resumed) or not has_both_players(unstopped) { return true }
+  if max(resumed.clocks.now, unstopped.clocks.now) + delay > max_millis { return true }
+
+  is_exact = has_same_limit(resumed, unstopped)
+  effect = resumed.report(resumed.clocks.now + delay, player, :move(move)).effect
+  usual = unstopped.report(unstopped.clocks.now + delay, player, :move(move)).effect
+  if is_exact { return effect == usual and is_same_play(resumed, unstopped) }
+  if usual is :moved(_) and effect == usual { return is_same_play(resumed, unstopped) }
+  effect == usual or is_kinder(effect, usual)
+}
+
+// **Restart.** With no move, the flag never falls sooner than in a game that never stopped.
+pub fn a_restart_never_brings_a_flag_forward(
+  take resumed: Game,
+  take unstopped: Game,
+  delay: Millis,
+) -> Bool {
+  claim result
+
+  if not is_restart_of(resumed, unstopped) { return true }
+  if not has_both_players(resumed) or not has_both_players(unstopped) { return true }
+  if max(resumed.clocks.now, unstopped.clocks.now) + delay > max_millis { return true }
+
+  outcome = resumed.tick(resumed.clocks.now + delay).status.outcome
+  outcome is none or outcome == unstopped.tick(unstopped.clocks.now + delay).status.outcome
+}
+
+// **Restart.** Whatever pings were saved, and whichever end the pause, a player who then moves in
+// time pays only for thinking, so long as the rest of the turn fits in their allowance.
+pub fn an_interrupted_turn_has_the_whole_allowance(
+  save: [u8],
+  times: [Int; 3],
+  wait: Int,
+  pings: [Int; 2],
+  thinking: Millis,
+  lag: Millis,
+) -> Bool {
+  claim result
+
+  var game = Game.restore(save, times[0], wait) catch _ { return true }
+  _ = game.report(times[1], :white, :ping(pings[0]))
+  status = game.report(times[2], :black, :ping(pings[1])).status
+  if status.outcome is not none or status.is_paused { return true }
+
+  player = status.to_move
+  account = game.clocks.current.accounts.of(player)
+  arrival = game.clocks.turn_began + thinking + lag
+  if not game.clocks.now <= arrival <= max_millis { return true }
+  if thinking >= account.time or lag > account.allowance { return true }
+
+  move = Move { turn: status.turn, verdict: :legal, thinking_ms: thinking }
+  game.report(arrival, player, :move(move)).effect
+    == :moved(Charge { player, charged_ms: thinking, credit_ms: lag })
+}
