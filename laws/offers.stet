@@ -1,6 +1,7 @@
 // Laws about agreed draws and takebacks.
 
 import /arbiter { Game }
+import /spec/clock_terms { time_at_start }
 import /src/chess { Side }
 import /src/messages { Action, Move, Offer, OfferKind }
 
@@ -41,26 +42,32 @@ fn is_open(offer: Offer?, id: Int, now: Int) -> Bool {
 
 // Accepting an open offer in time does what was offered. A takeback shows both clocks as they were
 // when the asker's last turn began.
-pub fn timely_acceptance_counts(take game: Game, now: Int, player: Side, kind: OfferKind) -> Bool {
+pub fn timely_acceptance_counts(
+  take game: Game,
+  now: Int,
+  player: Side,
+  kind: OfferKind,
+) -> ProofOnly<Bool> {
   claim result
 
-  offer = game.status().players.of(player.opponent()).offers.of(kind) else return true
+  offer = game.status().players.of(player.opponent()).offers.of(kind) else return proof_only(true)
   var silent = copy game
   waited = silent.tick(now)
-  if waited.effect is :refused(_) or waited.just_ended or now >= offer.expires_at { return true }
+  is_in_time = waited.effect is :noted and not waited.just_ended and now < offer.expires_at
 
   // The count of takebacks has no room left after 2^56 of them.
-  if Size.of(game.clocks.takebacks + 1) is none { return true }
+  if not is_in_time or Size.of(game.clocks.takebacks + 1) is none { return proof_only(true) }
 
   status = game.report(now, player, :accept(offer.id)).status
-  if kind is :draw { return status.outcome?.score == :draw }
+  if kind is :draw { return proof_only(status.outcome?.score == :draw) }
 
   ply = waited.status.turn.ply - if waited.status.to_move == player { 1 } else { 2 }
-  saved = silent.clocks.past[ply]
-  status.turn.ply == ply
-    and status.outcome is none
-    and status.players.white.clock_ms == (saved.before_gifts?.white else saved.accounts.white.time)
-    and status.players.black.clock_ms == (saved.before_gifts?.black else saved.accounts.black.time)
+  position = silent.clocks.past[ply]
+  proof_only(
+    status.turn.ply == ply and status.outcome is none and every side: Side {
+      status.players.of(side).clock_ms == time_at_start(position, side)
+    }
+  )
 }
 
 // **Takeback.** After a move, a request, any report of the opponent's and a takeback, both players

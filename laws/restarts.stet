@@ -4,7 +4,7 @@ import /arbiter { Game }
 import /spec/call_terms { is_sound }
 import /spec/result_terms { is_up_to_date }
 import /src/chess { Side, Verdict }
-import /src/messages { Charge, Effect, Move }
+import /src/messages { Charge, Move }
 import /src/settings { Millis, max_millis }
 import ./pauses { has_both_players }
 
@@ -67,21 +67,18 @@ pub fn play_resumes_where_it_stopped(
   proof_only(not is_sound(game) or (is_same_play(restored, game) and has_resumed))
 }
 
-// Returns true if `a` has come to the same play as `b`, perhaps with a restart in this turn.
-fn is_restart_of(a: Game, b: Game) -> Bool {
-  is_same_play(a, b) and (a.clocks.is_interrupted or not b.clocks.is_interrupted)
+// Returns true if `restored` has come to the same play as `unstopped`, perhaps with a restart in
+// this turn. By `a_restart_loses_nothing` and the claims on `restore`, every restored game has.
+fn is_restart_of(restored: Game, unstopped: Game) -> Bool {
+  is_same_play(restored, unstopped)
+    and (restored.clocks.is_interrupted or not unstopped.clocks.is_interrupted)
 }
 
-// Returns true if a turn is interrupted in both games or neither, or its player has no pings.
-fn has_same_limit(a: Game, b: Game) -> Bool {
-  a.clocks.is_interrupted == b.clocks.is_interrupted
-    or a.pings.of(a.clocks.to_move()).recent.is_empty()
-}
-
-// Returns true if a move was charged less than usual, or the game would usually have been over.
-fn is_kinder(effect: Effect, usual: Effect) -> Bool {
-  :moved(usual_charge) = usual else return usual == :refused(:game_over)
-  effect is :moved(charge) and charge.charged_ms < usual_charge.charged_ms
+// Returns true if pings limit this turn's credit in `unstopped`, and the restart has lifted that.
+fn lifts_ping_limit(restored: Game, unstopped: Game) -> Bool {
+  restored.clocks.is_interrupted
+    and not unstopped.clocks.is_interrupted
+    and not restored.pings.of(restored.clocks.to_move()).recent.is_empty()
 }
 
 // **Restart.** A queued move that awaited its verdict is charged as it would have been, or less.
@@ -92,14 +89,27 @@ pub fn a_restored_queued_move_is_charged_no_more(
 ) -> Bool {
   claim result
 
-  // By `a_restart_loses_nothing` and the claims on `restore`, this covers every restored game.
   if not is_restart_of(restored, unstopped) { return true }
 
-  is_exact = has_same_limit(restored, unstopped)
+  can_get_more_credit = lifts_ping_limit(restored, unstopped)
   effect = restored.judge_queued(verdict).effect
   usual = unstopped.judge_queued(verdict).effect
   if effect == usual { return is_same_play(restored, unstopped) }
-  not is_exact and is_kinder(effect, usual)
+
+  // Only more credit can make a difference, by lowering the charge or by putting off the flag.
+  can_get_more_credit and match usual {
+    :moved(usual_charge) => effect is :moved(charge) and charge.charged_ms < usual_charge.charged_ms
+    else => usual == :refused(:game_over)
+  }
+}
+
+// Returns true if `resumed` is `unstopped` after a restart, nobody is away from either game, and
+// both servers' clocks can run for `delay` more.
+fn can_play_side_by_side(resumed: Game, unstopped: Game, delay: Millis) -> Bool {
+  is_restart_of(resumed, unstopped)
+    and has_both_players(resumed)
+    and has_both_players(unstopped)
+    and max(resumed.clocks.now, unstopped.clocks.now) + delay <= max_millis
 }
 
 // **Restart.** Play doesn't depend on what the server's clock reads. So a resumed game, and one
@@ -114,16 +124,23 @@ pub fn a_resumed_turn_is_charged_no_more(
 ) -> Bool {
   claim result
 
-  if not is_restart_of(resumed, unstopped) { return true }
-  if not has_both_players(resumed) or not has_both_players(unstopped) { return true }
-  if max(resumed.clocks.now, unstopped.clocks.now) + delay > max_millis { return true }
+  if not can_play_side_by_side(resumed, unstopped, delay) { return true }
 
-  is_exact = has_same_limit(resumed, unstopped)
+  can_get_more_credit = lifts_ping_limit(resumed, unstopped)
   effect = resumed.report(resumed.clocks.now + delay, player, :move(move)).effect
   usual = unstopped.report(unstopped.clocks.now + delay, player, :move(move)).effect
-  if is_exact { return effect == usual and is_same_play(resumed, unstopped) }
-  if usual is :moved(_) and effect == usual { return is_same_play(resumed, unstopped) }
-  effect == usual or is_kinder(effect, usual)
+  is_unchanged = effect == usual and is_same_play(resumed, unstopped)
+  if not can_get_more_credit { return is_unchanged }
+
+  match usual {
+    // A move that would have been played still is, either just as it would have been or for less.
+    :moved(usual_charge) =>
+      is_unchanged or (effect is :moved(charge) and charge.charged_ms < usual_charge.charged_ms)
+    // A move that would have come after the flag may now be in time.
+    :refused(:game_over) => true
+    // Any other refusal stands.
+    else => effect == usual
+  }
 }
 
 // **Restart.** With no move, the flag never falls sooner than in a game that never stopped.
@@ -134,9 +151,7 @@ pub fn a_restart_never_brings_a_flag_forward(
 ) -> Bool {
   claim result
 
-  if not is_restart_of(resumed, unstopped) { return true }
-  if not has_both_players(resumed) or not has_both_players(unstopped) { return true }
-  if max(resumed.clocks.now, unstopped.clocks.now) + delay > max_millis { return true }
+  if not can_play_side_by_side(resumed, unstopped, delay) { return true }
 
   outcome = resumed.tick(resumed.clocks.now + delay).status.outcome
   outcome is none or outcome == unstopped.tick(unstopped.clocks.now + delay).status.outcome

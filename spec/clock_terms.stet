@@ -30,7 +30,7 @@ pub spec fn is_fair(
 }
 
 // The time that a player had as a position's turn began.
-spec fn time_at_start(position: Position, player: Side) -> Int {
+pub spec fn time_at_start(position: Position, player: Side) -> Int {
   if position.before_gifts is some(times) { return times.of(player) }
   position.accounts.of(player).time
 }
