@@ -405,7 +405,7 @@ fn Game.wake_at(self) -> Int? {
 fn Game.player_status(self, player: Side) -> PlayerStatus {
   PlayerStatus {
     clock_ms: @clocks.shown(player),
-    allowance_ms: @allowance(player),
+    allowance_ms: @clocks.account(player).allowance,
     offers: @offers.open.of(player),
     due_back_at: @absences.due_back.of(player),
   }
@@ -425,15 +425,13 @@ fn Game.due_move(self) -> QueuedMove? {
   if move.turn == @clocks.turn() { move } else { none }
 }
 
-fn Game.allowance(self, player: Side) -> Millis { @clocks.current.accounts.of(player).allowance }
-
 // Returns the most credit that the next move can get.
 fn Game.credit_limit(self) -> Millis {
-  player = @clocks.to_move()
+  allowance = @clocks.mover_account().allowance
 
   // A restart costs the turn a second round trip, which no ping accounts for.
-  if @clocks.is_interrupted { return @allowance(player) }
-  @pings.of(player).credit_limit(@allowance(player), @settings.lag_jitter_ms)
+  if @clocks.is_interrupted { return allowance }
+  @pings.of(@clocks.to_move()).credit_limit(allowance, @settings.lag_jitter_ms)
 }
 
 fn Game.advance(edit self, now: Int) fails Refusal {

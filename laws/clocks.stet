@@ -1,6 +1,7 @@
 // Laws about what the clocks show, and what a gift does to them.
 
 import /arbiter { Game }
+import /spec/clock_terms { account_of_mover }
 import /src/chess { Side }
 import /src/messages { Action, Move }
 import /src/settings { Millis, max_millis }
@@ -56,7 +57,7 @@ pub fn stalling_ends_the_game(take game: Game, now: Millis) -> Bool {
   claim result
 
   status = game.status()
-  account = game.clocks.current.accounts.of(status.to_move)
+  account = account_of_mover(game)
   if now < game.clocks.now or status.try_move is not none or status.is_paused { return true }
   if now < game.clocks.turn_began + account.time + account.allowance { return true }
   game.tick(now).status.outcome is not none

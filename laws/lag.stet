@@ -1,6 +1,7 @@
 // Laws about lag: a player who's within their limits doesn't pay for it.
 
 import /arbiter { Game }
+import /spec/clock_terms { account_of_mover }
 import /src/chess { Side, Verdict }
 import /src/messages { Charge, Move, QueuedMove }
 import /src/settings { Millis, max_millis }
@@ -9,7 +10,7 @@ import /src/settings { Millis, max_millis }
 // their limits, in a game that nothing else has ended by the time that the move arrives.
 fn is_timely(game: Game, thinking: Millis, lag: Millis) -> Bool {
   status = game.status()
-  account = game.clocks.current.accounts.of(status.to_move)
+  account = account_of_mover(game)
   pings = game.pings.of(status.to_move).recent
   arrival = game.clocks.turn_began + thinking + lag
 

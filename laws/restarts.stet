@@ -2,6 +2,7 @@
 
 import /arbiter { Game }
 import /spec/call_terms { is_sound }
+import /spec/clock_terms { account_of_mover }
 import /spec/result_terms { is_up_to_date }
 import /src/chess { Side, Verdict }
 import /src/messages { Charge, Move }
@@ -175,7 +176,7 @@ pub fn an_interrupted_turn_has_the_whole_allowance(
   if status.outcome is not none or status.is_paused { return true }
 
   player = status.to_move
-  account = game.clocks.current.accounts.of(player)
+  account = account_of_mover(game)
   arrival = game.clocks.turn_began + thinking + lag
   if not game.clocks.now <= arrival <= max_millis { return true }
   if thinking >= account.time or lag > account.allowance { return true }

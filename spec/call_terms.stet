@@ -6,6 +6,7 @@ import /src/chess { Side }
 import /src/messages { Action, Effect }
 import /src/settings { Settings, max_millis }
 import ./absence_terms { is_barred }
+import ./clock_terms { account_of_mover }
 import ./lag_terms { credit_due }
 import ./offer_terms { renews_no_offer }
 import ./queue_terms { awaits_verdict }
@@ -68,7 +69,7 @@ pub spec fn takes_what_is_valid(
   match action {
     :move(move) => {
       charged = now - game.clocks.turn_began - credit_due(game, now, move.thinking_ms)
-      left = game.clocks.current.accounts.of(player).time - charged
+      left = account_of_mover(game).time - charged
       is_valid = move.turn == game.clocks.turn()
         and player == game.clocks.to_move()
         and move.verdict is not :illegal

@@ -2,10 +2,17 @@
 
 import /arbiter { Game }
 import /src/chess { Side }
-import /src/clocks { Clocks, Position }
+import /src/clocks { Account, Clocks, Position }
 import /src/messages { Charge, Effect }
 import /src/settings { Settings, max_millis }
 import ./absence_terms { awaits_players }
+
+// What the player to move has left. It repeats `Clocks.mover_account` on purpose, so that one slip
+// can't change both the code and its claims. It isn't a `spec fn`, because the laws' bodies call
+// it.
+pub fn account_of_mover(game: Game) -> Account {
+  game.clocks.current.accounts.of(game.clocks.to_move())
+}
 
 // A move that arrived at `now` took the clocks from `before` to `after`, and `charge` is its bill.
 pub spec fn is_fair(

@@ -3,6 +3,7 @@
 import /arbiter { Game }
 import /src/chess { Side }
 import /src/messages { Action, Charge, Effect }
+import ./clock_terms { account_of_mover }
 
 // A player who has answered a ping is never credited more than one of them, and the jitter, unless
 // a restart interrupted the turn.
@@ -16,10 +17,9 @@ pub spec fn is_within_pings(charge: Charge, game: Game) -> Bool {
 
 // The most credit that the player to move could get.
 pub spec fn most_credit(game: Game) -> Int {
-  mover = game.clocks.to_move()
-  allowance = game.clocks.current.accounts.of(mover).allowance
+  allowance = account_of_mover(game).allowance
   if game.clocks.is_interrupted { return allowance }
-  slowest = game.pings.of(mover).recent.max() else return allowance
+  slowest = game.pings.of(game.clocks.to_move()).recent.max() else return allowance
   min(allowance, slowest + game.settings.lag_jitter_ms)
 }
 

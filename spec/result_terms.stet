@@ -5,6 +5,7 @@ import /arbiter { Game }
 import /src/chess { Ending, Outcome, Side, Verdict }
 import /src/messages { Action, Effect }
 import ./absence_terms { awaits_players, is_barred, is_sign_of_life }
+import ./clock_terms { account_of_mover }
 import ./lag_terms { credit_due, most_credit }
 
 spec fn lost_by(loser: Side, ending: Ending) -> Outcome {
@@ -20,10 +21,8 @@ spec fn forfeited_by(game: Game, loser: Side, ending: Ending) -> Outcome {
   lost_by(loser, ending)
 }
 
-spec fn time_left(game: Game) -> Int { game.clocks.current.accounts.of(game.clocks.to_move()).time }
-
 spec fn is_out_of_time(game: Game, now: Int) -> Bool {
-  now - game.clocks.turn_began - most_credit(game) >= time_left(game)
+  now - game.clocks.turn_began - most_credit(game) >= account_of_mover(game).time
 }
 
 // The result that a game has come to by `now`, with nothing more reported.
@@ -65,7 +64,7 @@ pub spec fn ran_out(before: Game, after: Game) -> Bool {
 pub spec fn result_of_move(game: Game, now: Int, verdict: Verdict, thinking: Int?) -> Outcome? {
   mover = game.clocks.to_move()
   if verdict is :illegal { return none }
-  if now - game.clocks.turn_began - credit_due(game, now, thinking) >= time_left(game) {
+  if now - game.clocks.turn_began - credit_due(game, now, thinking) >= account_of_mover(game).time {
     return forfeited_by(game, mover, :timeout)
   }
 

@@ -9,15 +9,12 @@ import ./clocks { Clocks, Position }
 import ./settings { ValidSettings, max_millis }
 
 pub fn passes(game: Game) -> Bool {
-  if not has_lawful_history(game.clocks, game.settings) { return false }
-  outcome = game.outcome else return can_play_on(game)
-  clocks = game.clocks
-  allowance = clocks.current.accounts.of(clocks.to_move()).allowance
+  if not has_lawful_history(game.clocks, game.settings) or not has_lawful_turn(game) {
+    return false
+  }
 
-  game.queued.white is none
-    and game.queued.black is none
-    and clocks.now <= clocks.zero_at() + allowance
-    and has_cause(game, outcome)
+  outcome = game.outcome else return has_lawful_queued_moves(game)
+  game.queued.white is none and game.queued.black is none and has_cause(game, outcome)
 }
 
 // A takeback can bring back the start of any turn, so each has to follow from the turn before.
@@ -51,16 +48,22 @@ fn is_lawful_move(mover: Side, before: Position, after: Position, settings: Vali
     and after.accounts.of(mover.opponent()) == before.accounts.of(mover.opponent())
 }
 
-fn can_play_on(game: Game) -> Bool {
+// A turn can't outlast its player's clock and allowance. Pings don't come into it, since a restored
+// turn is an interrupted one.
+fn has_lawful_turn(game: Game) -> Bool {
   clocks = game.clocks
-  for player in Side.all {
-    if game.queued.of(player) is some(move) and move.turn != clocks.next_turn_of(player) {
-      return false
-    }
-  }
+  latest_flag = clocks.zero_at() + clocks.mover_account().allowance
 
-  // A restored turn is an interrupted one, which only the allowance limits.
-  clocks.now < clocks.zero_at() + clocks.current.accounts.of(clocks.to_move()).allowance
+  // A flag stops the clocks at the very moment that it falls, so a finished game can have reached
+  // that moment. One that's still on can't, or it would have ended.
+  clocks.now < latest_flag or (clocks.now == latest_flag and game.outcome is not none)
+}
+
+fn has_lawful_queued_moves(game: Game) -> Bool {
+  Side.all.all(player => {
+    move = game.queued.of(player) else return true
+    move.turn == game.clocks.next_turn_of(player)
+  })
 }
 
 fn has_cause(game: Game, outcome: Outcome) -> Bool {

@@ -5,11 +5,12 @@ import ./messages { Charge, Refusal, Turn }
 import ./saved { Saved }
 import ./settings { Millis, ValidSettings, max_millis }
 
-// What one player has left, before anything is taken off for the turn. A move that would use up all
-// of the time loses.
-pub data Account { time: Millis, allowance: Millis } where time > 0
-
+// A player's time. It's never 0, since a move that would use up all of it loses.
 pub type TimeLeft = Millis where it > 0
+
+// What one player has left, before anything is taken off for the turn. `time` is a TimeLeft, but
+// saved/ records it as a Millis, and `stet accept` refuses to change that.
+pub data Account { time: Millis, allowance: Millis } where TimeLeft.of(time) is not none
 
 // How things stood at the start of a turn, plus any gifts that have come in it.
 pub data Position {
@@ -81,17 +82,21 @@ pub fn Clocks.last_turn_of(self, player: Side) -> Turn {
 
 pub fn Clocks.has_moved(self, player: Side) -> Bool { @last_turn_of(player).ply >= 0 }
 
+pub fn Clocks.account(self, player: Side) -> Account { @current.accounts.of(player) }
+
+pub fn Clocks.mover_account(self) -> Account { @account(@to_move()) }
+
 // Returns how long this turn has lasted.
 pub fn Clocks.elapsed(self) -> Size { @now - @turn_began }
 
 // Returns what a player's clock shows. A running clock stops at 0.
 pub fn Clocks.shown(self, player: Side) -> Millis {
-  time = @current.accounts.of(player).time
+  time = @account(player).time
   if player == @to_move() { max(time - @elapsed(), 0) } else { time }
 }
 
 // Returns when the running clock reaches 0.
-pub fn Clocks.zero_at(self) -> Int { @turn_began + @current.accounts.of(@to_move()).time }
+pub fn Clocks.zero_at(self) -> Int { @turn_began + @mover_account().time }
 
 pub fn Clocks.run_to(edit self, now: Millis) {
   require now >= @now
@@ -116,10 +121,10 @@ pub fn Clocks.press(
   credit: Millis,
   cannot_mate: Side?,
 ) -> Charge? {
-  require credit <= @elapsed(), credit <= @current.accounts.of(@to_move()).allowance
+  require credit <= @elapsed(), credit <= @mover_account().allowance
 
   player = @to_move()
-  account = @current.accounts.of(player)
+  account = @mover_account()
   charged = @elapsed() - credit
   if charged >= account.time { return none }
 
@@ -136,11 +141,13 @@ pub fn Clocks.press(
 
 // Adds to a player's time. The turn goes on, so any time that they've overrun comes out of it.
 pub fn Clocks.add_time(edit self, player: Side, amount: Int) fails Refusal {
-  time = @current.accounts.of(player).time
+  time = @account(player).time
   if not (1 <= amount <= max_millis - time) { fail :out_of_range }
 
-  began = @current.without_gifts().accounts
-  @current.before_gifts = Both<TimeLeft> { white: began.white.time, black: began.black.time }
+  if @current.before_gifts is none {
+    @current.before_gifts = Both { white: @account(:white).time, black: @account(:black).time }
+  }
+
   @current.accounts.of(player).time = time + amount
 }
 
