@@ -4,7 +4,7 @@
 // A panic would abort the server, and every game on it.
 must not panic
 
-import ./spec/absence_terms { awaits_players, keeps_absences }
+import ./spec/absence_terms { keeps_absences }
 import ./spec/call_terms {
   is_heard, is_in_range, is_sound, keeps_standing_rules, keeps_time, takes_what_is_valid,
 }
@@ -13,7 +13,8 @@ import ./spec/lag_terms { credit_due, is_within_pings, keeps_pings }
 import ./spec/offer_terms { keeps_offers, only_lapses_offers }
 import ./spec/queue_terms { awaits_verdict, keeps_queued }
 import ./spec/result_terms {
-  has_right_result, is_up_to_date, ran_out, records_verdict, result_by_time, result_of_move,
+  has_right_result, is_up_to_date, outcome_of, ran_out, records_verdict, result_by_time,
+  result_of_move,
 }
 import ./src/absences { Absences }
 import ./src/audit
@@ -28,6 +29,13 @@ import ./src/offers { Offers }
 import ./src/saved { Finish, Saved }
 import ./src/settings { Millis, Settings, ValidSettings, max_millis }
 
+pub type Phase =
+  | playing
+  // A restored game's clocks stand still until both players are connected at once. This holds the
+  // time at which the restore's wait for them ends.
+  | paused(Int)
+  | over(Outcome)
+
 // One game. Calls on it must not overlap, but separate games share nothing.
 pub type Game {
   pub readonly settings: ValidSettings,
@@ -36,8 +44,8 @@ pub type Game {
   // Both players can have one at once, when the mover's crossed the opponent's move in transit.
   pub readonly queued: Both<QueuedMove?> = Both { white: none, black: none },
   pub readonly offers: Offers = Offers(),
-  pub readonly absences: Absences = Absences(),
-  pub readonly outcome: Outcome? = none,
+  pub readonly absences: Absences = Absences {},
+  pub readonly phase: Phase = :playing,
 }
   // A player who's asking for a takeback has a move to take back.
   claim every player: Side {
@@ -51,7 +59,12 @@ pub type Game {
 
   // No offer is open in a pause, or after the end.
   claim every maker: Side, kind: OfferKind {
-    if @offers.get(maker, kind) is not none { @absences.wait_ends_at is none and @outcome is none }
+    if @offers.get(maker, kind) is not none { @phase is :playing }
+  }
+
+  // A paused game is waiting for someone.
+  claim if @phase is :paused(_) {
+    @absences.due_back.white is not none or @absences.due_back.black is not none
   }
 
   // A player's queued move is for one of their own turns.
@@ -66,8 +79,7 @@ export fn Game.new(settings: Settings, now: Int) -> Game? {
   claim if result is some(game) { is_sound(game) }
   claim if result is some(game) {
     game.settings == settings
-      and game.outcome is none
-      and not awaits_players(game)
+      and game.phase is :playing
       and game.clocks.past.is_empty()
       and game.clocks.takebacks == 0
       and not game.clocks.is_interrupted
@@ -106,13 +118,13 @@ export fn Game.restore(bytes: [u8], now: Int, wait_ms: Int) -> Game fails Restor
   // A game that's still on waits for both players, and no game has an open offer.
   claim if succeeds {
     result.clocks.now == now
-      and awaits_players(result) == (result.outcome is none)
+      and result.phase is not :playing
       and every maker: Side, kind: OfferKind { result.offers.get(maker, kind) is none }
   }
 
   // Both are due back when the wait ends, and the game remembers that time for one who drops again.
-  claim if succeeds and result.outcome is none {
-    result.absences.wait_ends_at is some(end) and end == now + wait_ms and every player: Side {
+  claim if succeeds and result.phase is :paused(end) {
+    end == now + wait_ms and every player: Side {
       result.absences.due_back.of(player) is some(due) and due == now + wait_ms
     }
   }
@@ -123,18 +135,21 @@ export fn Game.restore(bytes: [u8], now: Int, wait_ms: Int) -> Game fails Restor
   if not (0 <= now <= max_millis and 1 <= wait_ms <= max_millis) { fail :bad_numbers }
   saved = Saved.from_bytes(bytes) else fail :bad_bytes
 
+  wait_ends_at = now + wait_ms
+  (phase, due_back) = if saved.finish is some(finish) {
+    (Phase.over(finish.outcome), finish.due_back)
+  } else {
+    (Phase.paused(wait_ends_at), Both<Int?> { white: wait_ends_at, black: wait_ends_at })
+  }
+
   game = Game {
     settings: saved.settings,
     clocks: Clocks.after_restart(saved, now) else fail :bad_bytes,
     pings: saved.pings,
     queued: saved.queued,
     offers: Offers.after_restart(saved.offers_made),
-    absences: if saved.finish is some(finish) {
-      Absences.of(finish.due_back)
-    } else {
-      Absences.after_restart(now, wait_ms)
-    },
-    outcome: saved.finish?.outcome,
+    absences: Absences { due_back },
+    phase,
   }
 
   if not audit.passes(game) { fail :bad_bytes }
@@ -218,7 +233,7 @@ export fn Game.report(edit self, now: Int, player: Side, action: Action) -> Upda
   }
 
   // **One result.** It's announced by the call that ends the game, and by no other.
-  claim result.just_ended == (old @outcome is none and @outcome is not none)
+  claim result.just_ended == (old @phase is not :over(_) and @phase is :over(_))
   claim result.status == @status()
 
   was_over = @is_over()
@@ -251,7 +266,8 @@ export fn Game.judge_queued(edit self, verdict: Verdict) -> Update {
   }
 
   claim @pings == old @pings and @absences == old @absences
-  claim if old @outcome is none { only_lapses_offers(result.effect, old self, self) }
+  claim @phase == old @phase or @phase is :over(_)
+  claim if old @phase is not :over(_) { only_lapses_offers(result.effect, old self, self) }
 
   // **Right position.** A queued move is played in its own turn, and at most once.
   claim if result.effect is :moved(charge) {
@@ -266,17 +282,17 @@ export fn Game.judge_queued(edit self, verdict: Verdict) -> Update {
   }
 
   // **Queued moves.** A legal one is played. The opponent's is kept for its own turn.
-  claim if old @outcome is none and awaits_verdict(old self) and is_up_to_date(old self) {
+  claim if old @phase is not :over(_) and awaits_verdict(old self) and is_up_to_date(old self) {
     verdict is :illegal or result.effect is :moved(_)
   }
 
-  claim if @outcome is none and awaits_verdict(old self) {
+  claim if @phase is not :over(_) and awaits_verdict(old self) {
     @queued.of(mover) is none and @queued.of(mover.opponent()) == (old @queued).of(mover.opponent())
   }
 
   // **Right result.** A queued move ends the game just as any other would.
-  claim if old @outcome is none and awaits_verdict(old self) {
-    @outcome == result_of_move(old self, @clocks.now, verdict, 0)
+  claim if old @phase is not :over(_) and awaits_verdict(old self) {
+    outcome_of(self) == result_of_move(old self, @clocks.now, verdict, 0)
   } else {
     result.effect is :refused(_) and identical(self, old self)
   }
@@ -286,7 +302,7 @@ export fn Game.judge_queued(edit self, verdict: Verdict) -> Update {
   claim result.effect is :moved(_) | :refused(_)
   claim @clocks.now == old @clocks.now
   claim keeps_history(result.effect, old self, @clocks)
-  claim result.just_ended == (old @outcome is none and @outcome is not none)
+  claim result.just_ended == (old @phase is not :over(_) and @phase is :over(_))
   claim result.status == @status()
 
   was_over = @is_over()
@@ -307,7 +323,7 @@ export fn Game.tick(edit self, now: Int) -> Update {
   claim if is_heard(old self, now) {
     result.effect is :noted
       and if result_by_time(old self, now) is none {
-        @outcome is none
+        @phase is not :over(_)
       } else {
         ran_out(old self, self)
       }
@@ -317,12 +333,13 @@ export fn Game.tick(edit self, now: Int) -> Update {
     @queued.of(side) is none or @queued.of(side) == old @queued.of(side)
   }
 
-  claim @outcome is not none or @queued == old @queued
+  claim @phase is :over(_) or @queued == old @queued
   claim @pings == old @pings and @absences == old @absences
-  claim if old @outcome is none { only_lapses_offers(result.effect, old self, self) }
+  claim @phase == old @phase or @phase is :over(_)
+  claim if old @phase is not :over(_) { only_lapses_offers(result.effect, old self, self) }
   claim result.effect is :noted | :refused(_)
   claim keeps_history(result.effect, old self, @clocks)
-  claim result.just_ended == (old @outcome is none and @outcome is not none)
+  claim result.just_ended == (old @phase is not :over(_) and @phase is :over(_))
   claim result.status == @status()
 
   was_over = @is_over()
@@ -349,8 +366,8 @@ export fn Game.status(self) -> Status {
       }
   }
 
-  claim result.outcome == @outcome
-  claim result.is_paused == (@outcome is none and awaits_players(self))
+  claim result.outcome == outcome_of(self)
+  claim result.is_paused == (@phase is :paused(_))
   claim result.turn == Turn { ply: @clocks.past.size, takebacks: @clocks.takebacks }
   claim (result.to_move is :white) == (result.turn.ply % 2 == 0)
   claim result.players.white.allowance_ms == @clocks.current.accounts.white.allowance
@@ -372,7 +389,7 @@ export fn Game.status(self) -> Status {
     players: Both { white: @player_status(:white), black: @player_status(:black) },
     try_move: @due_move()?.code,
     wake_at: @wake_at(),
-    outcome: @outcome,
+    outcome: @outcome(),
     is_paused: @is_paused(),
   }
 }
@@ -390,7 +407,7 @@ fn Game.saved(self) -> Saved {
     pings: @pings,
     queued: @queued,
     offers_made: @offers.made,
-    finish: @outcome.map(outcome => Finish { outcome, due_back: @absences.due_back }),
+    finish: @outcome().map(outcome => Finish { outcome, due_back: @absences.due_back }),
   }
 }
 
@@ -415,9 +432,13 @@ fn Game.update(self, effect: Effect, was_over: Bool) -> Update {
   Update { effect, just_ended: @is_over() and not was_over, status: @status() }
 }
 
-fn Game.is_over(self) -> Bool { @outcome is not none }
+fn Game.is_paused(self) -> Bool { @phase is :paused(_) }
 
-fn Game.is_paused(self) -> Bool { not @is_over() and @absences.wait_ends_at is not none }
+fn Game.is_over(self) -> Bool { @phase is :over(_) }
+
+fn Game.outcome(self) -> Outcome? {
+  if @phase is :over(outcome) { outcome } else { none }
+}
 
 // Returns the queued move whose turn has come, if there is one.
 fn Game.due_move(self) -> QueuedMove? {
@@ -484,20 +505,20 @@ fn Game.act(edit self, player: Side, action: Action) -> Effect fails Refusal {
   match action {
     :move(move) => {
       effect = @play(player, move)
-      @absences.end(player)
+      @mark_present(player)
     }
     :queue_move(move) => @queue(player, move)
     :cancel_queued => if @queued.of(player).take() is none { fail :nothing_queued }
     :ping(round_trip) => {
       @pings.of(player).record(Millis.of(round_trip) else fail :out_of_range)
-      @absences.end(player)
+      @mark_present(player)
     }
     :offer_draw(turn) => @offer_draw(player, turn)
     :offer_takeback(turn) => @offer_takeback(player, turn)
     :accept(id) => return @accept(player, id)
     :decline(id) => @offers.close(player.opponent(), @offer_to(player, id))
-    :disconnect => @absences.begin(player, @clocks.now, @settings.reconnect_ms)
-    :reconnect => @absences.end(player)
+    :disconnect => @mark_away(player)
+    :reconnect => @mark_present(player)
     :resign => @finish(@loss_for(player, :resignation))
     :claim_draw => @finish(Outcome { score: :draw, ending: :drawn_by_rule })
     :give_time(amount) => @clocks.add_time(player.opponent(), amount)
@@ -544,7 +565,7 @@ fn Game.play_queued(edit self, verdict: Verdict) -> Effect fails Refusal {
 // An offer that crossed the opponent's move is refused. It would have lapsed had it come first, and
 // that move may be a blunder which the player hasn't seen.
 fn Game.offer_draw(edit self, player: Side, turn: Turn) fails Refusal {
-  proved require not @is_over(), not @is_paused()
+  proved require @phase is :playing
 
   if turn != @clocks.turn() { fail :wrong_turn }
 
@@ -558,7 +579,7 @@ fn Game.offer_draw(edit self, player: Side, turn: Turn) fails Refusal {
 // It makes no difference whether the opponent's reply got here first, since the move that's to be
 // undone is the same.
 fn Game.offer_takeback(edit self, player: Side, turn: Turn) fails Refusal {
-  proved require not @is_over(), not @is_paused()
+  proved require @phase is :playing
 
   if turn != @clocks.last_turn_of(player) or not @clocks.has_moved(player) { fail :wrong_turn }
   @offers.make(player, :takeback, @clocks.now, @settings.offer_lifetime_ms)
@@ -587,12 +608,24 @@ fn Game.accept(edit self, player: Side, id: Int) -> Effect fails Refusal {
   }
 }
 
+// Coming back early in a pause never leaves a player with less time than staying away would have.
+fn Game.mark_away(edit self, player: Side) {
+  usual = @clocks.now + @settings.reconnect_ms
+  due = if @phase is :paused(wait_ends_at) { max(usual, wait_ends_at) } else { usual }
+  @absences.begin(player, due)
+}
+
+fn Game.mark_present(edit self, player: Side) {
+  if @is_paused() and not @absences.is_away(player.opponent()) { @phase = :playing }
+  @absences.end(player)
+}
+
 fn Game.loss_for(self, loser: Side, ending: Ending) -> Outcome {
   forfeit_by(loser, ending, @clocks.current.cannot_mate)
 }
 
 fn Game.finish(edit self, outcome: Outcome) {
-  @outcome = outcome
+  @phase = :over(outcome)
   @offers.close_all()
   @queued = Both { white: none, black: none }
 }

@@ -90,7 +90,7 @@ pub fn ticks_are_optional(
   _ = once.tick(now)
   prove twice.clocks.now == once.clocks.now
   prove twice.clocks.turn_began == once.clocks.turn_began
-  prove twice.outcome == once.outcome
+  prove twice.phase == once.phase
   prove twice.offers == once.offers
   prove twice.queued == once.queued
 

@@ -75,7 +75,7 @@ pub fn a_gift_only_helps_the_opponent(take game: Game, now: Int, giver: Side, am
   // A gift leaves alone all else that a deadline depends on. Saying so keeps the proof short.
   prove identical(game.pings, silent.pings) and game.absences == silent.absences
   prove game.clocks.now == silent.clocks.now
-  prove game.outcome == silent.outcome
+  prove game.phase == silent.phase
   prove game.offers == silent.offers
   prove game.queued == silent.queued
 

@@ -3,14 +3,14 @@
 import /arbiter { Game }
 import /spec/call_terms { is_sound }
 import /spec/clock_terms { account_of_mover }
-import /spec/result_terms { is_up_to_date }
+import /spec/result_terms { is_up_to_date, outcome_of }
 import /src/chess { Side, Verdict }
 import /src/messages { Charge, Move }
 import /src/settings { Millis, max_millis }
 import ./pauses { has_both_players }
 
-// Returns true if two games differ only in the server's clock, their open offers, who's away and
-// whether the turn was interrupted.
+// Returns true if two games differ only in the server's clock, their open offers, who's away, and
+// whether they're paused or their turn was interrupted.
 fn is_same_play(a: Game, b: Game) -> Bool {
   a.settings == b.settings
     and a.clocks.current == b.clocks.current
@@ -20,7 +20,7 @@ fn is_same_play(a: Game, b: Game) -> Bool {
     and a.pings == b.pings
     and a.queued == b.queued
     and a.offers.made == b.offers.made
-    and a.outcome == b.outcome
+    and outcome_of(a) == outcome_of(b)
 }
 
 // **Restart.** It keeps all that play depends on, and a finished game keeps its whole status.
@@ -28,7 +28,8 @@ pub fn a_restart_loses_nothing(game: Game, now: Int, wait: Int) -> Bool {
   claim result
 
   restored = Game.restore(game.save(), now, wait) catch _ { return true }
-  is_same_play(restored, game) and (game.outcome is none or restored.status() == game.status())
+  is_same_play(restored, game)
+    and (game.phase is not :over(_) or restored.status() == game.status())
 }
 
 // **Restart.** However long the players take within the wait, play resumes where it stopped, even
@@ -55,7 +56,7 @@ pub fn play_resumes_where_it_stopped(
   _ = restored.report(first_at, first, :reconnect)
 
   // The wait leaves each part of the game alone. Saying so keeps the proof short.
-  prove restored.outcome is none
+  prove restored.phase is not :over(_)
   prove identical(restored.pings, game.pings)
   prove restored.queued == game.queued
   prove restored.offers.made == game.offers.made
@@ -63,7 +64,7 @@ pub fn play_resumes_where_it_stopped(
   resumed = restored.report(second_at, first.opponent(), :reconnect).status
   prove has_both_players(restored)
   prove identical(restored.pings, game.pings)
-  prove if is_up_to_date(game) { restored.outcome is none }
+  prove if is_up_to_date(game) { restored.phase is not :over(_) }
   has_resumed = not resumed.is_paused and restored.clocks.is_interrupted
   proof_only(not is_sound(game) or (is_same_play(restored, game) and has_resumed))
 }

@@ -1,16 +1,12 @@
 // Terms for claims about who's away, and the pause after a restart.
 
-import /arbiter { Game }
+import /arbiter { Game, Phase }
 import /src/chess { Side }
 import /src/messages { Action, Effect }
 
-// The game was restored, and its players haven't both been connected since. It's paused, unless it
-// has ended.
-pub spec fn awaits_players(game: Game) -> Bool { game.absences.wait_ends_at is not none }
-
 // An action is one of those that a pause refuses.
 pub spec fn is_barred(game: Game, action: Action) -> Bool {
-  awaits_players(game)
+  game.phase is :paused(_)
     and action is not :ping(_) | :disconnect | :reconnect | :resign | :cancel_queued
 }
 
@@ -20,7 +16,8 @@ pub spec fn is_sign_of_life(effect: Effect, action: Action) -> Bool {
 }
 
 // A player is away from when they're first reported gone until their next sign of life. In a pause
-// they have until the wait ends, if that's longer than usual. A pause lasts until both are back.
+// they have until the wait ends, if that's longer than usual. A pause lasts until both are back, or
+// the game ends.
 pub spec fn keeps_absences(
   effect: Effect,
   before: Game,
@@ -29,12 +26,11 @@ pub spec fn keeps_absences(
   action: Action,
 ) -> Bool {
   opaque
-  wait_ends_at = before.absences.wait_ends_at
   usual = after.clocks.now + after.settings.reconnect_ms
+  wait_ends_at = if before.phase is :paused(end) { end } else { 0 }
   are_both_back = after.absences.due_back.white is none and after.absences.due_back.black is none
-  if after.absences.wait_ends_at != (if are_both_back { none } else { wait_ends_at }) {
-    return false
-  }
+  phase_if_on: Phase = if are_both_back { :playing } else { before.phase }
+  if after.phase is not :over(_) and after.phase != phase_if_on { return false }
 
   every side: Side {
     had = before.absences.due_back.of(side)
@@ -42,7 +38,7 @@ pub spec fn keeps_absences(
     if side == player and is_sign_of_life(effect, action) {
       has is none
     } else if side == player and effect is :noted and action is :disconnect and had is none {
-      has is some(due) and due == max(usual, wait_ends_at else 0)
+      has is some(due) and due == max(usual, wait_ends_at)
     } else {
       has == had
     }

@@ -16,7 +16,7 @@ import ./result_terms { is_up_to_date }
 // none is left out. A `claim every pub method` would do both, but the C header lists that kind of
 // claim as not proved even when it is.
 pub spec fn keeps_standing_rules(before: Game, after: Game) -> Bool {
-  (before.outcome is none or identical(after, before))
+  (before.phase is not :over(_) or identical(after, before))
     and after.settings == before.settings
     and renews_no_offer(before, after)
     and (is_up_to_date(after) or not is_up_to_date(before))
@@ -43,13 +43,13 @@ pub spec fn is_in_range(settings: Settings) -> Bool {
 
 // A call at `now` gets as far as running the clocks.
 pub spec fn is_heard(game: Game, now: Int) -> Bool {
-  game.outcome is none and not awaits_verdict(game) and game.clocks.now <= now <= max_millis
+  game.phase is not :over(_) and not awaits_verdict(game) and game.clocks.now <= now <= max_millis
 }
 
 // A call runs the clocks to `now`, unless the game ends on the way.
 pub spec fn keeps_time(effect: Effect, before: Game, after: Game, now: Int) -> Bool {
   if not is_heard(before, now) { return effect is :refused(_) and identical(after, before) }
-  if after.outcome is none { return after.clocks.now == now }
+  if after.phase is not :over(_) { return after.clocks.now == now }
   before.clocks.now <= after.clocks.now <= now
 }
 

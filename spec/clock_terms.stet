@@ -5,7 +5,6 @@ import /src/chess { Side }
 import /src/clocks { Account, Clocks, Position }
 import /src/messages { Charge, Effect }
 import /src/settings { Settings, max_millis }
-import ./absence_terms { awaits_players }
 
 // What the player to move has left. It repeats `Clocks.mover_account` on purpose, so that one slip
 // can't change both the code and its claims. It isn't a `spec fn`, because the laws' bodies call
@@ -72,7 +71,7 @@ pub spec fn is_exact_gift(before: Clocks, after: Clocks, giver: Side, amount: In
 // a move or a takeback, and only a restore interrupts one.
 pub spec fn keeps_history(effect: Effect, game: Game, after: Clocks) -> Bool {
   before = game.clocks
-  paused_for = if awaits_players(game) { after.now - before.now } else { 0 }
+  paused_for = if game.phase is :paused(_) { after.now - before.now } else { 0 }
   is_same_turn = effect is :noted | :refused(_)
   if after.is_interrupted != (before.is_interrupted and is_same_turn) { return false }
 

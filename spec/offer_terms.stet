@@ -3,7 +3,6 @@
 import /arbiter { Game }
 import /src/chess { Side }
 import /src/messages { Action, Effect, Offer, OfferKind }
-import ./absence_terms { awaits_players }
 
 // An offer is never extended, and its id is never used again.
 pub spec fn renews_no_offer(before: Game, after: Game) -> Bool {
@@ -31,9 +30,7 @@ spec fn unless_lapsed(
     :noted | :refused(_) => false
   }
 
-  if is_overtaken or after.outcome is not none or offer.expires_at <= after.clocks.now {
-    return none
-  }
+  if is_overtaken or after.phase is :over(_) or offer.expires_at <= after.clocks.now { return none }
 
   offer
 }
@@ -47,7 +44,7 @@ pub spec fn only_lapses_offers(effect: Effect, before: Game, after: Game) -> Boo
 
 // An action offers a draw in this turn, or asks to take back the sender's latest move.
 spec fn is_offer(game: Game, player: Side, action: Action, kind: OfferKind) -> Bool {
-  if awaits_players(game) { return false }
+  if game.phase is :paused(_) { return false }
   plies = game.clocks.past.size
   match kind {
     :draw => action == :offer_draw(game.clocks.turn())
@@ -72,7 +69,9 @@ pub spec fn keeps_offers(
     has = after.offers.get(maker, kind)
     if left is some(offer) {
       if player != maker and action == :decline(offer.id) { has is none } else { has == offer }
-    } else if player == maker and is_offer(before, player, action, kind) and after.outcome is none {
+    } else if player == maker
+        and is_offer(before, player, action, kind)
+        and after.phase is not :over(_) {
       // The count of offers has no room left after 2^56 of them.
       (has is not none) == (before.offers.made < 1 << 56)
     } else {

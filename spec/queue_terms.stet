@@ -30,7 +30,7 @@ pub spec fn keeps_queued(
   opaque
   every side: Side {
     has = after.queued.of(side)
-    if after.outcome is not none or effect is :took_back(_) {
+    if after.phase is :over(_) or effect is :took_back(_) {
       has is none
     } else if side != player or is_barred(before, action) {
       has == before.queued.of(side)

@@ -4,9 +4,15 @@
 import /arbiter { Game }
 import /src/chess { Ending, Outcome, Side, Verdict }
 import /src/messages { Action, Effect }
-import ./absence_terms { awaits_players, is_barred, is_sign_of_life }
+import ./absence_terms { is_barred, is_sign_of_life }
 import ./clock_terms { account_of_mover }
 import ./lag_terms { credit_due, most_credit }
+
+// A game's result. It repeats `Game.outcome` on purpose, and the laws' bodies call it.
+pub fn outcome_of(game: Game) -> Outcome? {
+  :over(outcome) = game.phase else return none
+  outcome
+}
 
 spec fn lost_by(loser: Side, ending: Ending) -> Outcome {
   Outcome { score: if loser is :white { :black_wins } else { :white_wins }, ending }
@@ -27,7 +33,7 @@ spec fn is_out_of_time(game: Game, now: Int) -> Bool {
 
 // The result that a game has come to by `now`, with nothing more reported.
 pub spec fn result_by_time(game: Game, now: Int) -> Outcome? {
-  if not awaits_players(game) and is_out_of_time(game, now) {
+  if game.phase is not :paused(_) and is_out_of_time(game, now) {
     return forfeited_by(game, game.clocks.to_move(), :timeout)
   }
 
@@ -45,9 +51,9 @@ pub spec fn result_by_time(game: Game, now: Int) -> Outcome? {
 // A game that's still on has no flag or absence overdue, even in a pause. No ping can change that
 // there, since a paused turn is either interrupted or has only just begun.
 pub spec fn is_up_to_date(game: Game) -> Bool {
-  if game.outcome is not none { return true }
+  if game.phase is :over(_) { return true }
   clocks = game.clocks
-  (not awaits_players(game) or clocks.is_interrupted or clocks.turn_began == clocks.now)
+  (game.phase is not :paused(_) or clocks.is_interrupted or clocks.turn_began == clocks.now)
     and not is_out_of_time(game, clocks.now)
     and result_by_time(game, clocks.now) is none
 }
@@ -55,8 +61,8 @@ pub spec fn is_up_to_date(game: Game) -> Bool {
 // Time ended the game at the first moment that it could, with the result that was due then.
 pub spec fn ran_out(before: Game, after: Game) -> Bool {
   ended_at = after.clocks.now
-  after.outcome is not none
-    and after.outcome == result_by_time(before, ended_at)
+  after.phase is :over(_)
+    and outcome_of(after) == result_by_time(before, ended_at)
     and (ended_at == before.clocks.now or result_by_time(before, ended_at - 1) is none)
 }
 
@@ -109,11 +115,11 @@ pub spec fn has_right_result(
 
   if after.clocks.now != now { return false }
   if result_of_action(before, now, player, action) is some(outcome) {
-    return after.outcome == outcome
+    return outcome_of(after) == outcome
   }
 
   can_leave_overdue = is_sign_of_life(effect, action) or action is :disconnect
-  after.outcome == if can_leave_overdue { result_by_time(after, now) } else { none }
+  outcome_of(after) == if can_leave_overdue { result_by_time(after, now) } else { none }
 }
 
 // A move that was played was legal, and the game records who can't give checkmate as its verdict

@@ -13,7 +13,7 @@ pub fn passes(game: Game) -> Bool {
     return false
   }
 
-  outcome = game.outcome else return has_lawful_queued_moves(game)
+  :over(outcome) = game.phase else return has_lawful_queued_moves(game)
   game.queued.white is none and game.queued.black is none and has_cause(game, outcome)
 }
 
@@ -56,7 +56,7 @@ fn has_lawful_turn(game: Game) -> Bool {
 
   // A flag stops the clocks at the very moment that it falls, so a finished game can have reached
   // that moment. One that's still on can't, or it would have ended.
-  clocks.now < latest_flag or (clocks.now == latest_flag and game.outcome is not none)
+  clocks.now < latest_flag or (clocks.now == latest_flag and game.phase is :over(_))
 }
 
 fn has_lawful_queued_moves(game: Game) -> Bool {
