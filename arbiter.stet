@@ -416,7 +416,7 @@ fn Game.wake_at(self) -> Int? {
 
   // What falls due next depends on the verdict, so any later time could be too late.
   if @due_move() is not none { return @clocks.now }
-  @offers.next_expiry(@deadline())
+  @offers.next_expiry(@deadline().at)
 }
 
 fn Game.player_status(self, player: Side) -> PlayerStatus {
@@ -446,13 +446,13 @@ fn Game.due_move(self) -> QueuedMove? {
   if move.turn == @clocks.turn() { move } else { none }
 }
 
-// Returns the most credit that the next move can get.
+// Returns the most credit that the next move can get. The allowance always limits it. So do any
+// pings, except in an interrupted turn, which has a second round trip that no ping accounts for.
 fn Game.credit_limit(self) -> Millis {
   allowance = @clocks.mover_account().allowance
-
-  // A restart costs the turn a second round trip, which no ping accounts for.
   if @clocks.is_interrupted { return allowance }
-  @pings.of(@clocks.to_move()).credit_limit(allowance, @settings.lag_jitter_ms)
+  slowest = @pings.of(@clocks.to_move()).slowest() else return allowance
+  min(slowest + @settings.lag_jitter_ms, allowance)
 }
 
 fn Game.advance(edit self, now: Int) fails Refusal {
@@ -468,27 +468,33 @@ fn Game.run_to(edit self, time: Millis) {
   require time >= @clocks.now
 
   deadline = @deadline()
-  until = min(time, deadline)
+  until = min(time, deadline.at)
   if @is_paused() { @clocks.hold_until(until) } else { @clocks.run_to(until) }
   @offers.expire(@clocks.now)
-  if deadline <= time { @finish(@outcome_at_deadline()) }
+  if deadline.at <= time { @finish(@outcome_by(deadline.cause)) }
 }
 
-// A flag only falls once no move could still be in time, whatever thinking time it claimed.
-fn Game.flag_falls_at(self) -> Int { @clocks.zero_at() + @credit_limit() }
+// When a game will end by itself, and why.
+data Deadline { at: Int, cause: Cause }
+type Cause = flag | absence
 
 // Returns when the game ends if nothing more is reported. A report can bring that forward, as a
 // fast ping does, but not into the past.
-fn Game.deadline(self) -> Int {
-  flag = @flag_falls_at()
-  absence = @absences.deadline() else return max(flag, @clocks.now)
-  max(if @is_paused() { absence } else { min(flag, absence) }, @clocks.now)
+fn Game.deadline(self) -> Deadline {
+  // A flag only falls once no move could still be in time, whatever thinking time it claimed.
+  flag_at = max(@clocks.zero_at() + @credit_limit(), @clocks.now)
+
+  if @absences.deadline() is some(due) {
+    // No flag falls in a pause, and at any other time the flag wins a tie.
+    forfeit_at = max(due, @clocks.now)
+    if @is_paused() or forfeit_at < flag_at { return Deadline { at: forfeit_at, cause: :absence } }
+  }
+
+  Deadline { at: flag_at, cause: :flag }
 }
 
-fn Game.outcome_at_deadline(self) -> Outcome {
-  if not @is_paused() and @flag_falls_at() <= @clocks.now {
-    return @loss_for(@clocks.to_move(), :timeout)
-  }
+fn Game.outcome_by(self, cause: Cause) -> Outcome {
+  if cause is :flag { return @loss_for(@clocks.to_move(), :timeout) }
 
   if @absences.is_away(:white) and @absences.is_away(:black) {
     return Outcome { score: :no_contest, ending: :abandonment }

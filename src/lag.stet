@@ -1,6 +1,6 @@
-// Decides how much of a turn to put down to the network. A client can lie about its thinking time,
-// so its pings limit what it's believed about. It can delay those too, so its allowance limits
-// both.
+// A player's pings, and how much of a turn seems to have been lag. A client can lie about its
+// thinking time, and can delay its pings, so `Game.credit_limit` decides how much of that to
+// credit.
 
 import bytes { Bytes }
 import ./settings { Millis }
@@ -21,11 +21,7 @@ pub fn Pings.record(edit self, round_trip: Millis) {
   @recent.push(round_trip)
 }
 
-// Returns the most credit that one move can get.
-pub fn Pings.credit_limit(self, allowance: Millis, jitter: Millis) -> Millis {
-  slowest = @recent.max() else return allowance
-  min(slowest + jitter, allowance)
-}
+pub fn Pings.slowest(self) -> Millis? { @recent.max() }
 
 // Returns how much of `elapsed` seems to have been lag. A negative thinking time can't be true, so
 // it counts as none.

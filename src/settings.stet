@@ -16,7 +16,8 @@ pub data Settings {
   lag_allowance_ms: Int,
   // What a player's allowance regains after each of their moves.
   lag_refill_ms: Int,
-  // How far a move's credit can exceed the slowest of the player's recent pings.
+  // How far a move's credit can exceed the slowest of the player's recent pings. In a turn that a
+  // restart interrupted, neither this nor the pings limit the credit.
   lag_jitter_ms: Int,
   // How long an offer stays open. It can't be 0.
   offer_lifetime_ms: Int,
