@@ -507,31 +507,31 @@ fn Game.act(edit self, player: Side, action: Action) -> Effect fails Refusal {
   if @is_over() { fail :game_over }
   if @is_paused() and not action.counts_in_a_pause() { fail :paused }
 
-  var effect = Effect.noted
-  match action {
-    :move(move) => {
-      effect = @play(player, move)
-      @mark_present(player)
-    }
+  effect = match action {
+    :move(move) => @play_sent(player, move)
     :queue_move(move) => @queue(player, move)
-    :cancel_queued => if @queued.of(player).take() is none { fail :nothing_queued }
-    :ping(round_trip) => {
-      @pings.of(player).record(Millis.of(round_trip) else fail :out_of_range)
-      @mark_present(player)
-    }
+    :cancel_queued => @cancel_queued(player)
+    :ping(round_trip) => @note_ping(player, round_trip)
     :offer_draw(turn) => @offer_draw(player, turn)
     :offer_takeback(turn) => @offer_takeback(player, turn)
-    :accept(id) => return @accept(player, id)
-    :decline(id) => @offers.close(player.opponent(), @offer_to(player, id))
-    :disconnect => @mark_away(player)
-    :reconnect => @mark_present(player)
-    :resign => @finish(@loss_for(player, :resignation))
-    :claim_draw => @finish(Outcome { score: :draw, ending: :drawn_by_rule })
-    :give_time(amount) => @clocks.add_time(player.opponent(), amount)
+    :accept(id) => @accept(player, id)
+    :decline(id) => @decline(player, id)
+    :disconnect => @disconnect(player)
+    :reconnect => @reconnect(player)
+    :resign => @resign(player)
+    :claim_draw => @claim_draw()
+    :give_time(amount) => @give_time(player, amount)
   }
 
   // A fast ping can make the flag due, and a player who comes back can find the other overdue.
   if not @is_over() { @run_to(@clocks.now) }
+  effect
+}
+
+// Unlike a queued move, one that's sent in its own turn shows that its player is there.
+fn Game.play_sent(edit self, player: Side, move: Move) -> Effect fails Refusal {
+  effect = @play(player, move)
+  @mark_present(player)
   effect
 }
 
@@ -553,9 +553,15 @@ fn Game.play(edit self, player: Side, move: Move) -> Effect fails Refusal {
 }
 
 // A move that's meant for this very turn crossed the opponent's in transit, and is due at once.
-fn Game.queue(edit self, player: Side, move: QueuedMove) fails Refusal {
+fn Game.queue(edit self, player: Side, move: QueuedMove) -> Effect fails Refusal {
   if move.turn != @clocks.next_turn_of(player) { fail :wrong_turn }
   @queued.of(player) = move
+  :noted
+}
+
+fn Game.cancel_queued(edit self, player: Side) -> Effect fails Refusal {
+  if @queued.of(player).take() is none { fail :nothing_queued }
+  :noted
 }
 
 // The move was chosen before its turn began, so it took no thinking. If it arrived late, the wait
@@ -570,7 +576,7 @@ fn Game.play_queued(edit self, verdict: Verdict) -> Effect fails Refusal {
 
 // An offer that crossed the opponent's move is refused. It would have lapsed had it come first, and
 // that move may be a blunder which the player hasn't seen.
-fn Game.offer_draw(edit self, player: Side, turn: Turn) fails Refusal {
+fn Game.offer_draw(edit self, player: Side, turn: Turn) -> Effect fails Refusal {
   proved require @phase is :playing
 
   if turn != @clocks.turn() { fail :wrong_turn }
@@ -580,11 +586,13 @@ fn Game.offer_draw(edit self, player: Side, turn: Turn) fails Refusal {
   } else {
     @offers.make(player, :draw, @clocks.now, @settings.offer_lifetime_ms)
   }
+
+  :noted
 }
 
 // It makes no difference whether the opponent's reply got here first, since the move that's to be
 // undone is the same.
-fn Game.offer_takeback(edit self, player: Side, turn: Turn) fails Refusal {
+fn Game.offer_takeback(edit self, player: Side, turn: Turn) -> Effect fails Refusal {
   proved require @phase is :playing
 
   if turn != @clocks.last_turn_of(player) or not @clocks.has_moved(player) { fail :wrong_turn }
@@ -592,6 +600,7 @@ fn Game.offer_takeback(edit self, player: Side, turn: Turn) fails Refusal {
 
   // Otherwise the opponent's reply would set off the queued move, and that would end the offer.
   @queued.of(player) = none
+  :noted
 }
 
 // Returns the kind of the offer that a player is answering.
@@ -607,18 +616,49 @@ fn Game.accept(edit self, player: Side, id: Int) -> Effect fails Refusal {
     }
     :takeback => {
       undone = @clocks.take_back(player.opponent())
-      @offers.close_all()
-      @queued = Both { white: none, black: none }
+      drop_pending(edit @offers, edit @queued)
       :took_back(undone)
     }
   }
 }
 
+fn Game.decline(edit self, player: Side, id: Int) -> Effect fails Refusal {
+  @offers.close(player.opponent(), @offer_to(player, id))
+  :noted
+}
+
+fn Game.give_time(edit self, giver: Side, amount: Int) -> Effect fails Refusal {
+  @clocks.add_time(giver.opponent(), amount)
+  :noted
+}
+
+fn Game.resign(edit self, player: Side) -> Effect {
+  @finish(@loss_for(player, :resignation))
+  :noted
+}
+
+fn Game.claim_draw(edit self) -> Effect {
+  @finish(Outcome { score: :draw, ending: :drawn_by_rule })
+  :noted
+}
+
+fn Game.note_ping(edit self, player: Side, round_trip: Int) -> Effect fails Refusal {
+  @pings.of(player).record(Millis.of(round_trip) else fail :out_of_range)
+  @mark_present(player)
+  :noted
+}
+
 // Coming back early in a pause never leaves a player with less time than staying away would have.
-fn Game.mark_away(edit self, player: Side) {
+fn Game.disconnect(edit self, player: Side) -> Effect {
   usual = @clocks.now + @settings.reconnect_ms
   due = if @phase is :paused(wait_ends_at) { max(usual, wait_ends_at) } else { usual }
   @absences.begin(player, due)
+  :noted
+}
+
+fn Game.reconnect(edit self, player: Side) -> Effect {
+  @mark_present(player)
+  :noted
 }
 
 fn Game.mark_present(edit self, player: Side) {
@@ -632,6 +672,12 @@ fn Game.loss_for(self, loser: Side, ending: Ending) -> Outcome {
 
 fn Game.finish(edit self, outcome: Outcome) {
   @phase = :over(outcome)
-  @offers.close_all()
-  @queued = Both { white: none, black: none }
+  drop_pending(edit @offers, edit @queued)
+}
+
+// Drops every offer and queued move. It's given just those fields, because `Game`'s claims don't
+// hold until they're gone.
+fn drop_pending(edit offers: Offers, edit queued: Both<QueuedMove?>) {
+  offers.close_all()
+  queued = Both { white: none, black: none }
 }
