@@ -6,15 +6,15 @@ must not panic
 
 import ./spec/absence_terms { keeps_absences }
 import ./spec/call_terms {
-  is_heard, is_in_range, is_sound, keeps_standing_rules, keeps_time, takes_what_is_valid,
+  brings_no_news, is_heard, is_in_range, is_played_fairly, is_sound, keeps_standing_rules,
+  keeps_time, takes_what_is_valid,
 }
-import ./spec/clock_terms { is_exact_gift, is_fair, keeps_history }
-import ./spec/lag_terms { credit_due, is_within_pings, keeps_pings }
-import ./spec/offer_terms { keeps_offers, only_lapses_offers }
+import ./spec/clock_terms { is_exact_gift, keeps_history }
+import ./spec/lag_terms { keeps_pings }
+import ./spec/offer_terms { keeps_offers }
 import ./spec/queue_terms { awaits_verdict, keeps_queued }
 import ./spec/result_terms {
-  has_right_result, is_up_to_date, outcome_of, ran_out, records_verdict, result_by_time,
-  result_of_move,
+  has_right_result, is_up_to_date, outcome_of, ran_out, result_by_time, result_of_move,
 }
 import ./src/absences { Absences }
 import ./src/audit
@@ -159,22 +159,13 @@ export fn Game.restore(bytes: [u8], now: Int, wait_ms: Int) -> Game fails Restor
 // Reports something that reached the server at `now`. Whatever was due by then happens first, so
 // a late `tick` changes no result.
 export fn Game.report(edit self, now: Int, player: Side, action: Action) -> Update {
-  // **One result** and **Consent.** A finished game never changes, and an offer is never extended.
-  claim keeps_standing_rules(old self, self)
-
-  // **Shown clocks.** The game's time is the server's, and a call that can't be heard changes
-  // nothing.
+  claim keeps_standing_rules(old self, self, result)
   claim keeps_time(result.effect, old self, self, now)
 
-  // **Credit** and **Charge.**
-  claim if result.effect is :moved(charge) { is_fair(charge, old @clocks, @clocks, @settings, now) }
-
-  // **Credit.** Whatever a client claims, its credit is limited by its own latest pings, unless a
-  // restart interrupted the turn.
+  // **Credit** and **Charge.** Whatever a client claims, its move is charged by the rules.
   claim if result.effect is :moved(charge) {
-    is_within_pings(charge, old self)
-      and action is :move(move)
-      and charge.credit_ms == credit_due(old self, now, move.thinking_ms)
+    action is :move(move)
+      and is_played_fairly(charge, old self, self, now, move.verdict, move.thinking_ms)
   }
 
   claim keeps_pings(result.effect, old self, self, player, action)
@@ -222,29 +213,16 @@ export fn Game.report(edit self, now: Int, player: Side, action: Action) -> Upda
     has_right_result(result.effect, old self, self, now, player, action)
   }
 
-  claim if result.effect is :moved(_) and action is :move(move) {
-    records_verdict(self, move.verdict)
-  }
-
   // A valid move, ping, gift, disconnection or reconnection that comes in time is never refused,
   // unless a pause bars it.
   claim if is_heard(old self, now) and result_by_time(old self, now) is none {
     takes_what_is_valid(result.effect, old self, now, player, action)
   }
 
-  // **One result.** It's announced by the call that ends the game, and by no other.
-  claim result.just_ended == (old @phase is not :over(_) and @phase is :over(_))
-  claim result.status == @status()
-
-  was_over = @is_over()
-  effect = {
-    @advance(now)
-    @act(player, action)
-  } catch refusal {
-    Effect.refused(refusal)
-  }
-
-  @update(effect, was_over)
+  @answer(game => {
+    game.advance(now)
+    game.act(player, action)
+  })
 }
 
 // Gives the server's verdict on the status's `try_move`. An illegal move is dropped. No time passes
@@ -252,22 +230,15 @@ export fn Game.report(edit self, now: Int, player: Side, action: Action) -> Upda
 export fn Game.judge_queued(edit self, verdict: Verdict) -> Update {
   spec mover = old @clocks.to_move()
 
-  // **One result** and **Consent.** A finished game never changes, and an offer is never extended.
-  claim keeps_standing_rules(old self, self)
+  claim keeps_standing_rules(old self, self, result)
+  claim brings_no_news(result.effect, old self, self)
+  claim result.effect is :moved(_) | :refused(_)
+  claim @clocks.now == old @clocks.now
 
+  // **Credit** and **Charge.** A queued move counts as one that took no thinking.
   claim if result.effect is :moved(charge) {
-    is_fair(charge, old @clocks, @clocks, @settings, old @clocks.now)
+    is_played_fairly(charge, old self, self, old @clocks.now, verdict, 0)
   }
-
-  // **Credit.** A queued move counts as one that took no thinking, and has the same limits.
-  claim if result.effect is :moved(charge) {
-    is_within_pings(charge, old self)
-      and charge.credit_ms == credit_due(old self, old @clocks.now, 0)
-  }
-
-  claim @pings == old @pings and @absences == old @absences
-  claim @phase == old @phase or @phase is :over(_)
-  claim if old @phase is not :over(_) { only_lapses_offers(result.effect, old self, self) }
 
   // **Right position.** A queued move is played in its own turn, and at most once.
   claim if result.effect is :moved(charge) {
@@ -275,10 +246,6 @@ export fn Game.judge_queued(edit self, verdict: Verdict) -> Update {
       and queued.turn == old @clocks.turn()
       and charge.player == queued.turn.player()
       and @queued.of(charge.player) is none
-  }
-
-  claim every side: Side {
-    @queued.of(side) is none or @queued.of(side) == old @queued.of(side)
   }
 
   // **Queued moves.** A legal one is played. The opponent's is kept for its own turn.
@@ -297,27 +264,16 @@ export fn Game.judge_queued(edit self, verdict: Verdict) -> Update {
     result.effect is :refused(_) and identical(self, old self)
   }
 
-  claim if result.effect is :moved(_) { records_verdict(self, verdict) }
-
-  claim result.effect is :moved(_) | :refused(_)
-  claim @clocks.now == old @clocks.now
-  claim keeps_history(result.effect, old self, @clocks)
-  claim result.just_ended == (old @phase is not :over(_) and @phase is :over(_))
-  claim result.status == @status()
-
-  was_over = @is_over()
-  effect = @play_queued(verdict) catch refusal { Effect.refused(refusal) }
-  @update(effect, was_over)
+  @answer(game => game.play_queued(verdict))
 }
 
 // Lets time pass. Call it when the status's `wake_at` comes, though any time will do.
 export fn Game.tick(edit self, now: Int) -> Update {
-  // **One result** and **Consent.** A finished game never changes, and an offer is never extended.
-  claim keeps_standing_rules(old self, self)
-
-  // **Shown clocks.** The game's time is the server's, and a call that can't be heard changes
-  // nothing.
+  claim keeps_standing_rules(old self, self, result)
   claim keeps_time(result.effect, old self, self, now)
+  claim brings_no_news(result.effect, old self, self)
+  claim result.effect is :noted | :refused(_)
+  claim @phase is :over(_) or @queued == old @queued
 
   // **Right result.** Time ends a game just when a flag or an absence is due.
   claim if is_heard(old self, now) {
@@ -329,28 +285,10 @@ export fn Game.tick(edit self, now: Int) -> Update {
       }
   }
 
-  claim every side: Side {
-    @queued.of(side) is none or @queued.of(side) == old @queued.of(side)
-  }
-
-  claim @phase is :over(_) or @queued == old @queued
-  claim @pings == old @pings and @absences == old @absences
-  claim @phase == old @phase or @phase is :over(_)
-  claim if old @phase is not :over(_) { only_lapses_offers(result.effect, old self, self) }
-  claim result.effect is :noted | :refused(_)
-  claim keeps_history(result.effect, old self, @clocks)
-  claim result.just_ended == (old @phase is not :over(_) and @phase is :over(_))
-  claim result.status == @status()
-
-  was_over = @is_over()
-  effect = {
-    @advance(now)
-    Effect.noted
-  } catch refusal {
-    Effect.refused(refusal)
-  }
-
-  @update(effect, was_over)
+  @answer(game => {
+    game.advance(now)
+    :noted
+  })
 }
 
 // Returns the status that the latest call gave, or that the game began with.
@@ -428,7 +366,10 @@ fn Game.player_status(self, player: Side) -> PlayerStatus {
   }
 }
 
-fn Game.update(self, effect: Effect, was_over: Bool) -> Update {
+// Does a call's work, and returns its update, whether or not the work is refused.
+fn Game.answer(edit self, work: fn(edit Game) -> Effect fails Refusal) -> Update {
+  was_over = @is_over()
+  effect = work(edit self) catch refusal { Effect.refused(refusal) }
   Update { effect, just_ended: @is_over() and not was_over, status: @status() }
 }
 

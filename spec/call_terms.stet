@@ -2,21 +2,22 @@
 
 import /arbiter { Game }
 import /src/audit
-import /src/chess { Side }
-import /src/messages { Action, Effect }
+import /src/chess { Side, Verdict }
+import /src/messages { Action, Charge, Effect, Update }
 import /src/settings { Settings, max_millis }
 import ./absence_terms { is_barred }
-import ./clock_terms { account_of_mover }
-import ./lag_terms { credit_due }
-import ./offer_terms { renews_no_offer }
+import ./clock_terms { account_of_mover, is_fair, keeps_history }
+import ./lag_terms { credit_due, is_within_pings }
+import ./offer_terms { only_lapses_offers, renews_no_offer }
 import ./queue_terms { awaits_verdict }
-import ./result_terms { is_up_to_date }
+import ./result_terms { has_one_result, is_up_to_date, records_verdict }
 
 // What holds of every call that edits a game. Each export claims it, and test/header.sh checks that
 // none is left out. A `claim every pub method` would do both, but the C header lists that kind of
 // claim as not proved even when it is.
-pub spec fn keeps_standing_rules(before: Game, after: Game) -> Bool {
-  (before.phase is not :over(_) or identical(after, before))
+pub spec fn keeps_standing_rules(before: Game, after: Game, update: Update) -> Bool {
+  has_one_result(before, after, update)
+    and update.status == after.status()
     and after.settings == before.settings
     and renews_no_offer(before, after)
     and (is_up_to_date(after) or not is_up_to_date(before))
@@ -46,11 +47,40 @@ pub spec fn is_heard(game: Game, now: Int) -> Bool {
   game.phase is not :over(_) and not awaits_verdict(game) and game.clocks.now <= now <= max_millis
 }
 
-// A call runs the clocks to `now`, unless the game ends on the way.
+// **Shown clocks.** A call runs the clocks to `now`, unless the game ends on the way. One that
+// can't be heard changes nothing.
 pub spec fn keeps_time(effect: Effect, before: Game, after: Game, now: Int) -> Bool {
   if not is_heard(before, now) { return effect is :refused(_) and identical(after, before) }
   if after.phase is not :over(_) { return after.clocks.now == now }
   before.clocks.now <= after.clocks.now <= now
+}
+
+// What holds of a tick or a verdict, in which neither player reports anything. No ping, absence,
+// offer, queued move or gift is added, no absence ends, and a pause only ends with the game.
+pub spec fn brings_no_news(effect: Effect, before: Game, after: Game) -> Bool {
+  after.pings == before.pings
+    and after.absences == before.absences
+    and (after.phase == before.phase or after.phase is :over(_))
+    and (before.phase is :over(_) or only_lapses_offers(effect, before, after))
+    and keeps_history(effect, before, after.clocks)
+    and every side: Side {
+      after.queued.of(side) is none or after.queued.of(side) == before.queued.of(side)
+    }
+}
+
+// A move that arrived at `now` was legal, got the credit that's due and was charged the rest.
+pub spec fn is_played_fairly(
+  charge: Charge,
+  before: Game,
+  after: Game,
+  now: Int,
+  verdict: Verdict,
+  thinking: Int?,
+) -> Bool {
+  is_fair(charge, before.clocks, after.clocks, after.settings, now)
+    and is_within_pings(charge, before)
+    and charge.credit_ms == credit_due(before, now, thinking)
+    and records_verdict(after, verdict)
 }
 
 // A pause refuses just what it bars. Beyond that, the other actions are left out because the claims

@@ -4,7 +4,7 @@ import /arbiter { Game }
 import /src/chess { Side }
 import /src/messages { Action, Effect, Offer, OfferKind }
 
-// An offer is never extended, and its id is never used again.
+// **Consent.** An offer is never extended, and its id is never used again.
 pub spec fn renews_no_offer(before: Game, after: Game) -> Bool {
   opaque
   after.offers.made >= before.offers.made and every maker: Side, kind: OfferKind {

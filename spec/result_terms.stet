@@ -3,7 +3,7 @@
 
 import /arbiter { Game }
 import /src/chess { Ending, Outcome, Side, Verdict }
-import /src/messages { Action, Effect }
+import /src/messages { Action, Effect, Update }
 import ./absence_terms { is_barred, is_sign_of_life }
 import ./clock_terms { account_of_mover }
 import ./lag_terms { credit_due, most_credit }
@@ -12,6 +12,13 @@ import ./lag_terms { credit_due, most_credit }
 pub fn outcome_of(game: Game) -> Outcome? {
   :over(outcome) = game.phase else return none
   outcome
+}
+
+// **One result.** A finished game never changes. Its result is announced by the call that ends it,
+// and by no other.
+pub spec fn has_one_result(before: Game, after: Game, update: Update) -> Bool {
+  if before.phase is :over(_) { return identical(after, before) and not update.just_ended }
+  update.just_ended == (after.phase is :over(_))
 }
 
 spec fn lost_by(loser: Side, ending: Ending) -> Outcome {

@@ -13,7 +13,7 @@ fi
 # An export's claims are in the comment just above it.
 awk '
   /^$/ { is_claimed = 0 }
-  /^\/\/ - `keeps_standing_rules\(old self, self\)`/ { is_claimed = 1 }
+  /^\/\/ - `keeps_standing_rules\(old self, self, result\)`/ { is_claimed = 1 }
   /^static inline .*[(] *arbiter_Game \*|^static inline .*, arbiter_Game \*/ && !/arbiter_drop_/ {
     exports += 1
     if (!is_claimed) { print "This has to claim keeps_standing_rules:", $0; bad = 1 }
