@@ -1,8 +1,13 @@
 // Runs both clocks of an online chess game. The server keeps the connections and the board, and
 // reports what happens, with the time on its own monotonic clock in milliseconds.
+//
+// This file has the calls that the server makes, and what each one promises. The rules of play are
+// in src/play.stet, and src/endings.stet runs the clocks and ends the game.
 
 // A panic would abort the server, and every game on it.
 must not panic
+
+part src/endings, src/play
 
 import ./spec/absence_terms { keeps_absences }
 import ./spec/call_terms {
@@ -335,6 +340,13 @@ export fn Game.status(self) -> Status {
 // Returns the game as of its latest call, as bytes that this version and later ones can restore.
 export fn Game.save(self) -> List<u8> { @saved().to_bytes() }
 
+// Does a call's work, and returns its update, whether or not the work is refused.
+fn Game.answer(edit self, work: fn(edit Game) -> Effect fails Refusal) -> Update {
+  was_over = @is_over()
+  effect = work(edit self) catch refusal { Effect.refused(refusal) }
+  Update { effect, just_ended: @is_over() and not was_over, status: @status() }
+}
+
 fn Game.saved(self) -> Saved {
   Saved {
     settings: @settings,
@@ -349,14 +361,6 @@ fn Game.saved(self) -> Saved {
   }
 }
 
-fn Game.wake_at(self) -> Int? {
-  if @is_over() { return none }
-
-  // What falls due next depends on the verdict, so any later time could be too late.
-  if @due_move() is not none { return @clocks.now }
-  @offers.next_expiry(@deadline().at)
-}
-
 fn Game.player_status(self, player: Side) -> PlayerStatus {
   PlayerStatus {
     clock_ms: @clocks.shown(player),
@@ -366,259 +370,10 @@ fn Game.player_status(self, player: Side) -> PlayerStatus {
   }
 }
 
-// Does a call's work, and returns its update, whether or not the work is refused.
-fn Game.answer(edit self, work: fn(edit Game) -> Effect fails Refusal) -> Update {
-  was_over = @is_over()
-  effect = work(edit self) catch refusal { Effect.refused(refusal) }
-  Update { effect, just_ended: @is_over() and not was_over, status: @status() }
-}
-
 fn Game.is_paused(self) -> Bool { @phase is :paused(_) }
 
 fn Game.is_over(self) -> Bool { @phase is :over(_) }
 
 fn Game.outcome(self) -> Outcome? {
   if @phase is :over(outcome) { outcome } else { none }
-}
-
-// Returns the queued move whose turn has come, if there is one.
-fn Game.due_move(self) -> QueuedMove? {
-  move = try @queued.of(@clocks.to_move())
-  if move.turn == @clocks.turn() { move } else { none }
-}
-
-// Returns the most credit that the next move can get. The allowance always limits it. So do any
-// pings, except in an interrupted turn, which has a second round trip that no ping accounts for.
-fn Game.credit_limit(self) -> Millis {
-  allowance = @clocks.mover_account().allowance
-  if @clocks.is_interrupted { return allowance }
-  slowest = @pings.of(@clocks.to_move()).slowest() else return allowance
-  min(slowest + @settings.lag_jitter_ms, allowance)
-}
-
-fn Game.advance(edit self, now: Int) fails Refusal {
-  if @is_over() { fail :game_over }
-  if @due_move() is not none { fail :awaiting_verdict }
-  time = Millis.of(now) else fail :out_of_range
-  if time < @clocks.now { fail :time_went_backwards }
-  @run_to(time)
-}
-
-// Runs the clock to `time`, or to the moment that the game ends if that's sooner.
-fn Game.run_to(edit self, time: Millis) {
-  require time >= @clocks.now
-
-  deadline = @deadline()
-  until = min(time, deadline.at)
-  if @is_paused() { @clocks.hold_until(until) } else { @clocks.run_to(until) }
-  @offers.expire(@clocks.now)
-  if deadline.at <= time { @finish(@outcome_by(deadline.cause)) }
-}
-
-// When a game will end by itself, and why.
-data Deadline { at: Int, cause: Cause }
-type Cause = flag | absence
-
-// Returns when the game ends if nothing more is reported. A report can bring that forward, as a
-// fast ping does, but not into the past.
-fn Game.deadline(self) -> Deadline {
-  // A flag only falls once no move could still be in time, whatever thinking time it claimed.
-  flag_at = max(@clocks.zero_at() + @credit_limit(), @clocks.now)
-
-  if @absences.deadline() is some(due) {
-    // No flag falls in a pause, and at any other time the flag wins a tie.
-    forfeit_at = max(due, @clocks.now)
-    if @is_paused() or forfeit_at < flag_at { return Deadline { at: forfeit_at, cause: :absence } }
-  }
-
-  Deadline { at: flag_at, cause: :flag }
-}
-
-fn Game.outcome_by(self, cause: Cause) -> Outcome {
-  if cause is :flag { return @loss_for(@clocks.to_move(), :timeout) }
-
-  if @absences.is_away(:white) and @absences.is_away(:black) {
-    return Outcome { score: :no_contest, ending: :abandonment }
-  }
-
-  @loss_for(if @absences.is_away(:white) { :white } else { :black }, :abandonment)
-}
-
-fn Game.act(edit self, player: Side, action: Action) -> Effect fails Refusal {
-  if @is_over() { fail :game_over }
-  if @is_paused() and not action.counts_in_a_pause() { fail :paused }
-
-  effect = match action {
-    :move(move) => @play_sent(player, move)
-    :queue_move(move) => @queue(player, move)
-    :cancel_queued => @cancel_queued(player)
-    :ping(round_trip) => @note_ping(player, round_trip)
-    :offer_draw(turn) => @offer_draw(player, turn)
-    :offer_takeback(turn) => @offer_takeback(player, turn)
-    :accept(id) => @accept(player, id)
-    :decline(id) => @decline(player, id)
-    :disconnect => @disconnect(player)
-    :reconnect => @reconnect(player)
-    :resign => @resign(player)
-    :claim_draw => @claim_draw()
-    :give_time(amount) => @give_time(player, amount)
-  }
-
-  // A fast ping can make the flag due, and a player who comes back can find the other overdue.
-  if not @is_over() { @run_to(@clocks.now) }
-  effect
-}
-
-// Unlike a queued move, one that's sent in its own turn shows that its player is there.
-fn Game.play_sent(edit self, player: Side, move: Move) -> Effect fails Refusal {
-  effect = @play(player, move)
-  @mark_present(player)
-  effect
-}
-
-fn Game.play(edit self, player: Side, move: Move) -> Effect fails Refusal {
-  if move.turn != @clocks.turn() or player != @clocks.to_move() { fail :wrong_turn }
-  if move.verdict is :illegal { fail :illegal_move }
-
-  lag = @pings.of(player).apparent_lag(@clocks.elapsed(), move.thinking_ms)
-  credit = min(lag, @credit_limit())
-  charge = @clocks.press(@settings, credit, move.verdict.cannot_mate()) else {
-    @finish(@loss_for(player, :timeout))
-    fail :game_over
-  }
-
-  @offers.lapse_after_move(player)
-  if move.verdict is :checkmate { @finish(win_for(player, :checkmate)) }
-  if move.verdict is :drawn { @finish(Outcome { score: :draw, ending: :drawn_by_rule }) }
-  :moved(charge)
-}
-
-// A move that's meant for this very turn crossed the opponent's in transit, and is due at once.
-fn Game.queue(edit self, player: Side, move: QueuedMove) -> Effect fails Refusal {
-  if move.turn != @clocks.next_turn_of(player) { fail :wrong_turn }
-  @queued.of(player) = move
-  :noted
-}
-
-fn Game.cancel_queued(edit self, player: Side) -> Effect fails Refusal {
-  if @queued.of(player).take() is none { fail :nothing_queued }
-  :noted
-}
-
-// The move was chosen before its turn began, so it took no thinking. If it arrived late, the wait
-// was lag, which has the same limits as any other.
-fn Game.play_queued(edit self, verdict: Verdict) -> Effect fails Refusal {
-  if @is_over() { fail :game_over }
-  move = @due_move() else fail :nothing_queued
-  player = @clocks.to_move()
-  @queued.of(player) = none
-  @play(player, Move { turn: move.turn, verdict, thinking_ms: 0 })
-}
-
-// An offer that crossed the opponent's move is refused. It would have lapsed had it come first, and
-// that move may be a blunder which the player hasn't seen.
-fn Game.offer_draw(edit self, player: Side, turn: Turn) -> Effect fails Refusal {
-  proved require @phase is :playing
-
-  if turn != @clocks.turn() { fail :wrong_turn }
-
-  if @offers.get(player.opponent(), :draw) is not none {
-    @finish(Outcome { score: :draw, ending: :agreement })
-  } else {
-    @offers.make(player, :draw, @clocks.now, @settings.offer_lifetime_ms)
-  }
-
-  :noted
-}
-
-// It makes no difference whether the opponent's reply got here first, since the move that's to be
-// undone is the same.
-fn Game.offer_takeback(edit self, player: Side, turn: Turn) -> Effect fails Refusal {
-  proved require @phase is :playing
-
-  if turn != @clocks.last_turn_of(player) or not @clocks.has_moved(player) { fail :wrong_turn }
-  @offers.make(player, :takeback, @clocks.now, @settings.offer_lifetime_ms)
-
-  // Otherwise the opponent's reply would set off the queued move, and that would end the offer.
-  @queued.of(player) = none
-  :noted
-}
-
-// Returns the kind of the offer that a player is answering.
-fn Game.offer_to(self, player: Side, id: Int) -> OfferKind fails Refusal {
-  @offers.find(player.opponent(), id) else fail :no_such_offer
-}
-
-fn Game.accept(edit self, player: Side, id: Int) -> Effect fails Refusal {
-  match @offer_to(player, id) {
-    :draw => {
-      @finish(Outcome { score: :draw, ending: :agreement })
-      :noted
-    }
-    :takeback => {
-      undone = @clocks.take_back(player.opponent())
-      drop_pending(edit @offers, edit @queued)
-      :took_back(undone)
-    }
-  }
-}
-
-fn Game.decline(edit self, player: Side, id: Int) -> Effect fails Refusal {
-  @offers.close(player.opponent(), @offer_to(player, id))
-  :noted
-}
-
-fn Game.give_time(edit self, giver: Side, amount: Int) -> Effect fails Refusal {
-  @clocks.add_time(giver.opponent(), amount)
-  :noted
-}
-
-fn Game.resign(edit self, player: Side) -> Effect {
-  @finish(@loss_for(player, :resignation))
-  :noted
-}
-
-fn Game.claim_draw(edit self) -> Effect {
-  @finish(Outcome { score: :draw, ending: :drawn_by_rule })
-  :noted
-}
-
-fn Game.note_ping(edit self, player: Side, round_trip: Int) -> Effect fails Refusal {
-  @pings.of(player).record(Millis.of(round_trip) else fail :out_of_range)
-  @mark_present(player)
-  :noted
-}
-
-// Coming back early in a pause never leaves a player with less time than staying away would have.
-fn Game.disconnect(edit self, player: Side) -> Effect {
-  usual = @clocks.now + @settings.reconnect_ms
-  due = if @phase is :paused(wait_ends_at) { max(usual, wait_ends_at) } else { usual }
-  @absences.begin(player, due)
-  :noted
-}
-
-fn Game.reconnect(edit self, player: Side) -> Effect {
-  @mark_present(player)
-  :noted
-}
-
-fn Game.mark_present(edit self, player: Side) {
-  if @is_paused() and not @absences.is_away(player.opponent()) { @phase = :playing }
-  @absences.end(player)
-}
-
-fn Game.loss_for(self, loser: Side, ending: Ending) -> Outcome {
-  forfeit_by(loser, ending, @clocks.current.cannot_mate)
-}
-
-fn Game.finish(edit self, outcome: Outcome) {
-  @phase = :over(outcome)
-  drop_pending(edit @offers, edit @queued)
-}
-
-// Drops every offer and queued move. It's given just those fields, because `Game`'s claims don't
-// hold until they're gone.
-fn drop_pending(edit offers: Offers, edit queued: Both<QueuedMove?>) {
-  offers.close_all()
-  queued = Both { white: none, black: none }
 }
