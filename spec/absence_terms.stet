@@ -4,6 +4,10 @@ import /arbiter { Game, Phase }
 import /src/chess { Side }
 import /src/messages { Action, Effect }
 
+pub spec fn are_both_back(game: Game) -> Bool {
+  game.absences.due_back.white is none and game.absences.due_back.black is none
+}
+
 // An action is one of those that a pause refuses.
 pub spec fn is_barred(game: Game, action: Action) -> Bool {
   game.phase is :paused(_)
@@ -28,8 +32,7 @@ pub spec fn keeps_absences(
   opaque
   usual = after.clocks.now + after.settings.reconnect_ms
   wait_ends_at = if before.phase is :paused(end) { end } else { 0 }
-  are_both_back = after.absences.due_back.white is none and after.absences.due_back.black is none
-  phase_if_on: Phase = if are_both_back { :playing } else { before.phase }
+  phase_if_on: Phase = if are_both_back(after) { :playing } else { before.phase }
   if after.phase is not :over(_) and after.phase != phase_if_on { return false }
 
   every side: Side {

@@ -4,7 +4,7 @@
 import /arbiter { Game }
 import /src/chess { Ending, Outcome, Side, Verdict }
 import /src/messages { Action, Effect, Update }
-import ./absence_terms { is_barred, is_sign_of_life }
+import ./absence_terms { are_both_back, is_barred, is_sign_of_life }
 import ./clock_terms { account_of_mover }
 import ./lag_terms { credit_due, most_credit }
 
@@ -38,12 +38,8 @@ spec fn is_out_of_time(game: Game, now: Int) -> Bool {
   now - game.clocks.turn_began - most_credit(game) >= account_of_mover(game).time
 }
 
-// The result that a game has come to by `now`, with nothing more reported.
-pub spec fn result_by_time(game: Game, now: Int) -> Outcome? {
-  if game.phase is not :paused(_) and is_out_of_time(game, now) {
-    return forfeited_by(game, game.clocks.to_move(), :timeout)
-  }
-
+// The result that staying away has brought by `now`, whatever the clocks show.
+spec fn result_by_absence(game: Game, now: Int) -> Outcome? {
   match (game.absences.due_back.white, game.absences.due_back.black) {
     (some(due), none) if due <= now => forfeited_by(game, :white, :abandonment)
     (none, some(due)) if due <= now => forfeited_by(game, :black, :abandonment)
@@ -53,6 +49,15 @@ pub spec fn result_by_time(game: Game, now: Int) -> Outcome? {
     }
     else => none
   }
+}
+
+// The result that a game has come to by `now`, with nothing more reported.
+pub spec fn result_by_time(game: Game, now: Int) -> Outcome? {
+  if game.phase is not :paused(_) and is_out_of_time(game, now) {
+    return forfeited_by(game, game.clocks.to_move(), :timeout)
+  }
+
+  result_by_absence(game, now)
 }
 
 // A game that's still on has no flag or absence overdue, even in a pause. No ping can change that
@@ -126,7 +131,14 @@ pub spec fn has_right_result(
   }
 
   can_leave_overdue = is_sign_of_life(effect, action) or action is :disconnect
-  outcome_of(after) == if can_leave_overdue { result_by_time(after, now) } else { none }
+  if not can_leave_overdue { return after.phase is not :over(_) }
+
+  // No flag falls while a pause lasts. `after` can't show that it did, if the game ended in it.
+  if before.phase is :paused(_) and not are_both_back(after) {
+    return outcome_of(after) == result_by_absence(after, now)
+  }
+
+  outcome_of(after) == result_by_time(after, now)
 }
 
 // A move that was played was legal, and the game records who can't give checkmate as its verdict
