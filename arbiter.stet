@@ -340,11 +340,15 @@ export fn Game.status(self) -> Status {
 // Returns the game as of its latest call, as bytes that this version and later ones can restore.
 export fn Game.save(self) -> List<u8> { @saved().to_bytes() }
 
-// Does a call's work, and returns its update, whether or not the work is refused.
+// Does a call's work, and returns its update, whether or not the work is refused. A finished game
+// refuses every call.
 fn Game.answer(edit self, work: fn(edit Game) -> Effect fails Refusal) -> Update {
-  was_over = @is_over()
+  if @is_over() {
+    return Update { effect: :refused(:game_over), just_ended: false, status: @status() }
+  }
+
   effect = work(edit self) catch refusal { Effect.refused(refusal) }
-  Update { effect, just_ended: @is_over() and not was_over, status: @status() }
+  Update { effect, just_ended: @is_over(), status: @status() }
 }
 
 fn Game.saved(self) -> Saved {

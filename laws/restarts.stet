@@ -128,6 +128,9 @@ pub fn a_resumed_turn_is_charged_no_more(
 
   if not can_play_side_by_side(resumed, unstopped, delay) { return true }
 
+  // Nobody is away, so neither game is paused. Saying so keeps the proof short.
+  prove resumed.phase == unstopped.phase and resumed.phase is not :paused(_)
+
   can_get_more_credit = lifts_ping_limit(resumed, unstopped)
   effect = resumed.report(resumed.clocks.now + delay, player, :move(move)).effect
   usual = unstopped.report(unstopped.clocks.now + delay, player, :move(move)).effect

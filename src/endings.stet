@@ -3,7 +3,6 @@
 part of arbiter
 
 fn Game.advance(edit self, now: Int) fails Refusal {
-  if @is_over() { fail :game_over }
   if @due_move() is not none { fail :awaiting_verdict }
   time = Millis.of(now) else fail :out_of_range
   if time < @clocks.now { fail :time_went_backwards }
@@ -18,7 +17,11 @@ fn Game.run_to(edit self, time: Millis) {
   until = min(time, deadline.at)
   if @is_paused() { @clocks.hold_until(until) } else { @clocks.run_to(until) }
   @offers.expire(@clocks.now)
-  if deadline.at <= time { @finish(@outcome_by(deadline.cause)) }
+  @end_if_due(deadline)
+}
+
+fn Game.end_if_due(edit self, deadline: Deadline) {
+  if deadline.at <= @clocks.now { @finish(@outcome_by(deadline.cause)) }
 }
 
 fn Game.wake_at(self) -> Int? {

@@ -3,6 +3,7 @@
 part of arbiter
 
 fn Game.act(edit self, player: Side, action: Action) -> Effect fails Refusal {
+  // Time may have ended the game just before the report came.
   if @is_over() { fail :game_over }
   if @is_paused() and not action.counts_in_a_pause() { fail :paused }
 
@@ -23,7 +24,7 @@ fn Game.act(edit self, player: Side, action: Action) -> Effect fails Refusal {
   }
 
   // A fast ping can make the flag due, and a player who comes back can find the other overdue.
-  if not @is_over() { @run_to(@clocks.now) }
+  if not @is_over() { @end_if_due(@deadline()) }
   effect
 }
 
@@ -81,7 +82,6 @@ fn Game.due_move(self) -> QueuedMove? {
 // The move was chosen before its turn began, so it took no thinking. If it arrived late, the wait
 // was lag, which has the same limits as any other.
 fn Game.play_queued(edit self, verdict: Verdict) -> Effect fails Refusal {
-  if @is_over() { fail :game_over }
   move = @due_move() else fail :nothing_queued
   player = @clocks.to_move()
   @queued.of(player) = none
