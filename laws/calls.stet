@@ -93,6 +93,7 @@ pub fn ticks_are_optional(
   prove twice.phase == once.phase
   prove twice.offers == once.offers
   prove twice.queued == once.queued
+  prove identical(twice, once)
 
   ticked.report(now, player, action).effect == game.report(now, player, action).effect
     and ticked == game
