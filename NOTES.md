@@ -28,19 +28,18 @@ The comments on the claims cite these by name.
 14. **Restart.** A restart neither costs nor gives anyone time or allowance. Once play resumes,
     clocks, charges, flags and takebacks are as if the game had never stopped, to the millisecond,
     except that only the allowance limits the interrupted turn's credit and flag. So given the same
-    pings, claim and length of turn, a restart never brings my flag forward or raises my charge in
-    that turn. That's about the interrupted turn alone, since its extra credit leaves less for later.
+    pings, thinking time and length of turn, a restart never brings my flag forward or raises my
+    charge in that turn. That promise doesn't cover later turns, which can have less allowance.
 15. **Pause.** Nobody loses on time while the game is paused, or in the update that resumes play.
 16. **Forged saves.** No bytes can crash the server, or give a game in which a rule breaks.
 17. **Memory.** Destroying a game frees all that it holds.
 
 ## Other rules
-- White moves first, and White's clock starts when the game is created.
 - Every setting and time is from 0 to 10^15 ms. The starting time, an offer's lifetime and a
   restore's wait can't be 0.
-- A negative thinking time counts as no claim. One that's longer than the turn gets no credit.
-- A clock can show 0 while the flag waits for a lagging move. Until it falls, that player can still
-  win or draw without moving: by claiming or accepting a draw, or if the opponent resigns or forfeits.
+- A negative thinking time counts as none. One that's longer than the turn gets no credit.
+- A player whose clock shows 0 can still win or draw without moving, until the flag falls: by
+  claiming or accepting a draw, or if the opponent resigns or forfeits.
 - Outside an interrupted turn, a flag only waits as long as the player's pings allow. So a sudden
   stall can lose the game with allowance unspent.
 - If a flag and a time to reconnect fall due together, the flag decides.
@@ -48,17 +47,15 @@ The comments on the claims cite these by name.
   back, or can come back overdue and then win by abandonment.
 - A disconnection drops no offer or queued move, and the player's messages still count. Reporting it
   twice gives no more time.
-- Each player has one queued move, and a second replaces it.
 - A queued move overtakes its own player's later message. Once it's played, their request to take
   back the move before is refused, and so is their acceptance of a draw.
-- A request for a takeback that's refused, such as a second one, leaves its player's queued move.
 - A player can have one open offer of each kind, and can't withdraw or renew it. They may offer again
-  as soon as it's declined, so the server has to stop a player who pesters.
+  as soon as it's declined.
 - An acceptance has to reach the server before the offer expires. Lag credit doesn't extend an offer.
-- If White offers a draw and then moves, and Black's own offer crosses that move, Black's is refused.
-  Black can still accept White's.
 - A gift belongs to the turn in which it's reported, even in that turn's first millisecond. So a player
   who gives time, and then accepts a takeback, undoes their own gift.
+- A report that changes nothing is refused, unless it only repeats a queued move, a ping or whether
+  a player is connected.
 - A report is only refused as paused if its time is good, no verdict is awaited and the game is on.
   That reason then comes before any other, such as a gift's amount being out of range.
 - A queued move that's played in a pause ends the interrupted turn. Pings limit the next one as usual,

@@ -1,114 +1,173 @@
 # Arbiter
-Runs both clocks of an online chess game, as a library for a C++ server. It gives limited credit for
-network lag, so that nobody loses on time for living far away, and it settles queued moves, draw
-offers and takebacks that cross in transit. A player can give the opponent time. A game can be saved,
-and carried through a restart. The server keeps the connections and the board. The library reads no
-clock and starts no thread.
+Arbiter runs both clocks of an online chess game, so that nobody loses on time just for living far
+from the server. It's a library for a C++ server. Your server keeps the connections and the board,
+and tells the library what each player does. The library decides what each move costs, what happens
+when two messages cross in transit, and when the game is over. It reads no clock and starts no thread.
 
-## Build it and try it
-    stet release arbiter.stet --lib c -o dist/c
-    c++ -std=c++20 -iquote dist/c -iquote hosts/cpp hosts/cpp/demo.cpp dist/c/libarbiter.a -pthread -o dist/demo
-    dist/demo
+## Words used here
+- A **ply** is one move by one player. A **turn** is the time in which that move is awaited.
+- A **verdict** is your server's judgment of a move, such as legal, illegal or checkmate.
+- A **ping** is the length of a round trip to a player, which your server measures.
+- **Lag** is the part of a turn that messages spent in transit. **Credit** is the lag that a player
+  isn't charged for, and it comes out of a budget called their **allowance**.
+- A player's **flag** falls when they've run out of time.
+- A **queued move** is one that a player chooses before seeing the opponent's move.
+- A **takeback** undoes a move by agreement, and a **gift** adds time to the opponent's clock.
+- A disconnected player is **away**, and is **overdue** once their time to come back is up.
 
-[The demo](hosts/cpp/demo.cpp) is a small caller to start from, and prints [this](hosts/cpp/demo.txt).
-Include [arbiter.hpp](hosts/cpp/arbiter.hpp), and see dist/c/arbiter.h for each type and field.
-A release's header lists the claims that were proved of each call. `stet build` skips the proofs, so
-its header lists them all as not proved.
+All times are in milliseconds.
+
+## A first game
+This program is [hosts/cpp/example.cpp](hosts/cpp/example.cpp).
 
 ```cpp
 #include <cstdio>
 
 #include "arbiter.hpp"
 
+void show(const char *event, const arbiter::Status &status) {
+  std::printf("%s: White %.3f, Black %.3f\n", event, status.players.white.clock_ms / 1e3,
+              status.players.black.clock_ms / 1e3);
+}
+
 int main() {
+  // Each player has three minutes, and gains two seconds a move. The game begins at time 0.
   const arbiter::Settings settings{
       .initial_ms = 180'000, .increment_ms = 2000,
       .lag_allowance_ms = 3000, .lag_refill_ms = 400, .lag_jitter_ms = 300,
       .offer_lifetime_ms = 30'000, .reconnect_ms = 60'000};
   arbiter::Game game(settings, 0);
 
-  // White's first move arrives after 1,300 ms, and the client says that 1,000 were thinking.
+  // White's move arrives after 1,300 ms. The client says that White thought for 1,000 of them.
   const arbiter::Turn turn{.ply = 0, .takebacks = 0};
-  const arbiter::Update update = game.move(1300, arbiter::white, turn, arbiter_Verdict_legal, 1000);
-  std::printf("%.3f\n", update.status.players.white.clock_ms / 1e3);  // 181.000
+  arbiter::Update update = game.move(1300, arbiter::white, turn, arbiter_Verdict_legal, 1000);
+  show("White moves", update.status);
+
+  // Black never replies, so the server's timer fires at the time that the library asked for.
+  update = game.tick(update.status.wake_at.value);
+  show("The timer fires", update.status);
+  if (update.just_ended && update.status.outcome.value.score == arbiter_Score_white_wins) {
+    std::puts("White wins.");
+  }
 }
 ```
 
-## What the server does
-When you create a game, set a timer to its `status().wake_at`, since White may never send anything.
-Report each message with its time on a monotonic clock, in milliseconds, one call at a time for each
-game, and in the order that its player sent it. Read the time after taking the game's lock, since a
-call is refused if its time is earlier than the previous one's. Pass on the `Turn` that the *client*
-sent, since that's how an overtaken message is recognized. Then, for every `Update`, even a refusal:
+Build it and run it from the top of this project:
 
-1. If `effect` is `moved`, play the move on your board. If it's `took_back`, undo that many.
-2. Send the players the clocks, the turn and the offers in `status`.
-3. If `just_ended` is true, record `status.outcome`.
-4. Set the game's timer to `status.wake_at`, and call `tick` when it fires.
-5. If there's a `status.try_move`, try that queued move on your board, and call `judge_queued` at
-   once. Other calls are refused until you do. Its update goes through these steps too.
+```sh
+stet release arbiter.stet --lib c -o dist/c
+c++ -std=c++20 -iquote dist/c hosts/cpp/example.cpp dist/c/libarbiter.a -pthread -o dist/example
+dist/example
+```
 
-The library can't know which connection closed. So report a `disconnect` only for a player's last
-connection, and only after that connection's last message. Otherwise a player who's there can be
-marked away, or one who has left can be marked back. Close the connection of a client that answers no
-pings, and report that as usual.
+It prints these lines. White paid for one second of thinking, and not for the 300 ms of lag.
 
-For a "give 15 seconds" button, call `game.give_time(now, giver, 15'000)`. Choose the amount yourself,
-and report each press once, since a gift has no id and a repeat counts again.
+```text
+White moves: White 181.000, Black 180.000
+The timer fires: White 181.000, Black 0.000
+White wins.
+```
 
-Any number from a client is safe to pass. A `Side` or a `Verdict` that isn't one of its constants
-aborts the process, as does running out of memory.
+[The demo](hosts/cpp/demo.cpp) builds in the same way, and is a fuller start for a server. It
+prints [a whole game](hosts/cpp/demo.txt).
+[arbiter.hpp](hosts/cpp/arbiter.hpp) has every call, and dist/c/arbiter.h explains each field.
 
-## Restarting the server
-`game.save()` gives the game as of its latest call, as bytes that later versions can read too. They
-take about 30 bytes a ply, or 45 for one with gifts. `arbiter::Game(save, now, wait_ms)` restores
-them, where `now` is on the new server's clock, which may read 0, and the players have `wait_ms` to
-come back. It throws `std::invalid_argument` for bad numbers, and `arbiter::BadBytes` for bytes that
-are damaged or in an unknown format. The version from before gifts can't read this one's saves, even
-of a game that has none. The version in which pings limited an interrupted turn reads them, unless a
-queued move awaits its verdict after that version's flag would have fallen.
+## What your server has to do
+### Running a game
+Creating a game starts White's clock. Set a timer to its `status().wake_at` at once, since White may
+never send anything. Then report each message from a player, with the time on a monotonic clock.
 
-Only you can ensure these:
-- **Save after an update, and before telling anyone of it.** That's between steps 1 and 2 above, and
-  also when you create a game. Otherwise a crash can undo a move or a result that a player has seen.
-  Store your board, and what your queued moves' codes mean, in the same write.
-- **Restore only the newest save, in one place.** An older save or a second copy is a valid game, and
+Each call returns an `Update`. Its `effect` says whether the call played a move, took moves back, was
+refused, or was **noted**, which means that it counted and left the board alone. Take every update,
+even a refusal, through these steps:
+
+1. If the effect is `moved`, play the move on your board. If it's `took_back`, undo that many moves.
+2. Store `game.save()` before you tell anyone of the update, or a crash could undo what they've seen.
+   Store your board, and what your queued moves' codes mean, in the same write. Save a new game too.
+3. Send the players the clocks, the turn and the offers in `status`.
+4. If `just_ended` is true, record `status.outcome`.
+5. Set the game's timer to `status.wake_at`, and call `tick` when it fires.
+6. If there's a `status.try_move`, try that queued move on your board, and give your verdict to
+   `judge_queued` at once. Other calls are refused until you do. Its update takes these steps too.
+
+The library relies on you for these things as well:
+- Make one call at a time on each game, and keep each player's messages in order. Read the time after
+  taking the game's lock, because a call is refused if its time is earlier than the previous one's.
+- Pass on the `Turn` that the client sent, since that's how a stale message is recognized.
+- Report a `disconnect` only for a player's last connection, and only after its last message.
+  Otherwise a player who's there can be marked away, or one who has left can be marked back.
+- Close the connection of a client that answers no pings, and stop a player who pesters with offers.
+- Choose a gift's amount yourself, and report each gift once, since a repeat counts again.
+- Pass a `Side`, a `Verdict` or an action's `kind` only as one of its constants. Anything else aborts
+  the process, as running out of memory does. Any number from a client is safe to pass.
+
+### Restarting the server
+A save holds the game as of its latest call, in about 30 bytes a ply, or 45 for one with gifts. So
+before a planned stop, `tick` each game and save it, or the time since that call isn't counted.
+
+`arbiter::Game(save, now, wait_ms)` restores a game. `now` is on the new server's clock, which may
+read 0, and `wait_ms` is how long the players have to come back. It throws `std::invalid_argument` for
+bad numbers, and `arbiter::BadBytes` for bytes that are damaged or in an unknown format.
+
+- Restore only the newest save, and in one place. An older save or a second copy is a valid game, and
   could reach a second result.
-- **Have clients stop their thinking timers for the outage and the pause.** A claim covers the
-  thinking before the save and since play resumed. One that counts the outage loses its credit.
+- Take the restored game's `status()` through steps 3, 5 and 6, and report each player's `reconnect`.
+- A finished game doesn't announce its result again, so record it if a crash came before step 4.
+- Have clients stop their thinking timers from the save until play resumes. A thinking time that
+  counts the outage loses its credit.
 
-A restore gives no `Update`, so take its `status()` through steps 2, 4 and 5, and then report each
-player's `reconnect` as they come back. A finished game doesn't announce its result again, so record
-`status().outcome` if a crash came before step 3. Before a planned stop, `tick` each game and save
-it, or the mover's time since the latest call isn't counted.
+### Going back to an older build
+A newer build opens every older save, but a rollback has two limits.
+
+| A build from before commit | Refuses |
+|-|-|
+| b7aec92 | Every save from this build, even of a game with no gifts. |
+| a5880f9 | A save in which a queued move awaits its verdict, if the turn has outlasted its player's clock, slowest ping and `lag_jitter_ms` put together. |
 
 ## The rules
-**Lag.** A move is charged the length of its turn, less credit. The credit is the smallest of:
-- the turn's length less the claimed thinking time, or with no claim, the fastest of the player's
-  last 8 pings (0 with no pings), and never more than the turn
-- the slowest of those pings plus `lag_jitter_ms`, if there are any and the turn isn't interrupted
-- the player's allowance, which regains `lag_refill_ms` after each move, up to `lag_allowance_ms`
+**Lag.** A move is charged the length of its turn, less credit, and its player then gains
+`increment_ms`. The credit is the smallest of these:
+- The turn's length less the thinking time that the client gives. If it gives none, this is the fastest
+  of the player's last 8 pings, or 0 with no pings. It's never more than the turn.
+- The slowest of those pings plus `lag_jitter_ms`, if there are any and no restart fell in this turn.
+- The player's allowance, which regains `lag_refill_ms` after each move, up to `lag_allowance_ms`.
 
 **Flags.** A move that's charged all of a player's time loses. With no move, the flag falls once even
-the most credit couldn't save one. Running out of time, resigning or leaving is a draw if the
-opponent can't give checkmate, which the server says in its verdict on each move.
+the most credit couldn't save one, so a clock can show 0 while the game goes on. Running out of time,
+resigning or staying away is a draw if your latest verdict said that the opponent can't give checkmate.
 
-**Disconnections.** The clock keeps running, and a player who's away for `reconnect_ms` forfeits.
-That waits while the opponent is away too. If both stay away, it's no contest, unless a flag falls
-first. An absence ends when its player reconnects, or their move is played, or their ping is noted.
-An overdue opponent forfeits in that same update, unless the move itself ends the game or a flag is
-due. A refused report, the playing of a queued move and every other report end no absence.
+**Disconnections.** The clock keeps running, and a player who's away for `reconnect_ms` forfeits. That
+waits while the opponent is away too. If both become overdue, it's no contest, unless a flag falls
+first. An absence ends only when its player reconnects, their ping is noted, or their move is played
+and wasn't a queued one. An overdue opponent forfeits in that same update, unless the move itself ends
+the game or a flag is due.
 
-**Gifts.** A gift goes on the opponent's clock at once, whether or not it's running, and needs no
-acceptance. It names no turn, and counts even while a player is away. The turn doesn't start again,
-so if the clock shows 0 while the flag waits, the overrun comes out of the gift. Once the flag is due,
-it's too late. An amount is refused as `out_of_range` if it's below 1, or would take the clock past
-10^15 ms before anything is taken off for the turn.
+**Queued moves.** Each player can queue one move, which is tried when its turn comes. It's dropped if
+it's illegal, if the game ends, or if they replace it, cancel it or have a takeback request noted.
 
-**Offers** last `offer_lifetime_ms`, and are accepted or declined by id. An offer of a draw also ends
-when the opponent moves. A request for a takeback is for the asker's latest move, and ends when they
-move again. A takeback puts both clocks and allowances back to the start of that move's turn, and
-drops all offers and any queued move. So it undoes any gift since that turn began.
+**Offers.** An offer of a draw or a request for a takeback lasts `offer_lifetime_ms`, and is accepted
+or declined by an id that's never used again. An offer of a draw also ends when the opponent moves. A
+request is for the asker's latest move, and ends when they move again.
+
+**Takebacks.** A takeback puts both clocks and both allowances back to the start of that move's turn,
+which undoes any gift since then. It also drops all offers and queued moves.
+
+**Gifts.** A gift goes on the opponent's clock at once. It needs no acceptance, and counts even while a
+player is away. If the clock shows 0 and the flag hasn't fallen, the overrun comes out of the gift. An
+amount is refused if it's below 1, or would take the clock past 10^15 ms before the turn is charged.
+
+**Restarts.** A finished game comes back as it ended. Any other comes back **paused**, with all but its
+open offers. Play resumes once both players are connected, and no later disconnection pauses it.
+- Both players start away, and have until the wait ends. One who comes back and drops again has until
+  then or for `reconnect_ms`, whichever is later.
+- In the pause, no clock runs and no flag falls. Ticks, verdicts, pings, disconnections, reconnections,
+  resignations and canceling a queued move count. Anything else is refused as `paused`.
+- The turn in which the game was saved is **interrupted** until the next move or takeback. Its length
+  is its time before the save plus its time since play resumed.
+- An interrupted turn needs a second round trip, so the slowest ping doesn't limit its credit or its
+  flag. The extra credit still comes out of the allowance, which leaves less for later turns.
+
+**Messages that cross.**
 
 | When these cross | What happens |
 |-|-|
@@ -122,138 +181,54 @@ drops all offers and any queued move. So it undoes any gift since that turn bega
 | A takeback, and a move or an offer from before it | The takeback drops or refuses it, unless it's the asker's own move and came first. |
 | Anything, and the end of the game | The result stands. |
 
-**Restarts.** A finished game comes back as it ended. Any other comes back with `status.is_paused`,
-and with all but its open offers, whose ids aren't used again.
-- Both players start away, and are due back when the wait ends. One who comes back and drops again
-  has until then or for `reconnect_ms`, whichever is later. Forfeits and no contests are as usual.
-- No clock runs and no flag falls. Ticks, pings, disconnections, reconnections, resignations and
-  canceling a queued move count. Any other report, such as queuing one, is refused as `paused`. A
-  `try_move` still has to be judged first.
-- Play resumes once both players are connected, which a ping shows too. The turn's length is its time
-  before the save plus the time since then. Later disconnections don't pause the game.
-- The turn in which the game was saved is *interrupted* until a move or a takeback, even if a queued
-  move awaited its verdict. Only the allowance limits its credit and its flag. Pings are still
-  recorded, and a move with no claim still takes its lag from the fastest.
-- The interrupted turn needs a second round trip, and that comes out of the allowance. So it leaves
-  less for later turns, and a player without enough pays the rest from their clock, or loses on time.
+[NOTES.md](NOTES.md) has the finer points.
 
-## What's proved
-These hold for every game and every input. The claims are on the exports in arbiter.stet, and the
-laws about several calls are in laws/, which the C header doesn't list.
-
-**Clocks and lag**
-- Only the mover's clock runs, and it shows the time that's left, down to 0. A move leaves it as the
-  turn began, less the charge and plus the increment and any gifts.
-- A move's credit never exceeds the player's remaining allowance, and comes out of it.
-- No move is charged negative time. Its charge and credit add up to the length of its turn.
-- Credit is just as "Lag" says, for a true, false or missing claim. So once a player has answered a
-  ping, it's never more than the slowest of their own last 8 and the jitter, unless a restart
-  interrupted the turn.
-- A player who moves in time, truthfully, with lag that's within their allowance and recorded pings,
-  is charged exactly their thinking time. That's unless either player's time to reconnect is up, or
-  the game is paused. In an interrupted turn, the lag only has to be within their allowance.
-- A turn can't outlast the player's clock and allowance: outside a pause, a `tick` after that ends
-  the game.
-
-**Gifts**
-- A gift adds exactly its amount to the opponent's time, and leaves the giver's as it was. A takeback
-  can undo it later.
-- A gift counts if it's in range and in time, unless the game is paused or awaits a verdict. Otherwise
-  it's refused.
-- A gift can't give the giver time, or take any away. All that it can do to the status is to add to
-  the opponent's clock, and to make `wake_at` later.
-- A move that would have been played without a gift is played after it, with the same charge and
-  credit.
-
-**Moves**
-- A move, queued or not, is only played if the server calls it legal, for the player who sent it, in
-  the turn that it named. One that's all of those, and in time, is played, unless it's sent in a
-  pause.
-- A queued move is kept until its turn, unless its own player replaces it, cancels it or has a request
-  for a takeback noted, or there's a takeback, or the game ends.
-- While the game is on and no verdict is awaited, a player can cancel their queued move, even in a
-  pause.
-- A queued move that came first costs no time and no allowance. One that crossed the opponent's move
-  costs no time if its lag is within the same limits as any other's.
-
-**Offers**
-- A takeback or an agreed draw needs an unexpired offer that one player made, and the other's
-  acceptance. For a draw, the other's own offer for the current turn counts as that.
-- A takeback restores both clocks and allowances to the exact millisecond, as they were when the turn
-  that's played again began. That undoes every gift since then.
-- Accepting an expired or unknown offer does nothing, and accepting an open one in time works. An
-  offer is never extended, and its id is never reused.
-- An offer stays open until it's answered, it expires, play overtakes it as "Offers" says, or the
-  game ends or is restored.
-
-**Results**
-- A game gets one result. One update announces it, and nothing changes afterward.
-- A game ends just when the rules above say, with the result that they give.
-- Whoever loses was checkmated, resigned, has a clock that shows 0, or was overdue at a moment when
-  the winner was connected.
-- Once a player's move is played or their ping is noted, they aren't away and can't forfeit for it,
-  until their next disconnection or a restart. A queued move doesn't count for this.
-
-**Restarts**
-- This version can restore any game that it has saved. A restore is refused for bad numbers only if
-  its time or its wait is out of range, and always then.
-- A restore keeps the settings, the turn and its length, the clocks, allowances, pings, queued moves
-  and used ids, who can't checkmate, and every position that a takeback can bring back. A finished
-  game keeps its whole status.
-- An unfinished game is paused until both players are back or it ends. A pause refuses just the
-  reports that "Restarts" says.
-- A player who comes back in a pause and drops again has until the wait ends, or `reconnect_ms` if
-  that's later.
-- No tick or report in a pause changes a clock or an allowance. No flag falls in a pause, or in the
-  update that ends it.
-- A game resumes as it was saved, if both players come back within the wait. Its turn is interrupted
-  until a move or a takeback, and no other turn is.
-- Given the same pings, claim and length of turn, a restart never brings that turn's flag forward or
-  raises its charge, even for a queued move that awaited its verdict. If the mover has no pings, the
-  charge is just as in a game that never stopped. So is a later turn's, from the same clocks and
-  allowances.
-- A save that's cut short, added to or changed in any one byte is refused.
-- A game from forged bytes keeps all of these rules from then on, because every restore checks it. It
-  has no more allowance than its settings give, even after a takeback.
-
-**Calls**
-- A report has the same effect whether or not a `tick` came before it.
-- Nothing falls due before `wake_at`, even once a `try_move` has been played. With no `try_move`, the
-  game ends or an offer expires at that moment.
+## What's proved, and what's only tested
+### Proved
+The compiler proves everything under "The rules" for every game and every input, apart from the table
+of messages that cross. It also proves these promises:
+- No move is charged negative time, or gets more credit than its player has allowance left.
+- A player who moves in time, gives their true thinking time and has lag within the limits pays for just
+  their thinking, unless the game is paused or someone is overdue.
+- Only the clock of the player to move runs. Outside a pause, a `tick` ends any turn that has outlasted
+  its player's clock and allowance.
+- A move is only played if you call it legal, for its sender and in the turn that it named.
+- A gift never adds to the giver's time, takes time away or changes what a move is charged.
+- A takeback restores both clocks to the exact millisecond. It needs both players' consent, as an agreed
+  draw does, and accepting an expired offer changes nothing.
+- A game gets one result, which one update announces. Whoever loses was checkmated, resigned, has a
+  clock that shows 0, or was overdue while the winner was connected.
+- Nothing falls due before `wake_at`, and a report has the same effect with or without a `tick` first.
 - A refused report changes nothing that a `tick` wouldn't, unless it's a move that lost on time.
-- A report that changes nothing is refused, unless it only repeats a queued move, a ping or whether
-  a player is connected.
-- No call panics. A release proves that, and test/header.sh makes one.
+- This build can restore any game that it has saved, and refuses a save that's cut short, added to or
+  changed in any one byte.
+- Given the same pings, thinking time and length of turn, a restart never brings the interrupted turn's
+  flag forward or raises its charge. Nobody loses on time in the update that resumes play.
+- No call panics.
 
-## Where the proofs stop
-- They take the server's word for its times, pings, verdicts and claims of a draw, and for who sent
-  each message. Nothing checks those.
-- They compare turns of the same length. A restart makes a turn longer by its second round trip, which
-  can still cost a player time, or the game, if their allowance can't cover it.
-- A save isn't signed. Someone who can write to your storage can put another lawful game in its
-  place, with other settings, clocks or a result. A restore's memory is in proportion to its bytes.
-- Pings only hold back a client that answers them promptly. One that delays them, or never answers,
-  is limited by its allowance alone, as any client is in an interrupted turn.
+The proofs are of the claims in arbiter.stet and the laws in laws/. The header from `stet release` lists
+each call's claims. `stet build` skips the proofs, so its header lists them as not proved.
+
+### Checked on every restore
+A restore checks that each turn's clocks follow from the turn before, that no gift took time away, that
+queued moves are for their players' next turns, that the turn hasn't outlasted its clock and allowance,
+and that a result has a cause. It refuses a game that fails, and the proofs cover any that passes.
+
+### Only tested
+- The table of messages that cross, and the reasons for most refusals, are tested by examples and by
+  random games against a plain model.
+- Opening older builds' saves is tested with the samples in tests/samples/. `stet check` also refuses a
+  change to the saved types that would lose them.
+- The proofs are about the Stet source, so the generated C and arbiter.hpp have C++ tests. Those cover
+  freeing a game's memory, games of 17,697 plies, and threads that race to end 10,000 games.
+
+### Not covered
+- The library trusts your times, pings, verdicts and claims of a draw, and your word for who sent each
+  message. A time that's far ahead by mistake ends the game.
+- Pings only hold back a client that answers them promptly. One that delays them, or never answers, is
+  limited by its allowance alone.
+- A restart's second round trip can still cost a player time, or the game, if their allowance is short.
+- A save isn't signed, so someone who can write to your storage can put another lawful game in its
+  place. A restore's memory is in proportion to its bytes.
 - Time stops at 10^15 ms. A clock grows no further, and a later call is refused. So is an offer or a
   takeback after 2^56 of them.
-- They're about the Stet source, and not the generated C or arbiter.hpp.
-
-## What's checked at run time
-A `Side`, a `Verdict` or an action's `kind` that isn't one of its constants aborts the process.
-
-Every restore checks the game that it has read (src/audit.stet). Each position has to follow from the
-one before, no gift can have taken time away, each queued move has to be for its player's next turn,
-the turn can't have outlasted its clock and allowance, and a result needs its cause. A game that fails
-is refused as bad bytes.
-
-## What's only tested
-Examples and random games against a plain model test the rules again. They alone cover the reasons that
-most refusals give, and the table above as whole exchanges. The random games include gifts and
-restarts.
-
-tests/samples/ has saves from each version, which every later one has to read. saved/ records the
-saved types, so `stet check` also refuses a change to them that would lose old saves.
-
-The C++ tests check that the wrapper passes on its arguments, and that destroying a game frees its
-memory. They include games of 17,697 plies, with and without gifts, that are restored and taken back
-to their start, and threads that race to end 10,000 games.

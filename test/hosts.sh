@@ -21,3 +21,12 @@ $out/tests
 
 compile demo
 $out/demo | diff hosts/cpp/demo.txt -
+
+# Prints README.md's block of code in the given language.
+readme_block() { sed -n "/^\`\`\`$1\$/,/^\`\`\`\$/p" README.md | sed '1d;$d'; }
+
+# README.md has to show the real example, and what it really prints.
+readme_block cpp | diff hosts/cpp/example.cpp -
+compile example
+$out/example >$out/example.txt
+readme_block text | diff $out/example.txt -
