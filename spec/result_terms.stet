@@ -133,7 +133,7 @@ pub spec fn has_right_result(
   can_leave_overdue = is_sign_of_life(effect, action) or action is :disconnect
   if not can_leave_overdue { return after.phase is not :over(_) }
 
-  // No flag falls while a pause lasts. `after` can't show that it did, if the game ended in it.
+  // No flag falls in a pause. A finished game is never paused, so `after` alone can't tell us.
   if before.phase is :paused(_) and not are_both_back(after) {
     return outcome_of(after) == result_by_absence(after, now)
   }
